@@ -1,0 +1,21 @@
+# Notes
+
+## Open questions
+- **May a case leave a factor out?** The spec doesn't say. Today it's refused, since a guess could
+  bind a reviewer to the wrong precedent. "Unknown" can be a level of a partly ranked factor.
+- **Can grades be only partly ordered too?** The spec says that only of factors, and speaks of "the
+  lowest and highest grades". Today the grades are one list, from worst to best.
+- **May past cases contradict each other?** The spec refuses such decisions, but also asks to find
+  contradictory precedents. Today history is recorded as it happened, and only new decisions are
+  refused.
+
+## Rules that must always hold
+1. A case that's at least as strong as a precedent on every factor is never allowed a lower grade,
+   and one that's no stronger on any factor is never allowed a higher one.
+2. No grade is ruled out without a precedent, and the precedents that set each bound are cited.
+3. Improving a case on one factor never lowers either bound.
+4. A decision outside the bounds is refused, unless the precedents that it contradicts are overruled
+   with it. So no decision adds a contradiction.
+5. A refusal changes nothing, and a precedent is only overruled by a decision that names it.
+6. Every contradiction between precedents is found, and nothing else is called one.
+7. Removing the precedents marked redundant, all together, changes no case's bounds.
