@@ -1,5 +1,7 @@
 // The kinds of factor, and which direction is favorable on each.
 
+import bitset { BitSet }
+import graph { Graph }
 import ./case { Value }
 import ./errors { InvalidCase, InvalidSetup }
 import ./strength { Merit }
@@ -9,7 +11,13 @@ pub type Factor { pub readonly name: Text, scale: Scale }
 
 type Direction = more | less
 
-type Scale = number(favors: Direction) | flag(favors: Bool) | ranked(worst_to_best: Set<Text>)
+type Scale =
+  | number(favors: Direction)
+  | flag(favors: Bool)
+  | ranked(worst_to_best: Set<Text>)
+  // For each level, the positions in this map of the levels that it's at least as good as.
+  | partly_ranked(at_or_below: Map<Text, BitSet>)
+  | tags(favors: Direction, known: Set<Text>)
 
 // A number of which more is favorable. Count fractions in a small unit, such as cents.
 pub fn Factor.higher_is_better(name: Str) -> Factor { Factor { name, scale: :number(:more) } }
@@ -34,6 +42,42 @@ pub fn Factor.ranked(name: Str, worst_to_best: [Text]) -> Factor fails InvalidSe
   Factor { name, scale: :ranked(levels) }
 }
 
+// Named levels, of which only some pairs can be compared. Each chain lists levels from worst to
+// best, and chains join wherever they share a level. A level that compares with no other gets a
+// chain to itself.
+pub fn Factor.partly_ranked(name: Str, chains: [List<Text>]) -> Factor fails InvalidSetup {
+  var just_below = Map<Text, List<Int>>()
+  for chain in chains {
+    positions = chain.map(level => just_below.position_or_insert(level, []))
+    for at in 1..positions.size { just_below.value_at(positions[at]).push(positions[at - 1]) }
+  }
+
+  if just_below.is_empty() { fail :no_levels(name) }
+  steps_down = Graph.of_lists(just_below.values())
+  _ = steps_down.reverse_toposort() catch cycle {
+    fail :circular_ranking(name, cycle.nodes.map(node => copy just_below.key_at(node)))
+  }
+
+  var at_or_below = Map<Text, BitSet>()
+  for at, level in just_below.keys() {
+    at_or_below[level] = BitSet.of(steps_down.reachable([at]).map(node => Size(node)))
+  }
+
+  Factor { name, scale: :partly_ranked(at_or_below) }
+}
+
+// A case has any number of these tags, and each counts in its favor. It's at least as strong as
+// another only if it has all of the other's tags.
+pub fn Factor.more_tags_are_better(name: Str, tags: [Text]) -> Factor {
+  Factor { name, scale: :tags(:more, Set.of(tags)) }
+}
+
+// A case has any number of these tags, and each counts against it. It's at least as strong as
+// another only if the other has all of its tags.
+pub fn Factor.fewer_tags_are_better(name: Str, tags: [Text]) -> Factor {
+  Factor { name, scale: :tags(:less, Set.of(tags)) }
+}
+
 // Checks a value, and turns it into a merit.
 internal fn Factor.merit_of(self, value: Value) -> Merit fails InvalidCase {
   claim succeeds == @accepts(value)
@@ -54,7 +98,30 @@ internal fn Factor.merit_of(self, value: Value) -> Merit fails InvalidCase {
       :level(level) = value else fail :wrong_kind(@name, "a level")
       :score(levels.position(level) else fail :unknown_level(@name, level))
     }
+    :partly_ranked(at_or_below) => {
+      :level(level) = value else fail :wrong_kind(@name, "a level")
+      :advantages(at_or_below.get(level) else fail :unknown_level(@name, level))
+    }
+    :tags(favors, known) => {
+      :tags(tags) = value else fail :wrong_kind(@name, "tags")
+      present = tag_positions(@name, known, tags)
+      :advantages(if favors == :more { present } else { present.complement(known.size) })
+    }
   }
+}
+
+fn tag_positions(factor: Str, known: Set<Text>, tags: [Text]) -> BitSet fails InvalidCase {
+  claim succeeds == every tag in tags { known.has(tag) }
+  claim if succeeds { marks_tags(result, known, tags, true) }
+
+  var positions = BitSet.new()
+  for at, tag in tags {
+    invariant marks_tags(positions, known, tags[..at], true)
+
+    positions.add(known.position(tag) else fail :unknown_tag(factor, tag))
+  }
+
+  positions
 }
 
 // Whether a case may have this value.
@@ -63,6 +130,8 @@ pub spec fn Factor.accepts(self, value: Value) -> Bool {
     :number(_) => value is :number(_)
     :flag(_) => value is :flag(_)
     :ranked(levels) => value is :level(level) and levels.has(level)
+    :partly_ranked(at_or_below) => value is :level(level) and at_or_below.has(level)
+    :tags(_, known) => value is :tags(tags) and every tag in tags { known.has(tag) }
   }
 }
 
@@ -74,6 +143,13 @@ pub spec fn Factor.is_no_worse(self, value: Value, other: Value) -> Bool {
     (:flag(favors), :flag(a), :flag(b)) => a == b or a == favors
     (:ranked(levels), :level(a), :level(b)) =>
       levels.position(a) is some(high) and levels.position(b) is some(low) and high >= low
+    (:partly_ranked(at_or_below), :level(a), :level(b)) => at_or_below.get(a) is some(under_a)
+      and at_or_below.get(b) is some(under_b)
+      and every n: Int {
+        if under_b.has(n) { under_a.has(n) }
+      }
+    (:tags(:more, _), :tags(a), :tags(b)) => every tag in b { a.has(tag) }
+    (:tags(:less, _), :tags(a), :tags(b)) => every tag in a { b.has(tag) }
     else => false
   }
 }
@@ -84,7 +160,18 @@ internal spec fn Factor.has_merit(self, value: Value, merit: Merit) -> Bool {
     (:number(:less), :number(number), :score(score)) => score == -1 - number
     (:flag(favors), :flag(flag), :score(score)) => score == if flag == favors { 1 } else { 0 }
     (:ranked(levels), :level(level), :score(score)) => levels.position(level) == score
+    (:partly_ranked(at_or_below), :level(level), :advantages(set)) =>
+      at_or_below.get(level) is some(under) and identical(under, set)
+    (:tags(favors, known), :tags(tags), :advantages(set)) =>
+      @accepts(value) and marks_tags(set, known, tags, favors == :more)
     else => false
+  }
+}
+
+// Whether `set` has the positions of just those known tags that are present, or that are absent.
+spec fn marks_tags(set: BitSet, known: Set<Text>, tags: [Text], are_present: Bool) -> Bool {
+  every n: Int {
+    set.has(n) == (0 <= n < known.size and tags.has(known.key_at(n)) == are_present)
   }
 }
 

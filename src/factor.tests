@@ -33,3 +33,94 @@ test "a value has to fit its factor" {
   expect Factor.lower_is_better("cost").merit_of(:flag(true)) fails :wrong_kind("cost", "a number")
   expect Factor.no_is_better("late").merit_of(:number(0)) fails :wrong_kind("late", "a flag")
 }
+
+fn Factor.cannot_compare(self, a: Value, b: Value) -> Bool {
+  not @merit_of(a).is_at_least(@merit_of(b)) and not @merit_of(b).is_at_least(@merit_of(a))
+}
+
+test "chains join at shared levels, and leave other pairs unordered" {
+  evidence = Factor.partly_ranked("evidence", [
+    ["letter", "audit"],
+    ["nothing", "letter"],
+    ["nothing", "photo", "audit"],
+    ["lost"],
+  ])
+
+  expect evidence.prefers(:level("audit"), :level(each("nothing", "letter", "photo")))
+  expect evidence.cannot_compare(:level("letter"), :level("photo"))
+  expect evidence.cannot_compare(:level("lost"), :level(each("nothing", "audit")))
+  expect evidence.merit_of(:level("rumor")) fails :unknown_level("evidence", "rumor")
+}
+
+test "a partial ranking needs levels, and can't go in a circle" {
+  expect Factor.partly_ranked("x", [[]]) fails :no_levels("x")
+  expect Factor.partly_ranked("x", [["a", "a"]]) fails :circular_ranking("x", ["a"])
+  expect Factor.partly_ranked("x", [["a", "b", "c"], ["c", "a", "d"]]) fails :circular_ranking(
+    "x",
+    ["a", "c", "b"],
+  )
+}
+
+// Tries every set of steps between four levels, against Warshall's algorithm.
+test "a level is above another exactly if a path of steps leads up to it" {
+  for steps in 0..1 << 12 {
+    var chains = List.filled_by(4, level => copy ["{level}"][..])
+    var is_below = [[false; 4]; 4], bit = 0
+    for low in 0..4 {
+      for high in 0..4 {
+        if low == high { continue }
+        is_below[low][high] = (steps >> bit) & 1 == 1
+        if is_below[low][high] { chains.push(["{low}", "{high}"]) }
+        bit += 1
+      }
+    }
+
+    expect_order(chains, transitive_closure(is_below))
+  }
+}
+
+type Relation = [[Bool; 4]; 4]
+
+fn transitive_closure(take is_below: Relation) -> Relation {
+  for middle in 0..4 {
+    for low in 0..4 {
+      for high in 0..4 {
+        if is_below[low][middle] and is_below[middle][high] { is_below[low][high] = true }
+      }
+    }
+  }
+
+  is_below
+}
+
+fn expect_order(chains: [List<Text>], is_below: Relation) {
+  if [0, 1, 2, 3].any(level => is_below[level][level]) {
+    expect Factor.partly_ranked("x", chains) fails :circular_ranking(_, _)
+    return
+  }
+
+  factor = Factor.partly_ranked("x", chains)
+  for low in 0..4 {
+    for high in 0..4 {
+      is_at_least = factor.merit_of(:level("{high}")).is_at_least(factor.merit_of(:level("{low}")))
+      expect is_at_least == (low == high or is_below[low][high])
+    }
+  }
+}
+
+test "tags can count for a case or against it" {
+  skills = Factor.more_tags_are_better("skills", ["law", "math", "art"])
+  expect skills.prefers(:tags(["art", "law"]), :tags(["law"]))
+  expect skills.cannot_compare(:tags(["art", "law"]), :tags(["math"]))
+
+  faults = Factor.fewer_tags_are_better("faults", ["late", "unsigned"])
+  expect faults.prefers(:tags([]), :tags(["late"]))
+  expect faults.cannot_compare(:tags(["unsigned"]), :tags(["late"]))
+}
+
+test "the order and repeats of tags don't matter, but their spelling does" {
+  skills = Factor.more_tags_are_better("skills", ["law", "art"])
+  expect skills.merit_of(:tags(["art", "law", "art"])) == skills.merit_of(:tags(["law", "art"]))
+  expect skills.merit_of(:tags(["law", "arts"])) fails :unknown_tag("skills", "arts")
+  expect skills.merit_of(:level("law")) fails :wrong_kind("skills", "tags")
+}
