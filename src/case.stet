@@ -2,3 +2,31 @@
 
 // A case's value on one factor.
 pub type Value = number(Int) | flag(Bool) | level(Text) | tags(List<Text>)
+
+// A value for each factor, by the factor's name. Build one as in
+// `Case.new().number("income", 900).flag("insured", false)`. Each of those calls replaces any value
+// that the factor had, so they also make a variation on an existing case.
+pub data Case { values: Map<Text, Value> }
+
+// Returns a case that has no values yet.
+pub fn Case.new() -> Case { Case { values: Map() } }
+
+// Returns this case with a value for a `higher_is_better` or `lower_is_better` factor.
+pub fn Case.number(take self, factor: Str, number: Int) -> Case {
+  @with_value(factor, :number(number))
+}
+
+// Returns this case with a value for a `yes_is_better` or `no_is_better` factor.
+pub fn Case.flag(take self, factor: Str, flag: Bool) -> Case { @with_value(factor, :flag(flag)) }
+
+// Returns this case with a value for a `ranked` or `partly_ranked` factor.
+pub fn Case.level(take self, factor: Str, level: Str) -> Case { @with_value(factor, :level(level)) }
+
+// Returns this case with a value for a `more_tags_are_better` or `fewer_tags_are_better` factor.
+pub fn Case.tags(take self, factor: Str, tags: [Text]) -> Case { @with_value(factor, :tags(tags)) }
+
+// Returns this case with a value for a factor of any kind.
+pub fn Case.with_value(take self, factor: Str, take value: Value) -> Case {
+  @values[factor] = value
+  self
+}

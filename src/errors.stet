@@ -2,6 +2,9 @@
 
 // The factors or the grades don't describe an order.
 pub type InvalidSetup =
+  | no_grades
+  | repeated_grade(grade: Text)
+  | repeated_factor(factor: Text)
   | no_levels(factor: Text)
   | repeated_level(factor: Text, level: Text)
   // Each of these levels is ranked above the next, and the last above the first.
@@ -10,6 +13,9 @@ pub type InvalidSetup =
 InvalidSetup is Shown {
   fn text(self) -> Text {
     match self {
+      :no_grades => "there has to be at least one grade"
+      :repeated_grade(grade) => "the grade '{grade}' is listed twice"
+      :repeated_factor(factor) => "two factors are named '{factor}'"
       :no_levels(factor) => "the factor '{factor}' has no levels"
       :repeated_level(factor, level) => "the factor '{factor}' ranks '{level}' twice"
       :circular_ranking(factor, levels) =>
@@ -18,8 +24,11 @@ InvalidSetup is Shown {
   }
 }
 
-// A case doesn't fit the factors.
+// A case doesn't fit the factors, or its grade isn't one of the grades.
 pub type InvalidCase =
+  | unknown_grade(grade: Text)
+  | unknown_factor(factor: Text)
+  | missing_factor(factor: Text)
   | wrong_kind(factor: Text, expected: Text)
   | unknown_level(factor: Text, level: Text)
   | unknown_tag(factor: Text, tag: Text)
@@ -27,6 +36,9 @@ pub type InvalidCase =
 InvalidCase is Shown {
   fn text(self) -> Text {
     match self {
+      :unknown_grade(grade) => "there is no grade '{grade}'"
+      :unknown_factor(factor) => "there is no factor '{factor}'"
+      :missing_factor(factor) => "the case has no value for the factor '{factor}'"
       :wrong_kind(factor, expected) => "the factor '{factor}' needs {expected}"
       :unknown_level(factor, level) => "the factor '{factor}' has no level '{level}'"
       :unknown_tag(factor, tag) => "the factor '{factor}' has no tag '{tag}'"

@@ -1,0 +1,106 @@
+// The factors and the grades that a casebook uses. Every case and grade is checked here on its way
+// in.
+
+import ./case { Case }
+import ./errors { InvalidCase, InvalidSetup }
+import ./factor { Factor, merits_keep_order }
+import ./strength { Merit, Strength }
+
+// The grades go from worst to best. A grade's position among them is called its rank.
+pub type Rubric { pub readonly factors: Map<Text, Factor>, pub readonly grades: Set<Text> }
+  where grades.size > 0
+
+pub fn Rubric.new(factors: [Factor], grades: [Text]) -> Rubric fails InvalidSetup {
+  claim if succeeds { result.grades.keys() == grades }
+
+  var by_name = Map<Text, Factor>(), worst_to_best = Set<Text>()
+  for factor in factors {
+    if by_name.put(factor.name, factor) is not none { fail :repeated_factor(factor.name) }
+  }
+
+  for grade in grades {
+    if not worst_to_best.add(grade) { fail :repeated_grade(grade) }
+  }
+
+  if worst_to_best.is_empty() { fail :no_grades }
+  Rubric { factors: by_name, grades: worst_to_best }
+}
+
+pub fn Rubric.rank_of(self, grade: Str) -> Size fails InvalidCase {
+  @grades.position(grade) else fail :unknown_grade(grade)
+}
+
+pub fn Rubric.best_rank(self) -> Size { @grades.size - 1 }
+
+pub fn Rubric.strength_of(self, case: Case) -> Strength fails InvalidCase {
+  claim succeeds == @accepts(case)
+  claim if succeeds { @has_strength(case, result) }
+
+  // A value that was ignored would look as if it had been weighed.
+  for name, _ in case.values {
+    if not @factors.has(name) { fail :unknown_factor(name) }
+  }
+
+  var merits = List<Merit>()
+  for at in 0..@factors.size {
+    name = @factors.key_at(at)
+    value = case.values.get(name) else fail :missing_factor(name)
+    merits.push(@factors.value_at(at).merit_of(value))
+  }
+
+  Strength { merits }
+}
+
+// Whether a case has a fitting value for every factor, and no other values.
+pub spec fn Rubric.accepts(self, case: Case) -> Bool {
+  (every name, _ in case.values { @factors.has(name) }) and every name, factor in @factors {
+    case.values.get(name) is some(value) and factor.accepts(value)
+  }
+}
+
+// What "at least as strong" means, in terms of the values that the reviewer gave.
+pub spec fn Rubric.is_as_strong(self, case: Case, other: Case) -> Bool {
+  opaque
+  every name, factor in @factors {
+    case.values.get(name) is some(a)
+      and other.values.get(name) is some(b)
+      and factor.is_no_worse(a, b)
+  }
+}
+
+pub spec fn Rubric.has_strength(self, case: Case, strength: Strength) -> Bool {
+  opaque
+  strength.merits.size == @factors.size and every at in 0..@factors.size {
+    case.values.get(@factors.key_at(at)) is some(value)
+      and @factors.value_at(at).has_merit(value, strength.merits[at])
+  }
+}
+
+pub proof fn strengths_keep_order(
+  rubric: Rubric,
+  a: Case,
+  of_a: Strength,
+  b: Case,
+  of_b: Strength,
+) {
+  about rubric.has_strength(a, of_a), rubric.has_strength(b, of_b)
+
+  require rubric.has_strength(a, of_a), rubric.has_strength(b, of_b)
+
+  claim of_a.dominates(of_b) == rubric.is_as_strong(a, b)
+
+  factors = rubric.factors
+  prove every at in 0..factors.size {
+    of_a.merits[at].dominates(of_b.merits[at]) == factors.value_at(at)
+      .is_no_worse(a.values[factors.key_at(at)], b.values[factors.key_at(at)])
+  } by {
+    name = factors.key_at(at)
+    merits_keep_order(
+      factors.value_at(at),
+      a.values[name],
+      of_a.merits[at],
+      b.values[name],
+      of_b.merits[at],
+    )
+  }
+}
