@@ -46,4 +46,15 @@ InvalidCase is Shown {
   }
 }
 
+// A precedent's id is already in use.
+pub type InvalidId = taken(id: Text)
+
+InvalidId is Shown {
+  fn text(self) -> Text {
+    match self {
+      :taken(id) => "there is already a case '{id}'"
+    }
+  }
+}
+
 fn quoted(names: [Text]) -> Text { names.map(name => "'{name}'").join(", ") }

@@ -1,0 +1,14 @@
+// A past decision, and the rule that it stands for.
+
+import ./case { Case }
+import ./strength { Strength }
+
+// A case that has been decided, and the grade that it got.
+pub data Precedent { id: Text, case: Case, grade: Text }
+
+// What a precedent holds: a case of at least this strength gets at least this rank, and a case of
+// at most this strength gets at most this rank.
+pub data Holding { strength: Strength, rank: Size, precedent: Precedent }
+
+// The precedents in force, by id, oldest first.
+pub type Holdings = Map<Text, Holding>

@@ -1,0 +1,17 @@
+// A small casebook that the example tests share.
+
+import precedent { Case, Casebook, Factor }
+
+pub fn request(need: Int, cost: Int) -> Case {
+  Case.new().number("need", need).number("cost", cost)
+}
+
+// Each past case is an id, a need, a cost and a grade.
+pub fn grants(past: [(Str, Int, Int, Str)]) -> Casebook {
+  factors = [Factor.higher_is_better("need"), Factor.lower_is_better("cost")]
+  var book = Casebook.new(factors, ["deny", "loan", "half", "full"])
+  for (id, need, cost, grade) in past { book.record_past(id, request(need, cost), grade) }
+  book
+}
+
+pub fn ids_in_force(book: Casebook) -> List<Text> { book.precedents().map(each => copy each.id) }
