@@ -3,6 +3,8 @@
 
 pub module
 
+part laws
+
 import ./src/bounds { lower_bound, upper_bound }
 import ./src/case
 import ./src/errors

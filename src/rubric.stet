@@ -104,3 +104,11 @@ pub proof fn strengths_keep_order(
     )
   }
 }
+
+pub proof fn strength_is_transitive(rubric: Rubric, high: Case, middle: Case, low: Case) {
+  about rubric.is_as_strong(high, middle), rubric.is_as_strong(middle, low)
+
+  require rubric.is_as_strong(high, middle), rubric.is_as_strong(middle, low)
+
+  claim rubric.is_as_strong(high, low)
+}

@@ -1,0 +1,56 @@
+// A slow, plain model, written from the spec's words, of a world that's small enough to try every
+// case in. It calls nothing of the package's.
+
+pub type Cost = Int where 0 <= it <= 2
+pub type Rank = Int where 0 <= it <= 3
+pub type Evidence = nothing | letter | photo | audit
+pub data Request { cost: Cost, evidence: Evidence, is_late: Bool, is_unsigned: Bool }
+pub data Decision { id: Text, request: Request, rank: Rank }
+
+pub fn all_requests() -> List<Request> {
+  var requests = List<Request>()
+  for cost in 0..=2 {
+    for evidence in Evidence.all {
+      for is_late in [false, true] {
+        for is_unsigned in [false, true] {
+          requests.push(Request { cost, evidence, is_late, is_unsigned })
+        }
+      }
+    }
+  }
+
+  requests
+}
+
+pub fn is_as_strong(a: Request, b: Request) -> Bool {
+  a.cost <= b.cost
+    and (a.evidence == b.evidence or a.evidence == :audit or b.evidence == :nothing)
+    and (b.is_late or not a.is_late)
+    and (b.is_unsigned or not a.is_unsigned)
+}
+
+// Whether this rank would treat a request worse than one that's no stronger.
+pub fn is_too_harsh(request: Request, rank: Int, past: Decision) -> Bool {
+  is_as_strong(request, past.request) and rank < past.rank
+}
+
+// Whether this rank would treat a request better than one that's at least as strong.
+pub fn is_too_kind(request: Request, rank: Int, past: Decision) -> Bool {
+  is_as_strong(past.request, request) and rank > past.rank
+}
+
+// The lowest rank that isn't too harsh, and the decisions that rule out the one below it.
+pub fn lowest(past: [Decision], request: Request) -> (Int, List<Text>) {
+  var rank = 0
+  while past.any(each => is_too_harsh(request, rank, each)) { rank += 1 }
+  (rank, ids(past.filter(each => rank > 0 and is_too_harsh(request, rank - 1, each))))
+}
+
+// The highest rank that isn't too kind, and the decisions that rule out the one above it.
+pub fn highest(past: [Decision], request: Request) -> (Int, List<Text>) {
+  var rank = 3
+  while past.any(each => is_too_kind(request, rank, each)) { rank -= 1 }
+  (rank, ids(past.filter(each => rank < 3 and is_too_kind(request, rank + 1, each))))
+}
+
+pub fn ids(decisions: [Decision]) -> List<Text> { decisions.map(each => copy each.id) }
