@@ -22,3 +22,11 @@ pub proof fn stronger_case_fares_as_well(book: Casebook, stronger: Case, weaker:
   claim book.bounds(stronger).lowest.rank >= book.bounds(weaker).lowest.rank
   claim book.bounds(stronger).highest.rank >= book.bounds(weaker).highest.rank
 }
+
+// The grades that `decide` takes with no overruling are exactly those that `bounds` allows.
+pub proof fn bounds_allow_what_contradicts_nothing(book: Casebook, case: Case, grade: Text) {
+  require book.rubric.accepts(case), book.rubric.grades.has(grade)
+
+  claim book.bounds(case).allowed.has(grade)
+    == every id, _ in book.holdings { not book.is_contradicted(id, case, grade) }
+}

@@ -16,14 +16,16 @@ pub type Factor = factor.Factor
 pub type Value = case.Value
 pub type Case = case.Case
 pub type Precedent = holding.Precedent
+pub type Overruled = holding.Overruled
 pub type Bound = bounds.Bound
 pub type Bounds = bounds.Bounds
 pub type InvalidSetup = errors.InvalidSetup
 pub type InvalidCase = errors.InvalidCase
 pub type InvalidId = errors.InvalidId
+pub type Refusal = errors.Refusal
 
 // The factors and grades of one kind of request, and the precedents for it.
-pub type Casebook { rubric: Rubric, holdings: Holdings }
+pub type Casebook { rubric: Rubric, holdings: Holdings, archive: Map<Text, Overruled> }
   // Each precedent is applied with the facts and the grade that it was recorded with.
   claim every id, holding in @holdings {
     holding.precedent.id == id
@@ -37,23 +39,23 @@ pub fn Casebook.new(factors: [Factor], grades: [Text]) -> Casebook fails Invalid
     result.holdings.is_empty() and result.rubric.grades.keys() == grades
   }
 
-  Casebook { rubric: Rubric.new(factors, grades), holdings: Map() }
+  Casebook { rubric: Rubric.new(factors, grades), holdings: Map(), archive: Map() }
 }
 
-// Records a case that was decided in the past, even if it contradicts others.
+// Records a case that was decided in the past, even if it contradicts others. For a new decision,
+// use `decide`.
 pub fn Casebook.record_past(edit self, id: Str, case: Case, grade: Str)
     fails InvalidCase | InvalidId {
+  claim succeeds == (old self).can_record(id, case, grade)
   claim if succeeds { @holds(id, case, grade) } else { identical(self, old self) }
-  claim every other: Text {
-    other == id or identical(@holdings.get(other), (old @holdings).get(other))
-  }
+  claim every other: Text { other == id or @has_kept(old self, other) }
 
   @holdings[id] = @new_holding(id, case, grade)
 }
 
 fn Casebook.new_holding(self, id: Str, case: Case, grade: Str) -> Holding
     fails InvalidCase | InvalidId {
-  if @holdings.has(id) { fail InvalidId.taken(id) }
+  if @holdings.has(id) or @archive.has(id) { fail InvalidId.taken(id) }
   Holding {
     strength: @rubric.strength_of(case),
     rank: @rubric.rank_of(grade),
@@ -92,13 +94,137 @@ pub fn Casebook.bounds(self, case: Case) -> Bounds fails InvalidCase {
   }
 }
 
+// Returns the ids of the precedents that this decision would contradict, oldest first. They're the
+// ones that `decide` would have to overrule.
+pub fn Casebook.contradicted_by(self, case: Case, grade: Str) -> List<Text> fails InvalidCase {
+  claim succeeds == (@rubric.accepts(case) and @rubric.grades.has(grade))
+  claim if succeeds {
+    every id: Text { result.has(id) == @is_contradicted(id, case, grade) }
+  }
+
+  strength = @rubric.strength_of(case)
+  rank = @rubric.rank_of(grade)
+  var ids = List<Text>()
+  for id, holding in @holdings {
+    if holding.forbids(strength, rank) { ids.push(id) }
+  }
+
+  ids
+}
+
+// Makes a decision, which becomes a precedent. A grade outside the case's bounds is refused, unless
+// `overruling` names all of the precedents that it contradicts, and no others.
+pub fn Casebook.decide(edit self, id: Str, case: Case, grade: Str, overruling: [Text] = [])
+    fails InvalidCase | InvalidId | Refusal {
+  claim succeeds
+    == ((old self).can_record(id, case, grade) and every other: Text {
+      overruling.has(other) == (old self).is_contradicted(other, case, grade)
+    })
+
+  claim if succeeds { @holds(id, case, grade) } else { identical(self, old self) }
+  claim if succeeds {
+    every other: Text {
+      if overruling.has(other) {
+        @has_overruled(old self, other, id)
+      } else {
+        other == id or @has_kept(old self, other)
+      }
+    }
+  }
+
+  decision = @new_holding(id, case, grade)
+  overruled = Set.of(overruling)
+  @check_in_force(overruling)
+  check_overruling(Set.of(@contradicted_by(case, grade)), overruled)
+
+  @overrule(overruled, id)
+  @holdings[id] = decision
+}
+
+// Moves precedents to the archive.
+fn Casebook.overrule(edit self, ids: Set<Text>, overruled_by: Str) {
+  proved require every id in ids { @holdings.has(id) }
+  claim identical(@rubric, old @rubric)
+  claim every id: Text {
+    if ids.has(id) { @has_overruled(old self, id, overruled_by) } else { @has_kept(old self, id) }
+  }
+
+  for id in ids {
+    invariant every other: Text {
+      if ids.has(other) and not _rest.has(other) {
+        @has_archived(@holdings[other].precedent, overruled_by)
+      } else {
+        identical(@archive.get(other), (old @archive).get(other))
+      }
+    }
+
+    @archive[id] = Overruled { precedent: @holdings[id].precedent, overruled_by }
+  }
+
+  @holdings.retain((id, _) => not ids.has(id))
+}
+
+fn Casebook.check_in_force(self, ids: [Text]) fails InvalidId {
+  if ids.first_where(id => not @holdings.has(id)) is some(id) { fail :not_in_force(id) }
+}
+
+fn check_overruling(contradicted: Set<Text>, overruled: Set<Text>) fails Refusal {
+  claim succeeds == every id: Text { overruled.has(id) == contradicted.has(id) }
+
+  standing = contradicted.difference(overruled)
+  if not standing.is_empty() { fail :contradicts(standing.keys()) }
+
+  // Otherwise a mistyped id could quietly strike out a precedent that has nothing to do with this.
+  for id in overruled {
+    if not contradicted.has(id) { fail :needless_overruling(id) }
+  }
+}
+
+// Returns the precedents that have been overruled, in the order that they were.
+pub fn Casebook.overruled(self) -> List<Overruled> { @archive.values() }
+
 // The claims above are written in terms of these definitions.
+
+// Whether the id is free, and the case and the grade fit the rubric.
+spec fn Casebook.can_record(self, id: Str, case: Case, grade: Str) -> Bool {
+  not @holdings.has(id)
+    and not @archive.has(id)
+    and @rubric.accepts(case)
+    and @rubric.grades.has(grade)
+}
+
+// Whether giving this grade to this case would contradict the precedent with this id.
+spec fn Casebook.is_contradicted(self, id: Str, case: Case, grade: Str) -> Bool {
+  holding = @holdings.get(id) else return false
+  rank = @rubric.grades.position(grade) else return false
+  (@rubric.is_as_strong(case, holding.precedent.case) and rank < holding.rank)
+    or (@rubric.is_as_strong(holding.precedent.case, case) and holding.rank < rank)
+}
 
 // Whether this decision is in force.
 spec fn Casebook.holds(self, id: Str, case: Case, grade: Str) -> Bool {
   @holdings.get(id) is some(holding)
     and identical(holding.precedent.case, case)
     and holding.precedent.grade == grade
+}
+
+// Whether all that's known under this id is as it was in an earlier casebook.
+spec fn Casebook.has_kept(self, earlier: Casebook, id: Str) -> Bool {
+  identical(@holdings.get(id), earlier.holdings.get(id))
+    and identical(@archive.get(id), earlier.archive.get(id))
+}
+
+// Whether a precedent that was in force in an earlier casebook has moved to the archive.
+spec fn Casebook.has_overruled(self, earlier: Casebook, id: Str, overruled_by: Str) -> Bool {
+  not @holdings.has(id)
+    and earlier.holdings.get(id) is some(holding)
+    and @has_archived(holding.precedent, overruled_by)
+}
+
+spec fn Casebook.has_archived(self, precedent: Precedent, overruled_by: Str) -> Bool {
+  @archive.get(precedent.id) is some(entry)
+    and identical(entry.precedent, precedent)
+    and entry.overruled_by == overruled_by
 }
 
 // No precedent that the case is as strong as did better than the bound, and those that did just as

@@ -46,13 +46,30 @@ InvalidCase is Shown {
   }
 }
 
-// A precedent's id is already in use.
-pub type InvalidId = taken(id: Text)
+// A new case's id is already in use, or an id doesn't name a precedent that's in force.
+pub type InvalidId = taken(id: Text) | not_in_force(id: Text)
 
 InvalidId is Shown {
   fn text(self) -> Text {
     match self {
       :taken(id) => "there is already a case '{id}'"
+      :not_in_force(id) => "no precedent '{id}' is in force"
+    }
+  }
+}
+
+// Precedent doesn't allow a decision.
+pub type Refusal =
+  // It contradicts these precedents, and doesn't overrule them.
+  | contradicts(ids: List<Text>)
+  // It would overrule a precedent that it doesn't contradict.
+  | needless_overruling(id: Text)
+
+Refusal is Shown {
+  fn text(self) -> Text {
+    match self {
+      :contradicts(ids) => "the decision contradicts {quoted(ids)}, which it doesn't overrule"
+      :needless_overruling(id) => "the decision can't overrule '{id}', which it doesn't contradict"
     }
   }
 }

@@ -12,3 +12,12 @@ pub data Holding { strength: Strength, rank: Size, precedent: Precedent }
 
 // The precedents in force, by id, oldest first.
 pub type Holdings = Map<Text, Holding>
+
+// A precedent that no longer binds, and the id of the decision that overruled it.
+pub data Overruled { precedent: Precedent, overruled_by: Text }
+
+// Whether giving this rank to a case of this strength would go against the holding.
+pub fn Holding.forbids(self, strength: Strength, rank: Size) -> Bool {
+  (rank < @rank and strength.is_at_least(@strength))
+    or (rank > @rank and @strength.is_at_least(strength))
+}

@@ -1,6 +1,7 @@
 // Compares the package with the model, on generated histories that may contradict themselves.
 
-import precedent { Case, Casebook, Factor }
+import precedent { Case, Casebook, Factor, Refusal }
+import ./grants { ids_in_force }
 import ./model { Decision, Rank, Request, all_requests }
 
 const grades: List<Text> = ["deny", "loan", "half", "full"]
@@ -61,5 +62,48 @@ test "a stronger case never has a lower bound" (history: History, request: Reque
   for improved in all_requests().filter(each => model.is_as_strong(each, request)) {
     after = book.bounds(case_of(improved))
     expect after.lowest.rank >= before.lowest.rank and after.highest.rank >= before.highest.rank
+  }
+}
+
+// Which of the precedents that a decision contradicts it offers to overrule.
+type Offer = all_of_them | all_but_the_oldest | none_of_them | one_too_many
+
+test "decisions are refused, and precedents overruled, as in the model" (
+  history: History,
+  attempts: List<(Request, Rank, Offer)>,
+) {
+  var past = decisions(history), overruled = List<(Text, Text)>()
+  var book = book_of(past)
+  for at, (request, rank, offer) in attempts {
+    id = "new {at}"
+    case = case_of(request)
+    contradicted = model.contradicted(past, request, rank)
+    expect book.contradicted_by(case, grades[rank]) == contradicted
+
+    others = model.ids(past).filter(each => not contradicted.has(each))
+    named: List<Text> = match offer {
+      :all_of_them => contradicted
+      :all_but_the_oldest => contradicted.filter(each => each != contradicted[0])
+      :none_of_them => []
+      :one_too_many => contradicted + others.first_items(1)
+    }
+
+    var refusal: Refusal? = none
+    book.decide(id, case, grades[rank], named) catch Refusal(reason) { refusal = reason }
+    left = contradicted.filter(each => not named.has(each))
+    if not left.is_empty() {
+      expect refusal == :contradicts(left)
+    } else if named != contradicted {
+      expect refusal == :needless_overruling(others[0])
+    } else {
+      expect refusal is none
+      past.retain(each => not named.has(each.id))
+      past.push(Decision { id, request, rank })
+      for each in named { overruled.push((each, id)) }
+    }
+
+    expect ids_in_force(book) == model.ids(past)
+    expect book.overruled().map(each => (copy each.precedent.id, copy each.overruled_by))
+      == overruled
   }
 }

@@ -54,3 +54,7 @@ pub fn highest(past: [Decision], request: Request) -> (Int, List<Text>) {
 }
 
 pub fn ids(decisions: [Decision]) -> List<Text> { decisions.map(each => copy each.id) }
+
+pub fn contradicted(past: [Decision], request: Request, rank: Int) -> List<Text> {
+  ids(past.filter(each => is_too_harsh(request, rank, each) or is_too_kind(request, rank, each)))
+}

@@ -1,0 +1,53 @@
+import precedent { Casebook, Overruled, Precedent }
+import ./grants { grants, ids_in_force, request }
+
+// This allows request(5, 5) only "half".
+fn settled() -> Casebook {
+  grants([("weakest", 1, 9, "loan"), ("weak", 2, 8, "half"), ("strong", 9, 1, "half")])
+}
+
+test "a decision within the bounds becomes a precedent" {
+  var book = settled()
+  book.decide("new", request(5, 5), "half")
+  expect book.bounds(request(6, 5)).lowest.binding == ["weak", "new"]
+}
+
+test "a decision outside either bound is refused" {
+  var book = settled()
+  expect book.decide("new", request(5, 5), "loan") fails :contradicts(["weak"])
+  expect book.decide("new", request(5, 5), "full") fails :contradicts(["strong"])
+  expect book.precedents() == settled().precedents()
+}
+
+test "overruling only the cited precedent isn't enough, if another stands behind it" {
+  var book = settled()
+  expect book.decide("new", request(5, 5), "deny", overruling: ["weak"]) fails :contradicts([
+    "weakest",
+  ])
+  expect book.precedents() == settled().precedents() and book.overruled().is_empty()
+}
+
+test "an overruled precedent is kept, but no longer binds" {
+  var book = settled()
+  book.decide("new", request(5, 5), "full", overruling: ["strong", "strong"])
+  strong = Precedent { id: "strong", case: request(9, 1), grade: "half" }
+  expect book.overruled() == [Overruled { precedent: strong, overruled_by: "new" }]
+  expect book.bounds(request(9, 1)).allowed == ["full"]
+  expect book.decide("strong", request(9, 1), "full") fails :taken("strong")
+}
+
+test "a decision can only overrule what it contradicts" {
+  var book = settled()
+  expect book.decide("new", request(5, 5), "full", ["strong", "weak"]) fails :needless_overruling(
+    "weak"
+  )
+  expect book.decide("new", request(5, 5), "full", ["strnog"]) fails :not_in_force("strnog")
+  expect book.decide("weak", request(2, 8), "loan", ["weak"]) fails :taken("weak")
+}
+
+test "overruling a decision doesn't revive what it overruled" {
+  var book = grants([("first", 5, 5, "half")])
+  book.decide("second", request(5, 5), "full", overruling: ["first"])
+  book.decide("third", request(5, 5), "deny", overruling: ["second"])
+  expect ids_in_force(book) == ["third"]
+}
