@@ -30,3 +30,10 @@ pub proof fn bounds_allow_what_contradicts_nothing(book: Casebook, case: Case, g
   claim book.bounds(case).allowed.has(grade)
     == every id, _ in book.holdings { not book.is_contradicted(id, case, grade) }
 }
+
+// Consistent precedents never leave a reviewer with no grade to give.
+pub proof fn consistency_leaves_a_grade(book: Casebook, case: Case) {
+  require book.is_consistent(), book.rubric.accepts(case)
+
+  claim book.bounds(case).allowed.has(book.bounds(case).lowest.grade)
+}

@@ -7,6 +7,7 @@ part laws
 
 import ./src/bounds { lower_bound, upper_bound }
 import ./src/case
+import ./src/contradictions { find_contradictions, has_contradiction }
 import ./src/errors
 import ./src/factor
 import ./src/holding { Holding, Holdings }
@@ -19,6 +20,7 @@ pub type Precedent = holding.Precedent
 pub type Overruled = holding.Overruled
 pub type Bound = bounds.Bound
 pub type Bounds = bounds.Bounds
+pub type Contradiction = contradictions.Contradiction
 pub type InvalidSetup = errors.InvalidSetup
 pub type InvalidCase = errors.InvalidCase
 pub type InvalidId = errors.InvalidId
@@ -132,6 +134,13 @@ pub fn Casebook.decide(edit self, id: Str, case: Case, grade: Str, overruling: [
     }
   }
 
+  // No decision adds a contradiction.
+  claim every stronger, _ in @holdings {
+    every weaker, _ in @holdings {
+      if @fared_worse(stronger, weaker) { (old self).fared_worse(stronger, weaker) }
+    }
+  }
+
   decision = @new_holding(id, case, grade)
   overruled = Set.of(overruling)
   @check_in_force(overruling)
@@ -183,6 +192,23 @@ fn check_overruling(contradicted: Set<Text>, overruled: Set<Text>) fails Refusal
 // Returns the precedents that have been overruled, in the order that they were.
 pub fn Casebook.overruled(self) -> List<Overruled> { @archive.values() }
 
+// Returns each pair of precedents in force that contradict each other, in order of the stronger's
+// age and then the weaker's. It compares every pair.
+pub fn Casebook.contradictions(self) -> List<Contradiction> {
+  claim every pair: Contradiction { result.has(pair) == @fared_worse(pair.stronger, pair.weaker) }
+
+  find_contradictions(@holdings)
+}
+
+// Whether no two precedents in force contradict each other. It stops at the first pair that does.
+pub fn Casebook.is_consistent(self) -> Bool {
+  claim result == every id, _ in @holdings {
+    every other, _ in @holdings { not @fared_worse(id, other) }
+  }
+
+  not has_contradiction(@holdings)
+}
+
 // The claims above are written in terms of these definitions.
 
 // Whether the id is free, and the case and the grade fit the rubric.
@@ -199,6 +225,13 @@ spec fn Casebook.is_contradicted(self, id: Str, case: Case, grade: Str) -> Bool 
   rank = @rubric.grades.position(grade) else return false
   (@rubric.is_as_strong(case, holding.precedent.case) and rank < holding.rank)
     or (@rubric.is_as_strong(holding.precedent.case, case) and holding.rank < rank)
+}
+
+// Whether one precedent got a lower grade than another, though it's at least as strong.
+spec fn Casebook.fared_worse(self, id: Str, other_id: Str) -> Bool {
+  holding = @holdings.get(id) else return false
+  other = @holdings.get(other_id) else return false
+  @rubric.is_as_strong(holding.precedent.case, other.precedent.case) and holding.rank < other.rank
 }
 
 // Whether this decision is in force.

@@ -1,6 +1,6 @@
 // Compares the package with the model, on generated histories that may contradict themselves.
 
-import precedent { Case, Casebook, Factor, Refusal }
+import precedent { Case, Casebook, Contradiction, Factor, Refusal }
 import ./grants { ids_in_force }
 import ./model { Decision, Rank, Request, all_requests }
 
@@ -106,4 +106,17 @@ test "decisions are refused, and precedents overruled, as in the model" (
     expect book.overruled().map(each => (copy each.precedent.id, copy each.overruled_by))
       == overruled
   }
+}
+
+test "the contradictions are the model's, each once" (history: History) {
+  past = decisions(history)
+  var expected = List<Contradiction>()
+  for decision in past {
+    for other in past.filter(each => model.is_too_harsh(decision.request, decision.rank, each)) {
+      expected.push(Contradiction { stronger: decision.id, weaker: other.id })
+    }
+  }
+
+  expect book_of(past).contradictions() == expected
+  expect book_of(past).is_consistent() == expected.is_empty()
 }

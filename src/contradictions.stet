@@ -1,0 +1,54 @@
+// Finds precedents that can't both be right.
+
+import ./holding { Holding, Holdings }
+
+// The ids of two precedents. `stronger` is at least as strong as `weaker` on every factor, and
+// perhaps only its equal, but it got a lower grade.
+pub data Contradiction { stronger: Text, weaker: Text }
+
+Contradiction is Shown {
+  fn text(self) -> Text {
+    "{@stronger} is at least as strong as {@weaker}, but got a lower grade"
+  }
+}
+
+fn fared_unfairly(holding: Holding, other: Holding) -> Bool {
+  holding.rank < other.rank and holding.strength.is_at_least(other.strength)
+}
+
+pub fn find_contradictions(holdings: Holdings) -> List<Contradiction> {
+  claim every pair: Contradiction { result.has(pair) == is_among(pair, holdings) }
+
+  var found = List<Contradiction>()
+  for stronger, holding in holdings {
+    invariant every pair: Contradiction {
+      found.has(pair) == (is_among(pair, holdings) and not _rest.has(pair.stronger))
+    }
+
+    spec earlier = found
+    for weaker, other in holdings {
+      invariant every pair: Contradiction {
+        found.has(pair)
+          == (earlier.has(pair)
+            or (is_among(pair, holdings)
+              and pair.stronger == stronger
+              and not _rest.has(pair.weaker)))
+      }
+
+      if fared_unfairly(holding, other) { found.push(Contradiction { stronger, weaker }) }
+    }
+  }
+
+  found
+}
+
+pub fn has_contradiction(holdings: Holdings) -> Bool {
+  holdings.any((_, holding) => holdings.any((_, other) => fared_unfairly(holding, other)))
+}
+
+spec fn is_among(pair: Contradiction, holdings: Holdings) -> Bool {
+  holdings.get(pair.stronger) is some(stronger)
+    and holdings.get(pair.weaker) is some(weaker)
+    and stronger.strength.dominates(weaker.strength)
+    and stronger.rank < weaker.rank
+}
