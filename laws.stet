@@ -37,3 +37,84 @@ pub proof fn consistency_leaves_a_grade(book: Casebook, case: Case) {
 
   claim book.bounds(case).allowed.has(book.bounds(case).lowest.grade)
 }
+
+// `remove` makes this claim of itself.
+proof fn removing_redundant_keeps_bounds(
+  book: Casebook,
+  pruned: Casebook,
+  ids: [Text],
+  case: Case,
+) {
+  require pruned.is_without(book, ids), book.rubric.accepts(case)
+  require every id in ids { book.redundant().has(id) }
+
+  claim have_same_grades(pruned.bounds(case), book.bounds(case))
+
+  before = book.bounds(case)
+  after = pruned.bounds(case)
+  prove every id, _ in book.holdings { pruned.has_stand_ins(book.holdings[id]) } by {
+    stand_ins_remain(book, pruned, ids, book.redundant(), id)
+  }
+
+  prove every _, holding in pruned.holdings { book.has_stand_ins(holding) }
+  stand_ins_keep_floor(book, pruned, case, before.lowest, after.lowest)
+  stand_ins_keep_floor(pruned, book, case, after.lowest, before.lowest)
+  stand_ins_keep_ceiling(book, pruned, case, before.highest, after.highest)
+  stand_ins_keep_ceiling(pruned, book, case, after.highest, before.highest)
+}
+
+// Whether this casebook's precedents rule out all that a holding does.
+spec fn Casebook.has_stand_ins(self, holding: Holding) -> Bool {
+  opaque
+  has_floor = any _, other in @holdings {
+    other.rank >= holding.rank
+      and @rubric.is_as_strong(holding.precedent.case, other.precedent.case)
+  }
+
+  has_ceiling = any _, other in @holdings {
+    other.rank <= holding.rank
+      and @rubric.is_as_strong(other.precedent.case, holding.precedent.case)
+  }
+
+  (holding.rank == 0 or has_floor) and (holding.rank == @rubric.grades.size - 1 or has_ceiling)
+}
+
+proof fn stand_ins_remain(book: Casebook, pruned: Casebook, ids: [Text], marked: [Text], id: Text) {
+  require pruned.is_without(book, ids), book.holdings.has(id)
+  require every each in ids { marked.has(each) }
+  require not ids.has(id) or is_implied(book.holdings, id, marked, book.rubric.grades.size - 1)
+
+  claim pruned.has_stand_ins(book.holdings[id])
+}
+
+proof fn stand_ins_keep_floor(
+  book: Casebook,
+  other: Casebook,
+  case: Case,
+  bound: Bound,
+  other_bound: Bound,
+) {
+  require identical(book.rubric, other.rubric)
+  require every _, holding in book.holdings { other.has_stand_ins(holding) }
+  require book.is_lower_bound(bound, case), other.is_lower_bound(other_bound, case)
+
+  claim other_bound.rank >= bound.rank
+
+  if bound.binding.first() is some(id) { prove other.has_stand_ins(book.holdings[id]) }
+}
+
+proof fn stand_ins_keep_ceiling(
+  book: Casebook,
+  other: Casebook,
+  case: Case,
+  bound: Bound,
+  other_bound: Bound,
+) {
+  require identical(book.rubric, other.rubric)
+  require every _, holding in book.holdings { other.has_stand_ins(holding) }
+  require book.is_upper_bound(bound, case), other.is_upper_bound(other_bound, case)
+
+  claim other_bound.rank <= bound.rank
+
+  if bound.binding.first() is some(id) { prove other.has_stand_ins(book.holdings[id]) }
+}

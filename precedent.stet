@@ -11,6 +11,7 @@ import ./src/contradictions { find_contradictions, has_contradiction }
 import ./src/errors
 import ./src/factor
 import ./src/holding { Holding, Holdings }
+import ./src/redundancy { find_redundant, is_implied }
 import ./src/rubric { Rubric }
 
 pub type Factor = factor.Factor
@@ -209,6 +210,44 @@ pub fn Casebook.is_consistent(self) -> Bool {
   not has_contradiction(@holdings)
 }
 
+// Returns the ids of precedents that the others imply, oldest first. Removing any or all of them
+// changes no case's lowest or highest grade. Of precedents that are just alike, the oldest is kept.
+pub fn Casebook.redundant(self) -> List<Text> {
+  claim every id in result { @holdings.has(id) }
+  claim every id, _ in @holdings {
+    result.has(id) == is_implied(@holdings, id, result, @rubric.grades.size - 1)
+  }
+
+  find_redundant(@holdings, @rubric.best_rank())
+}
+
+// Forgets precedents that are redundant, or were recorded by mistake, and frees their ids. Unlike
+// overruling, it leaves no record.
+pub fn Casebook.remove(edit self, ids: [Text]) fails InvalidId {
+  claim succeeds == every id in ids { (old @holdings).has(id) }
+  claim if succeeds { @is_without(old self, ids) } else { identical(self, old self) }
+
+  // Removing precedents that are marked redundant changes no case's bounds.
+  claim if succeeds and every id in ids { (old self).redundant().has(id) } {
+    every case: Case {
+      if @rubric.accepts(case) { have_same_grades(@bounds(case), (old self).bounds(case)) }
+    }
+  }
+
+  @check_in_force(ids)
+  removed = Set.of(ids)
+  @holdings.retain((id, _) => not removed.has(id))
+
+  prove @is_without(old self, ids)
+  prove every case: Case {
+    if @rubric.accepts(case) and every id in ids { (old self).redundant().has(id) } {
+      have_same_grades(@bounds(case), (old self).bounds(case))
+    }
+  } by {
+    removing_redundant_keeps_bounds(old self, self, ids, case)
+  }
+}
+
 // The claims above are written in terms of these definitions.
 
 // Whether the id is free, and the case and the grade fit the rubric.
@@ -245,6 +284,17 @@ spec fn Casebook.holds(self, id: Str, case: Case, grade: Str) -> Bool {
 spec fn Casebook.has_kept(self, earlier: Casebook, id: Str) -> Bool {
   identical(@holdings.get(id), earlier.holdings.get(id))
     and identical(@archive.get(id), earlier.archive.get(id))
+}
+
+// Whether this is an earlier casebook with just these precedents taken out.
+spec fn Casebook.is_without(self, earlier: Casebook, ids: [Text]) -> Bool {
+  identical(@rubric, earlier.rubric) and identical(@archive, earlier.archive) and every id: Text {
+    if ids.has(id) { not @holdings.has(id) } else { @has_kept(earlier, id) }
+  }
+}
+
+spec fn have_same_grades(a: Bounds, b: Bounds) -> Bool {
+  a.lowest.grade == b.lowest.grade and a.highest.grade == b.highest.grade
 }
 
 // Whether a precedent that was in force in an earlier casebook has moved to the archive.

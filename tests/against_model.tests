@@ -120,3 +120,18 @@ test "the contradictions are the model's, each once" (history: History) {
   expect book_of(past).contradictions() == expected
   expect book_of(past).is_consistent() == expected.is_empty()
 }
+
+test "the redundant precedents can all go, and then every other is needed" (history: History) {
+  past = decisions(history)
+  var book = book_of(past)
+  redundant = book.redundant()
+  book.remove(redundant)
+
+  kept = past.filter(each => not redundant.has(each.id))
+  expect ids_in_force(book) == model.ids(kept)
+  expected = model.all_bounds(past)
+  expect model.all_bounds(kept) == expected
+  for needed in kept {
+    expect model.all_bounds(kept.filter(each => each != needed)) != expected
+  }
+}

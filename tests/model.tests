@@ -58,3 +58,7 @@ pub fn ids(decisions: [Decision]) -> List<Text> { decisions.map(each => copy eac
 pub fn contradicted(past: [Decision], request: Request, rank: Int) -> List<Text> {
   ids(past.filter(each => is_too_harsh(request, rank, each) or is_too_kind(request, rank, each)))
 }
+
+pub fn all_bounds(past: [Decision]) -> List<(Int, Int)> {
+  all_requests().map(request => (lowest(past, request).0, highest(past, request).0))
+}

@@ -1,0 +1,117 @@
+// Finds precedents that say nothing that the others don't.
+//
+// A precedent is a floor for the cases above it, and a ceiling for those below. It's redundant only
+// if the others do both of those jobs.
+
+import ./holding { Holding, Holdings }
+
+// Returns the ids of precedents that can all be removed together, and leave none that's redundant.
+// `best` is the rank of the best grade.
+pub fn find_redundant(holdings: Holdings, best: Size) -> List<Text> {
+  proved require every _, holding in holdings { holding.rank <= best }
+  claim every id in result { holdings.has(id) }
+  claim every id, _ in holdings { result.has(id) == is_implied(holdings, id, result, best) }
+
+  is_marked = mark_redundant(holdings, best)
+  var ids = List<Text>()
+  for at in 0..holdings.size {
+    invariant every id: Text {
+      ids.has(id) == (holdings.position(id) is some(i) and i < at and is_marked[i])
+    }
+
+    if is_marked[at] { ids.push(holdings.key_at(at)) }
+  }
+
+  ids
+}
+
+// Once a precedent is marked it can't stand in for another, or twins would both be marked. Going
+// from the newest keeps the oldest of them.
+fn mark_redundant(holdings: Holdings, best: Size) -> List<Bool> {
+  proved require every _, holding in holdings { holding.rank <= best }
+  claim result.size == holdings.size
+  claim every at in 0..holdings.size { result[at] == is_covered(holdings, at, result, best) }
+
+  var is_marked = List.filled(holdings.size, false)
+  for at in reverse 0..holdings.size {
+    invariant is_marked.size == holdings.size
+    invariant every i in 0..at { not is_marked[i] }
+    invariant every i in at..holdings.size {
+      is_marked[i] == is_covered(holdings, i, is_marked, best)
+    }
+
+    is_marked[at] = can_be_spared(holdings, at, is_marked, best)
+  }
+
+  is_marked
+}
+
+fn can_be_spared(holdings: Holdings, at: Size, is_marked: [Bool], best: Size) -> Bool {
+  require at < holdings.size, is_marked.size == holdings.size
+  claim result == is_covered(holdings, at, is_marked, best)
+
+  holding = holdings.value_at(at)
+
+  // The worst grade is no use as a floor, nor the best as a ceiling.
+  var has_floor = holding.rank == 0, has_ceiling = holding.rank == best
+  for i in 0..holdings.size {
+    invariant has_floor
+      == (holding.rank == 0 or any j in 0..i {
+        j != at and not is_marked[j] and is_floor(holdings.value_at(j), holding)
+      })
+
+    invariant has_ceiling
+      == (holding.rank == best or any j in 0..i {
+        j != at and not is_marked[j] and is_floor(holding, holdings.value_at(j))
+      })
+
+    if has_floor and has_ceiling { break }
+    if i == at or is_marked[i] { continue }
+    other = holdings.value_at(i)
+    has_floor = has_floor or did_as_well_with_no_more(other, holding)
+    has_ceiling = has_ceiling or did_as_well_with_no_more(holding, other)
+  }
+
+  has_floor and has_ceiling
+}
+
+// Whether `weaker` did at least as well with no more strength. Then its floor makes the other's
+// needless, and the other's ceiling makes its own needless.
+fn did_as_well_with_no_more(weaker: Holding, stronger: Holding) -> Bool {
+  claim result == is_floor(weaker, stronger)
+
+  weaker.rank >= stronger.rank and stronger.strength.is_at_least(weaker.strength)
+}
+
+pub spec fn is_floor(weaker: Holding, stronger: Holding) -> Bool {
+  stronger.strength.dominates(weaker.strength) and weaker.rank >= stronger.rank
+}
+
+// Whether other precedents, that aren't among `removed`, do both of this one's jobs.
+pub spec fn is_implied(holdings: Holdings, id: Str, removed: [Text], best: Int) -> Bool {
+  holding = holdings.get(id) else return false
+  has_floor = any other_id, other in holdings {
+    other_id != id and not removed.has(other_id) and is_floor(other, holding)
+  }
+
+  has_ceiling = any other_id, other in holdings {
+    other_id != id and not removed.has(other_id) and is_floor(holding, other)
+  }
+
+  (holding.rank == 0 or has_floor) and (holding.rank == best or has_ceiling)
+}
+
+// The same, by positions.
+spec fn is_covered(holdings: Holdings, at: Int, is_marked: [Bool], best: Int) -> Bool {
+  if not (0 <= at < holdings.size and is_marked.size == holdings.size) { return false }
+  holding = holdings.value_at(at)
+  has_floor = any i in 0..holdings.size {
+    i != at and not is_marked[i] and is_floor(holdings.value_at(i), holding)
+  }
+
+  has_ceiling = any i in 0..holdings.size {
+    i != at and not is_marked[i] and is_floor(holding, holdings.value_at(i))
+  }
+
+  (holding.rank == 0 or has_floor) and (holding.rank == best or has_ceiling)
+}
