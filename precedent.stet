@@ -7,6 +7,7 @@ part laws
 
 import ./src/bounds { lower_bound, upper_bound }
 import ./src/case
+import ./src/comparison { compare_with, describes }
 import ./src/contradictions { find_contradictions, has_contradiction }
 import ./src/errors
 import ./src/factor
@@ -21,6 +22,9 @@ pub type Precedent = holding.Precedent
 pub type Overruled = holding.Overruled
 pub type Bound = bounds.Bound
 pub type Bounds = bounds.Bounds
+pub type Standing = comparison.Standing
+pub type Difference = comparison.Difference
+pub type Comparison = comparison.Comparison
 pub type Contradiction = contradictions.Contradiction
 pub type InvalidSetup = errors.InvalidSetup
 pub type InvalidCase = errors.InvalidCase
@@ -95,6 +99,31 @@ pub fn Casebook.bounds(self, case: Case) -> Bounds fails InvalidCase {
     highest: Bound { grade: grades[high], rank: high, binding: above },
     allowed: if low <= high { copy grades[low..=high] } else { [] },
   }
+}
+
+// Says how a case differs from one precedent.
+pub fn Casebook.compare(self, case: Case, id: Str) -> Comparison fails InvalidCase | InvalidId {
+  claim succeeds == (@rubric.accepts(case) and @holdings.has(id))
+  claim if succeeds { describes(result, @rubric, case, @holdings[id]) }
+
+  holding = @holdings.get(id) else fail InvalidId.not_in_force(id)
+  compare_with(@rubric, case, @rubric.strength_of(case), holding)
+}
+
+// Says how a case differs from each precedent in force. Those that differ on the fewest factors
+// come first, and among those the oldest.
+pub fn Casebook.explain(self, case: Case) -> List<Comparison> fails InvalidCase {
+  claim succeeds == @rubric.accepts(case)
+  claim if succeeds {
+    every each in result {
+      @holdings.get(each.id) is some(holding) and describes(each, @rubric, case, holding)
+    }
+  }
+
+  strength = @rubric.strength_of(case)
+  var comparisons = @holdings.map((_, holding) => compare_with(@rubric, case, strength, holding))
+  comparisons.sort_by_int(each => each.differences.size)
+  comparisons
 }
 
 // Returns the ids of the precedents that this decision would contradict, oldest first. They're the

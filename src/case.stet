@@ -3,6 +3,17 @@
 // A case's value on one factor.
 pub type Value = number(Int) | flag(Bool) | level(Text) | tags(List<Text>)
 
+Value is Shown {
+  fn text(self) -> Text {
+    match self {
+      :number(number) => "{number}"
+      :flag(flag) => if flag { "yes" } else { "no" }
+      :level(level) => level
+      :tags(tags) => "[{tags.join(", ")}]"
+    }
+  }
+}
+
 // A value for each factor, by the factor's name. Build one as in
 // `Case.new().number("income", 900).flag("insured", false)`. Each of those calls replaces any value
 // that the factor had, so they also make a variation on an existing case.

@@ -1,6 +1,6 @@
 // Compares the package with the model, on generated histories that may contradict themselves.
 
-import precedent { Case, Casebook, Contradiction, Factor, Refusal }
+import precedent { Case, Casebook, Contradiction, Factor, Refusal, Standing }
 import ./grants { ids_in_force }
 import ./model { Decision, Rank, Request, all_requests }
 
@@ -133,5 +133,30 @@ test "the redundant precedents can all go, and then every other is needed" (hist
   expect model.all_bounds(kept) == expected
   for needed in kept {
     expect model.all_bounds(kept.filter(each => each != needed)) != expected
+  }
+}
+
+fn standing(request: Request, other: Request) -> Standing {
+  if request == other { return :equal }
+  if model.is_as_strong(request, other) { return :stronger }
+  if model.is_as_strong(other, request) { :weaker } else { :incomparable }
+}
+
+test "every pair of cases differs on just the factors that the model says" {
+  for past in all_requests() {
+    book = book_of([Decision { id: "past", request: past, rank: 1 }])
+    for request in all_requests() {
+      faults_only = Request { ..past, is_late: request.is_late, is_unsigned: request.is_unsigned }
+      by_factor: List<(Text, Standing)> = [
+        ("cost", standing(Request { ..past, cost: request.cost }, past)),
+        ("evidence", standing(Request { ..past, evidence: request.evidence }, past)),
+        ("faults", standing(faults_only, past)),
+      ]
+
+      comparison = book.compare(case_of(request), "past")
+      expect comparison.standing == standing(request, past)
+      expect comparison.differences.map(each => (copy each.factor, each.standing))
+        == by_factor.filter(each => each.1 != :equal)
+    }
   }
 }
