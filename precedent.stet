@@ -3,7 +3,7 @@
 
 pub module
 
-part laws
+part definitions, laws
 
 import ./src/bounds { lower_bound, upper_bound }
 import ./src/case
@@ -275,99 +275,4 @@ pub fn Casebook.remove(edit self, ids: [Text]) fails InvalidId {
   } by {
     removing_redundant_keeps_bounds(old self, self, ids, case)
   }
-}
-
-// The claims above are written in terms of these definitions.
-
-// Whether the id is free, and the case and the grade fit the rubric.
-spec fn Casebook.can_record(self, id: Str, case: Case, grade: Str) -> Bool {
-  not @holdings.has(id)
-    and not @archive.has(id)
-    and @rubric.accepts(case)
-    and @rubric.grades.has(grade)
-}
-
-// Whether giving this grade to this case would contradict the precedent with this id.
-spec fn Casebook.is_contradicted(self, id: Str, case: Case, grade: Str) -> Bool {
-  holding = @holdings.get(id) else return false
-  rank = @rubric.grades.position(grade) else return false
-  (@rubric.is_as_strong(case, holding.precedent.case) and rank < holding.rank)
-    or (@rubric.is_as_strong(holding.precedent.case, case) and holding.rank < rank)
-}
-
-// Whether one precedent got a lower grade than another, though it's at least as strong.
-spec fn Casebook.fared_worse(self, id: Str, other_id: Str) -> Bool {
-  holding = @holdings.get(id) else return false
-  other = @holdings.get(other_id) else return false
-  @rubric.is_as_strong(holding.precedent.case, other.precedent.case) and holding.rank < other.rank
-}
-
-// Whether this decision is in force.
-spec fn Casebook.holds(self, id: Str, case: Case, grade: Str) -> Bool {
-  @holdings.get(id) is some(holding)
-    and identical(holding.precedent.case, case)
-    and holding.precedent.grade == grade
-}
-
-// Whether all that's known under this id is as it was in an earlier casebook.
-spec fn Casebook.has_kept(self, earlier: Casebook, id: Str) -> Bool {
-  identical(@holdings.get(id), earlier.holdings.get(id))
-    and identical(@archive.get(id), earlier.archive.get(id))
-}
-
-// Whether this is an earlier casebook with just these precedents taken out.
-spec fn Casebook.is_without(self, earlier: Casebook, ids: [Text]) -> Bool {
-  identical(@rubric, earlier.rubric) and identical(@archive, earlier.archive) and every id: Text {
-    if ids.has(id) { not @holdings.has(id) } else { @has_kept(earlier, id) }
-  }
-}
-
-spec fn have_same_grades(a: Bounds, b: Bounds) -> Bool {
-  a.lowest.grade == b.lowest.grade and a.highest.grade == b.highest.grade
-}
-
-// Whether a precedent that was in force in an earlier casebook has moved to the archive.
-spec fn Casebook.has_overruled(self, earlier: Casebook, id: Str, overruled_by: Str) -> Bool {
-  not @holdings.has(id)
-    and earlier.holdings.get(id) is some(holding)
-    and @has_archived(holding.precedent, overruled_by)
-}
-
-spec fn Casebook.has_archived(self, precedent: Precedent, overruled_by: Str) -> Bool {
-  @archive.get(precedent.id) is some(entry)
-    and identical(entry.precedent, precedent)
-    and entry.overruled_by == overruled_by
-}
-
-// No precedent that the case is as strong as did better than the bound, and those that did just as
-// well are cited. Only the worst grade goes without a citation.
-spec fn Casebook.is_lower_bound(self, bound: Bound, case: Case) -> Bool {
-  @rubric.grades.position(bound.grade) == bound.rank
-    and bound.binding.is_empty() == (bound.rank == 0)
-    and (every id in bound.binding { @holdings.has(id) })
-    and every id, holding in @holdings {
-      if @rubric.is_as_strong(case, holding.precedent.case) {
-        holding.rank <= bound.rank
-          and bound.binding.has(id) == (holding.rank == bound.rank and bound.rank > 0)
-      } else {
-        not bound.binding.has(id)
-      }
-    }
-}
-
-// No precedent that's as strong as the case did worse than the bound, and those that did just as
-// well are cited. Only the best grade goes without a citation.
-spec fn Casebook.is_upper_bound(self, bound: Bound, case: Case) -> Bool {
-  best = @rubric.grades.size - 1
-  @rubric.grades.position(bound.grade) == bound.rank
-    and bound.binding.is_empty() == (bound.rank == best)
-    and (every id in bound.binding { @holdings.has(id) })
-    and every id, holding in @holdings {
-      if @rubric.is_as_strong(holding.precedent.case, case) {
-        holding.rank >= bound.rank
-          and bound.binding.has(id) == (holding.rank == bound.rank and bound.rank < best)
-      } else {
-        not bound.binding.has(id)
-      }
-    }
 }
