@@ -39,11 +39,12 @@ pub type Casebook { rubric: Rubric, holdings: Holdings, archive: Map<Text, Overr
       and @rubric.has_strength(holding.precedent.case, holding.strength)
       and @rubric.grades.position(holding.precedent.grade) == holding.rank
   }
+  claim every method { identical(@rubric, old @rubric) }
 
 // Returns a casebook with no precedents. List the grades from worst to best.
 pub fn Casebook.new(factors: [Factor], grades: [Text]) -> Casebook fails InvalidSetup {
   claim if succeeds {
-    result.holdings.is_empty() and result.rubric.grades.keys() == grades
+    result.holdings.is_empty() and result.rubric.is_made_of(factors, grades)
   }
 
   Casebook { rubric: Rubric.new(factors, grades), holdings: Map(), archive: Map() }

@@ -20,19 +20,49 @@ type Scale =
   | tags(favors: Direction, known: Set<Text>)
 
 // A number of which more is favorable. Count fractions in a small unit, such as cents.
-pub fn Factor.higher_is_better(name: Str) -> Factor { Factor { name, scale: :number(:more) } }
+pub fn Factor.higher_is_better(name: Str) -> Factor {
+  claim every a: Int {
+    every b: Int { result.is_no_worse(:number(a), :number(b)) == (a >= b) }
+  }
+
+  Factor { name, scale: :number(:more) }
+}
 
 // A number of which less is favorable.
-pub fn Factor.lower_is_better(name: Str) -> Factor { Factor { name, scale: :number(:less) } }
+pub fn Factor.lower_is_better(name: Str) -> Factor {
+  claim every a: Int {
+    every b: Int { result.is_no_worse(:number(a), :number(b)) == (a <= b) }
+  }
+
+  Factor { name, scale: :number(:less) }
+}
 
 // A flag that counts in a case's favor.
-pub fn Factor.yes_is_better(name: Str) -> Factor { Factor { name, scale: :flag(true) } }
+pub fn Factor.yes_is_better(name: Str) -> Factor {
+  claim every a: Bool {
+    every b: Bool { result.is_no_worse(:flag(a), :flag(b)) == (a or not b) }
+  }
+
+  Factor { name, scale: :flag(true) }
+}
 
 // A flag that counts against a case.
-pub fn Factor.no_is_better(name: Str) -> Factor { Factor { name, scale: :flag(false) } }
+pub fn Factor.no_is_better(name: Str) -> Factor {
+  claim every a: Bool {
+    every b: Bool { result.is_no_worse(:flag(a), :flag(b)) == (b or not a) }
+  }
+
+  Factor { name, scale: :flag(false) }
+}
 
 // Named levels, each more favorable than those before it.
 pub fn Factor.ranked(name: Str, worst_to_best: [Text]) -> Factor fails InvalidSetup {
+  claim if succeeds {
+    every i, a in worst_to_best {
+      every j, b in worst_to_best { result.is_no_worse(:level(a), :level(b)) == (i >= j) }
+    }
+  }
+
   if worst_to_best.is_empty() { fail :no_levels(name) }
   var levels = Set<Text>()
   for level in worst_to_best {
@@ -69,12 +99,24 @@ pub fn Factor.partly_ranked(name: Str, chains: [List<Text>]) -> Factor fails Inv
 // A case has any number of these tags, and each counts in its favor. It's at least as strong as
 // another only if it has all of the other's tags.
 pub fn Factor.more_tags_are_better(name: Str, tags: [Text]) -> Factor {
+  claim every a: List<Text> {
+    every b: List<Text> {
+      result.is_no_worse(:tags(a), :tags(b)) == b.all(tag => a.has(tag))
+    }
+  }
+
   Factor { name, scale: :tags(:more, Set.of(tags)) }
 }
 
 // A case has any number of these tags, and each counts against it. It's at least as strong as
 // another only if the other has all of its tags.
 pub fn Factor.fewer_tags_are_better(name: Str, tags: [Text]) -> Factor {
+  claim every a: List<Text> {
+    every b: List<Text> {
+      result.is_no_worse(:tags(a), :tags(b)) == a.all(tag => b.has(tag))
+    }
+  }
+
   Factor { name, scale: :tags(:less, Set.of(tags)) }
 }
 

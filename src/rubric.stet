@@ -11,7 +11,7 @@ pub type Rubric { pub readonly factors: Map<Text, Factor>, pub readonly grades: 
   where grades.size > 0
 
 pub fn Rubric.new(factors: [Factor], grades: [Text]) -> Rubric fails InvalidSetup {
-  claim if succeeds { result.grades.keys() == grades }
+  claim if succeeds { result.is_made_of(factors, grades) }
 
   var by_name = Map<Text, Factor>(), worst_to_best = Set<Text>()
   for factor in factors {
@@ -49,6 +49,13 @@ pub fn Rubric.strength_of(self, case: Case) -> Strength fails InvalidCase {
   }
 
   Strength { merits }
+}
+
+// Whether the rubric has just these factors, each under its own name, and just these grades.
+pub spec fn Rubric.is_made_of(self, factors: [Factor], grades: [Text]) -> Bool {
+  @grades.keys() == grades and @factors.size == factors.size and every at, factor in factors {
+    @factors.key_at(at) == factor.name and identical(@factors.value_at(at), factor)
+  }
 }
 
 // Whether a case has a fitting value for every factor, and no other values.
