@@ -1,0 +1,90 @@
+// Runs every call on a large casebook, checks the answers against each other, and prints the times.
+// An argument sets the number of precedents.
+
+import precedent { Case, Casebook, Factor }
+import random { Rng }
+
+const grades: List<Text> = ["E", "D", "C", "B", "A"]
+const tags: List<Text> = ["red", "green", "blue"]
+
+// The partly ranked factor's levels are the cells of a square grid.
+const side = 32
+
+fn factors() -> List<Factor> {
+  rows = List.filled_by(side, y => List.filled_by(side, x => "{x},{y}"))
+  columns = List.filled_by(side, x => List.filled_by(side, y => "{x},{y}"))
+  [
+    Factor.higher_is_better("need"),
+    Factor.lower_is_better("cost"),
+    Factor.yes_is_better("urgent"),
+    Factor.partly_ranked("cell", rows + columns),
+    Factor.more_tags_are_better("colors", tags),
+  ]
+}
+
+// Returns a case, and its grade by a formula that respects each factor's direction.
+fn graded_case(edit rng: Rng) -> (Case, Text) {
+  (need, cost, is_urgent) = (rng.below(100), rng.below(100), rng.below(2) == 0)
+  (x, y) = (rng.below(side), rng.below(side))
+  colors = tags.filter(_ => rng.below(2) == 0)
+  case = Case.new()
+    .number("need", need)
+    .number("cost", cost)
+    .flag("urgent", is_urgent)
+    .level("cell", "{x},{y}")
+    .tags("colors", colors)
+  points = need + (99 - cost) + x + y + 10 * colors.size + if is_urgent { 9 } else { 0 }
+  (case, grades[points / 60])
+}
+
+fn timed<E>(job: Str, is_right: fn() -> Bool fails E) fails E {
+  start = Clock.monotonic()
+  if not is_right() { panic("{job} gave a wrong answer") }
+  Console.print("{job}: {(Clock.monotonic() - start).ms()} ms")
+}
+
+fn main() {
+  size = if Env.args() is [arg] { arg.to_int() else panic("the size isn't a number") } else { 5000 }
+  var rng = random.new(1)
+  var book = Casebook.new(factors(), grades)
+  fresh = List.filled_by(100, _ => graded_case(edit rng))
+
+  timed("record_past, {size} times", () => {
+    for at in 0..size {
+      (case, grade) = graded_case(edit rng)
+      book.record_past("past {at}", case, grade)
+    }
+
+    book.precedents().size == size
+  })
+
+  timed(
+    "bounds, 100 times",
+    () => fresh.all(((case, grade)) => book.bounds(case).allowed.has(grade)),
+  )
+  timed("explain", () => book.explain(fresh[0].0).size == size)
+  timed("decide, 100 times", () => {
+    for at, (case, grade) in fresh { book.decide("new {at}", case, grade) }
+    book.overruled().is_empty()
+  })
+
+  timed("contradictions", () => book.contradictions().is_empty())
+
+  probes = List.filled_by(100, _ => graded_case(edit rng).0)
+  allowed = probes.map(case => book.bounds(case).allowed)
+  timed("redundant and remove", () => {
+    book.remove(book.redundant())
+    probes.map(case => book.bounds(case).allowed) == allowed
+  })
+
+  timed("a sweeping overruling", () => {
+    weakest = Case.new()
+      .number("need", 0)
+      .number("cost", 99)
+      .flag("urgent", false)
+      .level("cell", "0,0")
+      .tags("colors", [])
+    book.decide("landmark", weakest, "A", overruling: book.contradicted_by(weakest, "A"))
+    book.precedents().all(each => each.grade == "A")
+  })
+}
