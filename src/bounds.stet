@@ -1,10 +1,11 @@
 // The lowest and highest grades that precedent allows a case.
 
+import json { Json }
 import ./holding { Holdings }
 import ./strength { Strength }
 
 // One end of the grades that are allowed.
-pub data Bound {
+pub data Bound is Json {
   grade: Text,
   // The grade's position, where 0 is the worst. Compare bounds by this, and not by their names.
   rank: Size,
@@ -15,7 +16,7 @@ pub data Bound {
 
 // If a case lies between precedents that contradict each other, `lowest` is above `highest`, and no
 // grade is allowed.
-pub data Bounds {
+pub data Bounds is Json {
   lowest: Bound,
   highest: Bound,
   // The grades from `lowest` up to `highest`.

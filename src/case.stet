@@ -3,14 +3,14 @@
 // A case's value on one factor.
 pub type Value = number(Int) | flag(Bool) | level(Text) | tags(List<Text>)
 
-Value is Shown {
-  fn text(self) -> Text {
-    match self {
-      :number(number) => "{number}"
-      :flag(flag) => if flag { "yes" } else { "no" }
-      :level(level) => level
-      :tags(tags) => "[{tags.join(", ")}]"
-    }
+// Returns the value as an explanation shows it. If Value were `Shown`, it would need a line for
+// each format that a caller might store a case in.
+pub fn Value.describe(self) -> Text {
+  match self {
+    :number(number) => "{number}"
+    :flag(flag) => if flag { "yes" } else { "no" }
+    :level(level) => level
+    :tags(tags) => "[{tags.join(", ")}]"
   }
 }
 

@@ -1,5 +1,6 @@
 // Explains how a case differs from a precedent, and so whether it's bound by it.
 
+import json { Json }
 import ./case { Case, Value }
 import ./holding { Holding }
 import ./rubric { Rubric }
@@ -10,10 +11,15 @@ import ./strength { Strength }
 pub type Standing = equal | stronger | weaker | incomparable
 
 // A factor on which a case isn't equal to a precedent.
-pub data Difference { factor: Text, standing: Standing, value: Value, precedent_value: Value }
+pub data Difference is Json {
+  factor: Text,
+  standing: Standing,
+  value: Value,
+  precedent_value: Value,
+}
 
 // How a case compares with the precedent that has this id and grade.
-pub data Comparison {
+pub data Comparison is Json {
   id: Text,
   grade: Text,
   standing: Standing,
@@ -23,7 +29,7 @@ pub data Comparison {
 
 Difference is Shown {
   fn text(self) -> Text {
-    "{@standing.name} on {@factor} ({@value} vs {@precedent_value})"
+    "{@standing.name} on {@factor} ({@value.describe()} vs {@precedent_value.describe()})"
   }
 }
 

@@ -1,10 +1,11 @@
 // Finds precedents that can't both be right.
 
+import json { Json }
 import ./holding { Holding, Holdings }
 
 // The ids of two precedents. `stronger` is at least as strong as `weaker` on every factor, and
 // perhaps only its equal, but it got a lower grade.
-pub data Contradiction { stronger: Text, weaker: Text }
+pub data Contradiction is Json { stronger: Text, weaker: Text }
 
 Contradiction is Shown {
   fn text(self) -> Text {
