@@ -19,3 +19,14 @@
 5. A refusal changes nothing, and a precedent is only overruled by a decision that names it.
 6. Every contradiction between precedents is found, and nothing else is called one.
 7. Removing the precedents marked redundant, all together, changes no case's bounds.
+
+## Other rules
+- A case that lies between contradictory precedents has its lowest bound above its highest. No grade
+  is allowed, and deciding it means overruling one side or both.
+- A bound that rules out no grade cites nothing, even if a comparable precedent got that grade.
+- Overruling or removing a decision doesn't revive the precedents that it overruled.
+- An overruled precedent's id stays taken, and a removed precedent's id is free again.
+- Of precedents with equal facts and the same grade, the later ones are marked redundant.
+- Ids, factors, levels, tags and grades are compared exactly as they're spelled. A factor, level, tag
+  or grade that wasn't declared is refused, and so is a ranking that goes in a circle.
+- Precedents are listed oldest first, but `explain` puts first those that differ on fewest factors.
