@@ -99,8 +99,6 @@ proof fn stand_ins_keep_floor(
   require book.is_lower_bound(bound, case), other.is_lower_bound(other_bound, case)
 
   claim other_bound.rank >= bound.rank
-
-  if bound.binding.first() is some(id) { prove other.has_stand_ins(book.holdings[id]) }
 }
 
 proof fn stand_ins_keep_ceiling(
@@ -115,6 +113,4 @@ proof fn stand_ins_keep_ceiling(
   require book.is_upper_bound(bound, case), other.is_upper_bound(other_bound, case)
 
   claim other_bound.rank <= bound.rank
-
-  if bound.binding.first() is some(id) { prove other.has_stand_ins(book.holdings[id]) }
 }

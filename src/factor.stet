@@ -157,9 +157,7 @@ fn tag_positions(factor: Str, known: Set<Text>, tags: [Text]) -> BitSet fails In
   claim if succeeds { marks_tags(result, known, tags, true) }
 
   var positions = BitSet.new()
-  for at, tag in tags {
-    invariant marks_tags(positions, known, tags[..at], true)
-
+  for tag in tags {
     positions.add(known.position(tag) else fail :unknown_tag(factor, tag))
   }
 

@@ -34,8 +34,9 @@ fn mark_redundant(holdings: Holdings, best: Size) -> List<Bool> {
 
   var is_marked = List.filled(holdings.size, false)
   for at in reverse 0..holdings.size {
-    invariant is_marked.size == holdings.size
     invariant every i in 0..at { not is_marked[i] }
+
+    // If a stand-in is marked later, its own stand-ins take over its job.
     invariant every i in at..holdings.size {
       is_marked[i] == is_covered(holdings, i, is_marked, best)
     }
