@@ -95,6 +95,7 @@ For any factors, grades and precedents, even contradictory ones:
   The citations may change.
 - An explanation's verdict (stronger, weaker, equal or incomparable) is right.
 - In all of these, numbers, flags, ranked levels and tags are compared as the table above says.
+- No index or sum in the package can go out of range.
 
 ## What's only tested
 - That a `partly_ranked` factor's order is the one that its chains describe. It's tried on every way

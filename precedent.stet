@@ -5,6 +5,9 @@ pub module
 
 part definitions, laws
 
+// The claims only cover calls that return, so no index or sum may be left to fail at run time.
+must only panic explicitly
+
 import ./src/bounds { lower_bound, upper_bound }
 import ./src/case
 import ./src/comparison { compare_with, describes }

@@ -83,13 +83,15 @@ pub fn Factor.partly_ranked(name: Str, chains: [List<Text>]) -> Factor fails Inv
   }
 
   if just_below.is_empty() { fail :no_levels(name) }
+  levels = just_below.keys()
   steps_down = Graph.of_lists(just_below.values())
   _ = steps_down.reverse_toposort() catch cycle {
-    fail :circular_ranking(name, cycle.nodes.map(node => copy just_below.key_at(node)))
+    circle = cycle.nodes.map(node => copy (levels.get(node) else panic("each node is a level")))
+    fail :circular_ranking(name, circle)
   }
 
   var at_or_below = Map<Text, BitSet>()
-  for at, level in just_below.keys() {
+  for at, level in levels {
     at_or_below[level] = BitSet.of(steps_down.reachable([at]).map(node => Size(node)))
   }
 
