@@ -16,7 +16,7 @@ import ./src/errors
 import ./src/factor
 import ./src/holding { Holding, Holdings }
 import ./src/redundancy { find_redundant, is_implied }
-import ./src/rubric { Rubric }
+import ./src/rubric { Rubric, is_valid_setup }
 
 pub type Factor = factor.Factor
 pub type Value = case.Value
@@ -46,8 +46,11 @@ pub type Casebook { rubric: Rubric, holdings: Holdings, archive: Map<Text, Overr
 
 // Returns a casebook with no precedents. List the grades from worst to best.
 pub fn Casebook.new(factors: [Factor], grades: [Text]) -> Casebook fails InvalidSetup {
+  claim succeeds == is_valid_setup(factors, grades)
   claim if succeeds {
-    result.holdings.is_empty() and result.rubric.is_made_of(factors, grades)
+    result.holdings.is_empty()
+      and result.archive.is_empty()
+      and result.rubric.is_made_of(factors, grades)
   }
 
   Casebook { rubric: Rubric.new(factors, grades), holdings: Map(), archive: Map() }

@@ -21,6 +21,8 @@ type Scale =
 
 // A number of which more is favorable. Count fractions in a small unit, such as cents.
 pub fn Factor.higher_is_better(name: Str) -> Factor {
+  claim result.name == name
+  claim every value: Value { result.accepts(value) == (value is :number(_)) }
   claim every a: Int {
     every b: Int { result.is_no_worse(:number(a), :number(b)) == (a >= b) }
   }
@@ -30,6 +32,8 @@ pub fn Factor.higher_is_better(name: Str) -> Factor {
 
 // A number of which less is favorable.
 pub fn Factor.lower_is_better(name: Str) -> Factor {
+  claim result.name == name
+  claim every value: Value { result.accepts(value) == (value is :number(_)) }
   claim every a: Int {
     every b: Int { result.is_no_worse(:number(a), :number(b)) == (a <= b) }
   }
@@ -39,6 +43,8 @@ pub fn Factor.lower_is_better(name: Str) -> Factor {
 
 // A flag that counts in a case's favor.
 pub fn Factor.yes_is_better(name: Str) -> Factor {
+  claim result.name == name
+  claim every value: Value { result.accepts(value) == (value is :flag(_)) }
   claim every a: Bool {
     every b: Bool { result.is_no_worse(:flag(a), :flag(b)) == (a or not b) }
   }
@@ -48,6 +54,8 @@ pub fn Factor.yes_is_better(name: Str) -> Factor {
 
 // A flag that counts against a case.
 pub fn Factor.no_is_better(name: Str) -> Factor {
+  claim result.name == name
+  claim every value: Value { result.accepts(value) == (value is :flag(_)) }
   claim every a: Bool {
     every b: Bool { result.is_no_worse(:flag(a), :flag(b)) == (b or not a) }
   }
@@ -57,6 +65,13 @@ pub fn Factor.no_is_better(name: Str) -> Factor {
 
 // Named levels, each more favorable than those before it.
 pub fn Factor.ranked(name: Str, worst_to_best: [Text]) -> Factor fails InvalidSetup {
+  claim succeeds == (not worst_to_best.is_empty() and has_no_repeats(worst_to_best))
+  claim if succeeds {
+    result.name == name and every value: Value {
+      result.accepts(value) == (value is :level(level) and worst_to_best.has(level))
+    }
+  }
+
   claim if succeeds {
     every i, a in worst_to_best {
       every j, b in worst_to_best { result.is_no_worse(:level(a), :level(b)) == (i >= j) }
@@ -101,6 +116,11 @@ pub fn Factor.partly_ranked(name: Str, chains: [List<Text>]) -> Factor fails Inv
 // A case has any number of these tags, and each counts in its favor. It's at least as strong as
 // another only if it has all of the other's tags.
 pub fn Factor.more_tags_are_better(name: Str, tags: [Text]) -> Factor {
+  claim result.name == name
+  claim every value: Value {
+    result.accepts(value) == (value is :tags(given) and every tag in given { tags.has(tag) })
+  }
+
   claim every a: List<Text> {
     every b: List<Text> {
       result.is_no_worse(:tags(a), :tags(b)) == b.all(tag => a.has(tag))
@@ -113,6 +133,11 @@ pub fn Factor.more_tags_are_better(name: Str, tags: [Text]) -> Factor {
 // A case has any number of these tags, and each counts against it. It's at least as strong as
 // another only if the other has all of its tags.
 pub fn Factor.fewer_tags_are_better(name: Str, tags: [Text]) -> Factor {
+  claim result.name == name
+  claim every value: Value {
+    result.accepts(value) == (value is :tags(given) and every tag in given { tags.has(tag) })
+  }
+
   claim every a: List<Text> {
     every b: List<Text> {
       result.is_no_worse(:tags(a), :tags(b)) == a.all(tag => b.has(tag))
@@ -164,6 +189,12 @@ fn tag_positions(factor: Str, known: Set<Text>, tags: [Text]) -> BitSet fails In
   }
 
   positions
+}
+
+pub spec fn has_no_repeats(names: [Text]) -> Bool {
+  every later in 0..names.size {
+    every earlier in 0..later { names[earlier] != names[later] }
+  }
 }
 
 // Whether a case may have this value.

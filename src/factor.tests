@@ -124,3 +124,16 @@ test "the order and repeats of tags don't matter, but their spelling does" {
   expect skills.merit_of(:tags(["law", "arts"])) fails :unknown_tag("skills", "arts")
   expect skills.merit_of(:level("law")) fails :wrong_kind("skills", "tags")
 }
+
+// There are enough of these to fill more than two words of a BitSet.
+fn many_names() -> List<Text> { List.filled_by(130, at => "name {at}") }
+
+test "each of many tags is accepted, and counts" {
+  tags = many_names()
+  skills = Factor.more_tags_are_better("skills", tags)
+  faults = Factor.fewer_tags_are_better("faults", tags)
+  for tag in tags {
+    expect skills.prefers(:tags([tag]), :tags([]))
+    expect faults.prefers(:tags([]), :tags([tag]))
+  }
+}

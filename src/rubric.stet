@@ -3,7 +3,7 @@
 
 import ./case { Case }
 import ./errors { InvalidCase, InvalidSetup }
-import ./factor { Factor, merits_keep_order }
+import ./factor { Factor, has_no_repeats, merits_keep_order }
 import ./strength { Merit, Strength }
 
 // The grades go from worst to best. A grade's position among them is called its rank.
@@ -11,6 +11,7 @@ pub type Rubric { pub readonly factors: Map<Text, Factor>, pub readonly grades: 
   where grades.size > 0
 
 pub fn Rubric.new(factors: [Factor], grades: [Text]) -> Rubric fails InvalidSetup {
+  claim succeeds == is_valid_setup(factors, grades)
   claim if succeeds { result.is_made_of(factors, grades) }
 
   var by_name = Map<Text, Factor>(), worst_to_best = Set<Text>()
@@ -49,6 +50,13 @@ pub fn Rubric.strength_of(self, case: Case) -> Strength fails InvalidCase {
   }
 
   Strength { merits }
+}
+
+// Whether there's a grade, and no grade or factor's name is repeated.
+pub spec fn is_valid_setup(factors: [Factor], grades: [Text]) -> Bool {
+  not grades.is_empty()
+    and has_no_repeats(grades)
+    and has_no_repeats(factors.map(factor => factor.name))
 }
 
 // Whether the rubric has just these factors, each under its own name, and just these grades.
