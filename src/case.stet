@@ -20,24 +20,51 @@ pub fn Value.describe(self) -> Text {
 pub data Case { values: Map<Text, Value> }
 
 // Returns a case that has no values yet.
-pub fn Case.new() -> Case { Case { values: Map() } }
+pub fn Case.new() -> Case {
+  claim result.values.is_empty()
+
+  Case { values: Map() }
+}
 
 // Returns this case with a value for a `higher_is_better` or `lower_is_better` factor.
 pub fn Case.number(take self, factor: Str, number: Int) -> Case {
+  claim result.is_revision_of(old self, factor, :number(number))
+
   @with_value(factor, :number(number))
 }
 
 // Returns this case with a value for a `yes_is_better` or `no_is_better` factor.
-pub fn Case.flag(take self, factor: Str, flag: Bool) -> Case { @with_value(factor, :flag(flag)) }
+pub fn Case.flag(take self, factor: Str, flag: Bool) -> Case {
+  claim result.is_revision_of(old self, factor, :flag(flag))
+
+  @with_value(factor, :flag(flag))
+}
 
 // Returns this case with a value for a `ranked` or `partly_ranked` factor.
-pub fn Case.level(take self, factor: Str, level: Str) -> Case { @with_value(factor, :level(level)) }
+pub fn Case.level(take self, factor: Str, level: Str) -> Case {
+  claim result.is_revision_of(old self, factor, :level(level))
+
+  @with_value(factor, :level(level))
+}
 
 // Returns this case with a value for a `more_tags_are_better` or `fewer_tags_are_better` factor.
-pub fn Case.tags(take self, factor: Str, tags: [Text]) -> Case { @with_value(factor, :tags(tags)) }
+pub fn Case.tags(take self, factor: Str, tags: [Text]) -> Case {
+  claim result.is_revision_of(old self, factor, :tags(tags))
+
+  @with_value(factor, :tags(tags))
+}
 
 // Returns this case with a value for a factor of any kind.
 pub fn Case.with_value(take self, factor: Str, take value: Value) -> Case {
+  claim result.is_revision_of(old self, factor, old value)
+
   @values[factor] = value
   self
+}
+
+// Whether this has the value for the factor, and is otherwise the same as an earlier case.
+pub spec fn Case.is_revision_of(self, earlier: Case, factor: Str, value: Value) -> Bool {
+  @values.get(factor) == value and every other: Text {
+    other == factor or @values.get(other) == earlier.values.get(other)
+  }
 }
