@@ -49,6 +49,14 @@ spec fn have_same_grades(a: Bounds, b: Bounds) -> Bool {
   a.lowest.grade == b.lowest.grade and a.highest.grade == b.highest.grade
 }
 
+// Whether these have the same grades, and cite the same precedents.
+spec fn are_alike(a: Bounds, b: Bounds) -> Bool {
+  have_same_grades(a, b) and every id: Text {
+    a.lowest.binding.has(id) == b.lowest.binding.has(id)
+      and a.highest.binding.has(id) == b.highest.binding.has(id)
+  }
+}
+
 // Whether a precedent that was in force in an earlier casebook has moved to the archive.
 spec fn Casebook.has_overruled(self, earlier: Casebook, id: Str, overruled_by: Str) -> Bool {
   not @holdings.has(id)

@@ -38,6 +38,69 @@ pub proof fn consistency_leaves_a_grade(book: Casebook, case: Case) {
   claim book.bounds(case).allowed.has(book.bounds(case).lowest.grade)
 }
 
+// Recording `precedents()` in a new casebook always works, and restores every bound. A claim can't
+// make calls that edit, so this function makes them for it. Nothing calls it.
+fn rebuilding_restores_bounds(book: Casebook, edit rebuilt: Casebook)
+    fails InvalidCase | InvalidId {
+  proved require identical(rebuilt.rubric, book.rubric)
+  proved require rebuilt.holdings.is_empty(), rebuilt.archive.is_empty()
+  claim succeeds and identical(rebuilt.precedents(), book.precedents())
+  claim every case: Case {
+    if book.rubric.accepts(case) { are_alike(rebuilt.bounds(case), book.bounds(case)) }
+  }
+
+  for at, each in book.precedents() {
+    invariant identical(rebuilt.rubric, book.rubric) and rebuilt.archive.is_empty()
+    invariant rebuilt.holdings.keys() == book.holdings.keys()[..at]
+    invariant rebuilt.is_part_of(book)
+
+    rebuilt.record_past(each.id, each.case, each.grade)
+  }
+
+  prove book.is_part_of(rebuilt)
+  prove every case: Case {
+    if book.rubric.accepts(case) { are_alike(rebuilt.bounds(case), book.bounds(case)) }
+  } by {
+    precedents_settle_bounds(rebuilt, book, case)
+  }
+}
+
+// Whether each precedent in force here is in force in another casebook too.
+spec fn Casebook.is_part_of(self, other: Casebook) -> Bool {
+  every id, holding in @holdings {
+    other.holds(id, holding.precedent.case, holding.precedent.grade)
+  }
+}
+
+proof fn precedents_settle_bounds(book: Casebook, other: Casebook, case: Case) {
+  require identical(book.rubric, other.rubric), book.rubric.accepts(case)
+  require book.is_part_of(other), other.is_part_of(book)
+
+  claim are_alike(book.bounds(case), other.bounds(case))
+
+  ours = book.bounds(case)
+  theirs = other.bounds(case)
+  whole_stands_in(book, other)
+  whole_stands_in(other, book)
+  stand_ins_keep_floor(book, other, case, ours.lowest, theirs.lowest)
+  stand_ins_keep_floor(other, book, case, theirs.lowest, ours.lowest)
+  stand_ins_keep_ceiling(book, other, case, ours.highest, theirs.highest)
+  stand_ins_keep_ceiling(other, book, case, theirs.highest, ours.highest)
+}
+
+proof fn whole_stands_in(book: Casebook, whole: Casebook) {
+  require identical(book.rubric, whole.rubric), book.is_part_of(whole)
+
+  claim every _, holding in book.holdings { whole.has_stand_ins(holding) }
+
+  // Each precedent stands in for itself.
+  prove every id, holding in book.holdings {
+    whole.holdings.get(id) is some(same)
+      and same.rank == holding.rank
+      and whole.rubric.is_as_strong(holding.precedent.case, same.precedent.case)
+  }
+}
+
 // `remove` makes this claim of itself.
 proof fn removing_redundant_keeps_bounds(
   book: Casebook,
@@ -56,7 +119,7 @@ proof fn removing_redundant_keeps_bounds(
     stand_ins_remain(book, pruned, ids, book.redundant(), id)
   }
 
-  prove every _, holding in pruned.holdings { book.has_stand_ins(holding) }
+  whole_stands_in(pruned, book)
   stand_ins_keep_floor(book, pruned, case, before.lowest, after.lowest)
   stand_ins_keep_floor(pruned, book, case, after.lowest, before.lowest)
   stand_ins_keep_ceiling(book, pruned, case, before.highest, after.highest)

@@ -39,6 +39,7 @@ pub type Casebook { rubric: Rubric, holdings: Holdings, archive: Map<Text, Overr
   // Each precedent is applied with the facts and the grade that it was recorded with.
   claim every id, holding in @holdings {
     holding.precedent.id == id
+      and @rubric.accepts(holding.precedent.case)
       and @rubric.has_strength(holding.precedent.case, holding.strength)
       and @rubric.grades.position(holding.precedent.grade) == holding.rank
   }
@@ -63,6 +64,8 @@ pub fn Casebook.record_past(edit self, id: Str, case: Case, grade: Str)
   claim succeeds == (old self).can_record(id, case, grade)
   claim if succeeds { @holds(id, case, grade) } else { identical(self, old self) }
   claim every other: Text { other == id or @has_kept(old self, other) }
+  claim if succeeds { @holdings.keys() == (old @holdings).keys() + [id] }
+  claim identical(@archive, old @archive)
 
   @holdings[id] = @new_holding(id, case, grade)
 }
@@ -79,6 +82,9 @@ fn Casebook.new_holding(self, id: Str, case: Case, grade: Str) -> Holding
 
 // Returns the precedents in force, oldest first.
 pub fn Casebook.precedents(self) -> List<Precedent> {
+  claim result.size == @holdings.size
+  claim every at, each in result { identical(each, @holdings.value_at(at).precedent) }
+
   @holdings.map((_, holding) => holding.precedent)
 }
 
@@ -227,7 +233,12 @@ fn check_overruling(contradicted: Set<Text>, overruled: Set<Text>) fails Refusal
 }
 
 // Returns the precedents that have been overruled, in the order that they were.
-pub fn Casebook.overruled(self) -> List<Overruled> { @archive.values() }
+pub fn Casebook.overruled(self) -> List<Overruled> {
+  claim result.size == @archive.size
+  claim every at, each in result { identical(each, @archive.value_at(at)) }
+
+  @archive.values()
+}
 
 // Returns each pair of precedents in force that contradict each other, in order of the stronger's
 // age and then the weaker's. It compares every pair.

@@ -1,5 +1,5 @@
 import json { Json }
-import precedent { Bounds, Comparison, Contradiction, Overruled, Precedent }
+import precedent { Bounds, Case, Casebook, Comparison, Contradiction, Factor, Overruled, Precedent }
 import ./grants { grants, request }
 
 data Stored is Json { precedents: List<Precedent>, overruled: List<Overruled> }
@@ -14,6 +14,46 @@ test "a caller can store the precedents, and rebuild the casebook from them" {
   for each in stored.precedents { rebuilt.record_past(each.id, each.case, each.grade) }
   expect "{rebuilt.bounds(request(5, 5))}" == "at least loan (by weak), at most half (by new)"
   expect stored.overruled == book.overruled()
+}
+
+fn book_with_every_kind() -> Casebook {
+  factors = [
+    Factor.higher_is_better("need"),
+    Factor.no_is_better("late"),
+    Factor.ranked("risk", ["low", "high"]),
+    Factor.partly_ranked("evidence", [["nothing", "letter"], ["nothing", "photo"]]),
+    Factor.more_tags_are_better("skills", ["law", "art"]),
+  ]
+
+  Casebook.new(factors, ["deny", "half", "full"])
+}
+
+fn case_with_every_kind(need: Int, is_late: Bool, skills: [Text]) -> Case {
+  Case.new()
+    .number("need", need)
+    .flag("late", is_late)
+    .level("risk", "high")
+    .level("evidence", "photo")
+    .tags("skills", skills)
+}
+
+test "every kind of value survives being stored, in force or overruled" {
+  need = each(Int.min_value(), 0, (1 << 53) + 1, Int.max_value())
+  skills: List<Text> = ["art", "law"]
+  case = case_with_every_kind(need, each(false, true), skills.first_items(each(0..=2)))
+  var book = book_with_every_kind()
+  book.record_past("old", case, "deny")
+  book.decide("new", case, "half", overruling: ["old"])
+  text = json.encode(Stored { precedents: book.precedents(), overruled: book.overruled() })
+
+  stored = json.decode<Stored>(text)
+  expect stored.precedents == [Precedent { id: "new", case, grade: "half" }]
+  expect stored.overruled
+    == [Overruled { precedent: Precedent { id: "old", case, grade: "deny" }, overruled_by: "new" }]
+
+  var rebuilt = book_with_every_kind()
+  for past in stored.precedents { rebuilt.record_past(past.id, past.case, past.grade) }
+  expect "{rebuilt.bounds(case)}" == "at least half (by new), at most half (by new)"
 }
 
 data Report is Json {
