@@ -1,8 +1,8 @@
 // The kinds of factor, and which direction is favorable on each.
 
 import bitset { BitSet }
-import graph { Graph }
 import ./case { Value }
+import ./chains { is_listed, is_ranking, is_subset, leads_up, order_levels }
 import ./errors { InvalidCase, InvalidSetup }
 import ./strength { Merit }
 
@@ -91,26 +91,24 @@ pub fn Factor.ranked(name: Str, worst_to_best: [Text]) -> Factor fails InvalidSe
 // best, and chains join wherever they share a level. A level that compares with no other gets a
 // chain to itself.
 pub fn Factor.partly_ranked(name: Str, chains: [List<Text>]) -> Factor fails InvalidSetup {
-  var just_below = Map<Text, List<Int>>()
-  for chain in chains {
-    positions = chain.map(level => just_below.position_or_insert(level, []))
-    for at in 1..positions.size { just_below.value_at(positions[at]).push(positions[at - 1]) }
+  claim succeeds == is_ranking(chains)
+  claim if succeeds {
+    result.name == name and every value: Value {
+      result.accepts(value) == (value is :level(level) and is_listed(chains, level))
+    }
   }
 
-  if just_below.is_empty() { fail :no_levels(name) }
-  levels = just_below.keys()
-  steps_down = Graph.of_lists(just_below.values())
-  _ = steps_down.reverse_toposort() catch cycle {
-    circle = cycle.nodes.map(node => copy (levels.get(node) else panic("each node is a level")))
-    fail :circular_ranking(name, circle)
+  claim if succeeds {
+    every a: Text {
+      every b: Text {
+        if is_listed(chains, a) and is_listed(chains, b) {
+          result.is_no_worse(:level(a), :level(b)) == leads_up(chains, b, a)
+        }
+      }
+    }
   }
 
-  var at_or_below = Map<Text, BitSet>()
-  for at, level in levels {
-    at_or_below[level] = BitSet.of(steps_down.reachable([at]).map(node => Size(node)))
-  }
-
-  Factor { name, scale: :partly_ranked(at_or_below) }
+  Factor { name, scale: :partly_ranked(order_levels(name, chains)) }
 }
 
 // A case has any number of these tags, and each counts in its favor. It's at least as strong as
@@ -218,9 +216,7 @@ pub spec fn Factor.is_no_worse(self, value: Value, other: Value) -> Bool {
       levels.position(a) is some(high) and levels.position(b) is some(low) and high >= low
     (:partly_ranked(at_or_below), :level(a), :level(b)) => at_or_below.get(a) is some(under_a)
       and at_or_below.get(b) is some(under_b)
-      and every n: Int {
-        if under_b.has(n) { under_a.has(n) }
-      }
+      and is_subset(under_b, under_a)
     (:tags(:more, _), :tags(a), :tags(b)) => every tag in b { a.has(tag) }
     (:tags(:less, _), :tags(a), :tags(b)) => every tag in a { b.has(tag) }
     else => false

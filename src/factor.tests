@@ -137,3 +137,13 @@ test "each of many tags is accepted, and counts" {
     expect faults.prefers(:tags([]), :tags([tag]))
   }
 }
+
+test "a long chain is linked from end to end" {
+  levels = many_names()
+  ladder = Factor.partly_ranked("ladder", [levels])
+  for at, high in levels {
+    for low in levels[..at] { expect ladder.prefers(:level(high), :level(low)) }
+  }
+
+  expect Factor.partly_ranked("ring", [levels + levels[..1]]) fails :circular_ranking("ring", _)
+}
