@@ -102,3 +102,10 @@ spec fn Casebook.is_upper_bound(self, bound: Bound, case: Case) -> Bool {
       }
     }
 }
+
+// Whether the first differs on fewer factors, or on as many and is the older.
+spec fn Casebook.is_explained_before(self, first: Comparison, second: Comparison) -> Bool {
+  first.differences.size < second.differences.size
+    or (first.differences.size == second.differences.size
+      and comes_before(@holdings, first.id, second.id))
+}

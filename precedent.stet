@@ -15,6 +15,7 @@ import ./src/contradictions { find_contradictions, has_contradiction }
 import ./src/errors
 import ./src/factor
 import ./src/holding { Holding, Holdings }
+import ./src/lists { comes_before }
 import ./src/redundancy { find_redundant, is_implied }
 import ./src/rubric { Rubric, is_valid_setup }
 
@@ -130,6 +131,18 @@ pub fn Casebook.explain(self, case: Case) -> List<Comparison> fails InvalidCase 
   claim if succeeds {
     every each in result {
       @holdings.get(each.id) is some(holding) and describes(each, @rubric, case, holding)
+    }
+  }
+
+  claim if succeeds {
+    every id, _ in @holdings {
+      any each in result { each.id == id }
+    }
+  }
+
+  claim if succeeds {
+    every later in 0..result.size {
+      every earlier in 0..later { @is_explained_before(result[earlier], result[later]) }
     }
   }
 

@@ -2,7 +2,9 @@
 
 import json { Json }
 import ./case { Case, Value }
+import ./factor { merits_keep_order }
 import ./holding { Holding }
+import ./lists { follows_order_of }
 import ./rubric { Rubric }
 import ./strength { Strength }
 
@@ -65,26 +67,68 @@ pub fn compare_with(
   claim describes(result, rubric, case, holding)
 
   precedent = holding.precedent
-  var differences = List<Difference>()
-  for at, merit in strength.merits {
-    other = holding.strength.merits[at]
-    standing = standing_of(merit.is_at_least(other), other.is_at_least(merit))
-    if standing == :equal { continue }
-    factor = rubric.factors.key_at(at)
-    differences.push(Difference {
-      factor,
-      standing,
-      value: case.values[factor],
-      precedent_value: precedent.case.values[factor],
-    })
-  }
-
+  differences = differences_from(rubric, case, strength, holding)
   standing =
     standing_of(strength.is_at_least(holding.strength), holding.strength.is_at_least(strength))
   Comparison { id: precedent.id, grade: precedent.grade, standing, differences }
 }
 
-// Whether this names the precedent, and says rightly which is the stronger.
+fn differences_from(
+  rubric: Rubric,
+  case: Case,
+  strength: Strength,
+  holding: Holding,
+) -> List<Difference> {
+  proved require rubric.has_strength(case, strength)
+  proved require rubric.has_strength(holding.precedent.case, holding.strength)
+  claim are_the_differences(result, rubric, case, holding.precedent.case)
+
+  past = holding.precedent.case
+  var differences = List<Difference>()
+  for at, merit in strength.merits {
+    invariant every each in differences {
+      is_difference(each, rubric, case, past)
+        and rubric.factors.position(each.factor) is some(i)
+        and i < at
+    }
+
+    invariant every i in 0..at {
+      is_tied(rubric, rubric.factors.key_at(i), case, past)
+        or any each in differences { each.factor == rubric.factors.key_at(i) }
+    }
+
+    invariant follows_order_of(rubric.factors, differences.map(each => each.factor))
+
+    factor = rubric.factors.key_at(at)
+    other = holding.strength.merits[at]
+    proof merits_keep_order(
+      rubric.factors.value_at(at),
+      case.values[factor],
+      merit,
+      past.values[factor],
+      other,
+    )
+    proof merits_keep_order(
+      rubric.factors.value_at(at),
+      past.values[factor],
+      other,
+      case.values[factor],
+      merit,
+    )
+    standing = standing_of(merit.is_at_least(other), other.is_at_least(merit))
+    if standing == :equal { continue }
+    differences.push(Difference {
+      factor,
+      standing,
+      value: case.values[factor],
+      precedent_value: past.values[factor],
+    })
+  }
+
+  differences
+}
+
+// Whether this names the precedent, and says rightly which is the stronger and how they differ.
 pub spec fn describes(
   comparison: Comparison,
   rubric: Rubric,
@@ -96,4 +140,41 @@ pub spec fn describes(
     and comparison.grade == precedent.grade
     and (comparison.standing is :equal | :stronger) == rubric.is_as_strong(case, precedent.case)
     and (comparison.standing is :equal | :weaker) == rubric.is_as_strong(precedent.case, case)
+    and are_the_differences(comparison.differences, rubric, case, precedent.case)
+}
+
+// Whether these are all the factors on which two cases aren't equal, in the order of the factors.
+spec fn are_the_differences(
+  differences: [Difference],
+  rubric: Rubric,
+  case: Case,
+  past: Case,
+) -> Bool {
+  opaque
+  (every each in differences { is_difference(each, rubric, case, past) })
+    and follows_order_of(rubric.factors, differences.map(each => each.factor))
+    and every name, _ in rubric.factors {
+      is_tied(rubric, name, case, past) or any each in differences { each.factor == name }
+    }
+}
+
+// Whether this quotes both cases' values, which aren't equal, and says rightly which is the better.
+spec fn is_difference(difference: Difference, rubric: Rubric, case: Case, past: Case) -> Bool {
+  opaque
+  Difference { factor: name, standing, value, precedent_value } = difference
+  rubric.factors.get(name) is some(factor)
+    and case.values.get(name) == value
+    and past.values.get(name) == precedent_value
+    and standing != :equal
+    and (standing == :stronger) == factor.is_no_worse(value, precedent_value)
+    and (standing == :weaker) == factor.is_no_worse(precedent_value, value)
+}
+
+spec fn is_tied(rubric: Rubric, name: Str, case: Case, past: Case) -> Bool {
+  opaque
+  rubric.factors.get(name) is some(factor)
+    and case.values.get(name) is some(value)
+    and past.values.get(name) is some(past_value)
+    and factor.is_no_worse(value, past_value)
+    and factor.is_no_worse(past_value, value)
 }

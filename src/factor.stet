@@ -4,6 +4,7 @@ import bitset { BitSet }
 import ./case { Value }
 import ./chains { is_listed, is_ranking, is_subset, leads_up, order_levels }
 import ./errors { InvalidCase, InvalidSetup }
+import ./lists { has_no_repeats }
 import ./strength { Merit }
 
 // One respect in which a case can be stronger or weaker than another.
@@ -187,12 +188,6 @@ fn tag_positions(factor: Str, known: Set<Text>, tags: [Text]) -> BitSet fails In
   }
 
   positions
-}
-
-pub spec fn has_no_repeats(names: [Text]) -> Bool {
-  every later in 0..names.size {
-    every earlier in 0..later { names[earlier] != names[later] }
-  }
 }
 
 // Whether a case may have this value.

@@ -3,7 +3,8 @@
 
 import ./case { Case }
 import ./errors { InvalidCase, InvalidSetup }
-import ./factor { Factor, has_no_repeats, merits_keep_order }
+import ./factor { Factor, merits_keep_order }
+import ./lists { has_no_repeats }
 import ./strength { Merit, Strength }
 
 // The grades go from worst to best. A grade's position among them is called its rank.

@@ -16,6 +16,17 @@ test "every precedent is explained, the most alike first" {
   ]
 }
 
+test "of precedents that differ on as many factors, the oldest comes first" {
+  book = grants([
+    ("mixed", 9, 9, "half"),
+    ("weak", 1, 9, "deny"),
+    ("also mixed", 1, 1, "full"),
+    ("strong", 9, 1, "loan"),
+  ])
+  expect book.explain(request(5, 5)).map(each => each.id)
+    == ["mixed", "weak", "also mixed", "strong"]
+}
+
 test "one partly ordered factor is enough to distinguish a case" {
   factors = [Factor.yes_is_better("local"), Factor.more_tags_are_better("skills", ["law", "art"])]
   var book = Casebook.new(factors, ["no", "yes"])
