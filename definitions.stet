@@ -45,6 +45,11 @@ spec fn Casebook.is_without(self, earlier: Casebook, ids: [Text]) -> Bool {
   }
 }
 
+// The ids of the other precedents in force, oldest first.
+spec fn Casebook.ids_without(self, ids: [Text]) -> [Text] {
+  @holdings.keys().filter(id => not ids.has(id))
+}
+
 spec fn have_same_grades(a: Bounds, b: Bounds) -> Bool {
   a.lowest.grade == b.lowest.grade and a.highest.grade == b.highest.grade
 }

@@ -11,11 +11,11 @@ must only panic explicitly
 import ./src/bounds { lower_bound, upper_bound }
 import ./src/case
 import ./src/comparison { compare_with, describes }
-import ./src/contradictions { find_contradictions, has_contradiction }
+import ./src/contradictions { are_in_order, find_contradictions, has_contradiction }
 import ./src/errors
 import ./src/factor
 import ./src/holding { Holding, Holdings }
-import ./src/lists { comes_before }
+import ./src/lists { comes_before, follows_order_of }
 import ./src/redundancy { find_redundant, is_implied }
 import ./src/rubric { Rubric, is_valid_setup }
 
@@ -104,6 +104,15 @@ pub fn Casebook.bounds(self, case: Case) -> Bounds fails InvalidCase {
     }
   }
 
+  claim if succeeds {
+    follows_order_of(@holdings, result.lowest.binding)
+      and follows_order_of(@holdings, result.highest.binding)
+  }
+
+  claim if succeeds {
+    every at, grade in result.allowed { @rubric.grades.position(grade) == result.lowest.rank + at }
+  }
+
   strength = @rubric.strength_of(case)
   (low, below) = lower_bound(@holdings, strength)
   (high, above) = upper_bound(@holdings, strength, @rubric.best_rank())
@@ -160,6 +169,8 @@ pub fn Casebook.contradicted_by(self, case: Case, grade: Str) -> List<Text> fail
     every id: Text { result.has(id) == @is_contradicted(id, case, grade) }
   }
 
+  claim if succeeds { follows_order_of(@holdings, result) }
+
   strength = @rubric.strength_of(case)
   rank = @rubric.rank_of(grade)
   var ids = List<Text>()
@@ -190,6 +201,12 @@ pub fn Casebook.decide(edit self, id: Str, case: Case, grade: Str, overruling: [
     }
   }
 
+  // The decision is the newest precedent, and what it overruled goes at the end of the archive.
+  claim if succeeds {
+    @holdings.keys() == (old self).ids_without(overruling) + [id]
+      and (old @archive).keys().is_prefix_of(@archive.keys())
+  }
+
   // No decision adds a contradiction.
   claim every stronger, _ in @holdings {
     every weaker, _ in @holdings {
@@ -214,7 +231,11 @@ fn Casebook.overrule(edit self, ids: Set<Text>, overruled_by: Str) {
     if ids.has(id) { @has_overruled(old self, id, overruled_by) } else { @has_kept(old self, id) }
   }
 
+  claim @holdings.keys() == (old @holdings).keys().filter(id => not ids.has(id))
+  claim (old @archive).keys().is_prefix_of(@archive.keys())
+
   for id in ids {
+    invariant (old @archive).keys().is_prefix_of(@archive.keys())
     invariant every other: Text {
       if ids.has(other) and not _rest.has(other) {
         @has_archived(@holdings[other].precedent, overruled_by)
@@ -257,6 +278,7 @@ pub fn Casebook.overruled(self) -> List<Overruled> {
 // age and then the weaker's. It compares every pair.
 pub fn Casebook.contradictions(self) -> List<Contradiction> {
   claim every pair: Contradiction { result.has(pair) == @fared_worse(pair.stronger, pair.weaker) }
+  claim are_in_order(result, @holdings)
 
   find_contradictions(@holdings)
 }
@@ -274,6 +296,7 @@ pub fn Casebook.is_consistent(self) -> Bool {
 // changes no case's lowest or highest grade. Of precedents that are just alike, the oldest is kept.
 pub fn Casebook.redundant(self) -> List<Text> {
   claim every id in result { @holdings.has(id) }
+  claim follows_order_of(@holdings, result)
   claim every id, _ in @holdings {
     result.has(id) == is_implied(@holdings, id, result, @rubric.grades.size - 1)
   }
@@ -286,6 +309,7 @@ pub fn Casebook.redundant(self) -> List<Text> {
 pub fn Casebook.remove(edit self, ids: [Text]) fails InvalidId {
   claim succeeds == every id in ids { (old @holdings).has(id) }
   claim if succeeds { @is_without(old self, ids) } else { identical(self, old self) }
+  claim if succeeds { @holdings.keys() == (old self).ids_without(ids) }
 
   // Removing precedents that are marked redundant changes no case's bounds.
   claim if succeeds and every id in ids { (old self).redundant().has(id) } {
@@ -298,6 +322,8 @@ pub fn Casebook.remove(edit self, ids: [Text]) fails InvalidId {
   removed = Set.of(ids)
   @holdings.retain((id, _) => not removed.has(id))
 
+  prove every id in (old @holdings).keys() { removed.has(id) == ids.has(id) }
+  prove @holdings.keys() == (old @holdings).keys().filter(id => not removed.has(id))
   prove @is_without(old self, ids)
   prove every case: Case {
     if @rubric.accepts(case) and every id in ids { (old self).redundant().has(id) } {

@@ -2,6 +2,7 @@
 
 import json { Json }
 import ./holding { Holdings }
+import ./lists { follows_order_of }
 import ./strength { Strength }
 
 // One end of the grades that are allowed.
@@ -43,6 +44,7 @@ pub fn lower_bound(holdings: Holdings, strength: Strength) -> (Size, List<Text>)
   }
 
   claim result.1.is_empty() == (result.0 == 0)
+  claim follows_order_of(holdings, result.1)
   claim every id: Text {
     result.1.has(id)
       == (result.0 > 0
@@ -71,6 +73,7 @@ pub fn upper_bound(holdings: Holdings, strength: Strength, best: Size) -> (Size,
   }
 
   claim result.0 <= best and result.1.is_empty() == (result.0 == best)
+  claim follows_order_of(holdings, result.1)
   claim every id: Text {
     result.1.has(id)
       == (result.0 < best

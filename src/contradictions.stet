@@ -2,6 +2,7 @@
 
 import json { Json }
 import ./holding { Holding, Holdings }
+import ./lists { comes_before }
 
 // The ids of two precedents. `stronger` is at least as strong as `weaker` on every factor, and
 // perhaps only its equal, but it got a lower grade.
@@ -19,15 +20,18 @@ fn fared_unfairly(holding: Holding, other: Holding) -> Bool {
 
 pub fn find_contradictions(holdings: Holdings) -> List<Contradiction> {
   claim every pair: Contradiction { result.has(pair) == is_among(pair, holdings) }
+  claim are_in_order(result, holdings)
 
   var found = List<Contradiction>()
   for stronger, holding in holdings {
+    invariant are_in_order(found, holdings)
     invariant every pair: Contradiction {
       found.has(pair) == (is_among(pair, holdings) and not _rest.has(pair.stronger))
     }
 
     spec earlier = found
     for weaker, other in holdings {
+      invariant are_in_order(found, holdings)
       invariant every pair: Contradiction {
         found.has(pair)
           == (earlier.has(pair)
@@ -52,4 +56,16 @@ spec fn is_among(pair: Contradiction, holdings: Holdings) -> Bool {
     and holdings.get(pair.weaker) is some(weaker)
     and stronger.strength.dominates(weaker.strength)
     and stronger.rank < weaker.rank
+}
+
+// Whether these are in order of the stronger's age and then the weaker's, and so none is repeated.
+pub spec fn are_in_order(pairs: [Contradiction], holdings: Holdings) -> Bool {
+  every later in 0..pairs.size {
+    every earlier in 0..later { is_listed_before(pairs[earlier], pairs[later], holdings) }
+  }
+}
+
+spec fn is_listed_before(first: Contradiction, second: Contradiction, holdings: Holdings) -> Bool {
+  comes_before(holdings, first.stronger, second.stronger)
+    or (first.stronger == second.stronger and comes_before(holdings, first.weaker, second.weaker))
 }

@@ -4,12 +4,14 @@
 // if the others do both of those jobs.
 
 import ./holding { Holding, Holdings }
+import ./lists { follows_order_of }
 
 // Returns the ids of precedents that can all be removed together, and leave none that's redundant.
 // `best` is the rank of the best grade.
 pub fn find_redundant(holdings: Holdings, best: Size) -> List<Text> {
   proved require every _, holding in holdings { holding.rank <= best }
   claim every id in result { holdings.has(id) }
+  claim follows_order_of(holdings, result)
   claim every id, _ in holdings { result.has(id) == is_implied(holdings, id, result, best) }
 
   is_marked = mark_redundant(holdings, best)
