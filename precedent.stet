@@ -16,7 +16,7 @@ import ./src/errors
 import ./src/factor
 import ./src/holding { Holding, Holdings }
 import ./src/lists { comes_before, follows_order_of }
-import ./src/redundancy { find_redundant, is_implied }
+import ./src/redundancy { are_twins, find_redundant, is_implied }
 import ./src/rubric { Rubric, is_valid_setup }
 
 pub type Factor = factor.Factor
@@ -44,6 +44,8 @@ pub type Casebook { rubric: Rubric, holdings: Holdings, archive: Map<Text, Overr
       and @rubric.has_strength(holding.precedent.case, holding.strength)
       and @rubric.grades.position(holding.precedent.grade) == holding.rank
   }
+  // An overruled precedent never comes back into force.
+  claim every id, entry in @archive { entry.precedent.id == id and not @holdings.has(id) }
   claim every method { identical(@rubric, old @rubric) }
 
 // Returns a casebook with no precedents. List the grades from worst to best.
@@ -207,6 +209,17 @@ pub fn Casebook.decide(edit self, id: Str, case: Case, grade: Str, overruling: [
       and (old @archive).keys().is_prefix_of(@archive.keys())
   }
 
+  // A refusal gives a true reason, and names all that's left to overrule.
+  claim if fails :contradicts(standing) {
+    every other: Text {
+      standing.has(other) == (@is_contradicted(other, case, grade) and not overruling.has(other))
+    }
+  }
+
+  claim if fails :needless_overruling(other) {
+    overruling.has(other) and not @is_contradicted(other, case, grade)
+  }
+
   // No decision adds a contradiction.
   claim every stronger, _ in @holdings {
     every weaker, _ in @holdings {
@@ -256,6 +269,12 @@ fn Casebook.check_in_force(self, ids: [Text]) fails InvalidId {
 
 fn check_overruling(contradicted: Set<Text>, overruled: Set<Text>) fails Refusal {
   claim succeeds == every id: Text { overruled.has(id) == contradicted.has(id) }
+  claim if fails :needless_overruling(id) { overruled.has(id) and not contradicted.has(id) }
+  claim if fails :contradicts(ids) {
+    every id: Text {
+      ids.has(id) == (contradicted.has(id) and not overruled.has(id))
+    }
+  }
 
   standing = contradicted.difference(overruled)
   if not standing.is_empty() { fail :contradicts(standing.keys()) }
@@ -299,6 +318,12 @@ pub fn Casebook.redundant(self) -> List<Text> {
   claim follows_order_of(@holdings, result)
   claim every id, _ in @holdings {
     result.has(id) == is_implied(@holdings, id, result, @rubric.grades.size - 1)
+  }
+
+  claim every id, holding in @holdings {
+    every older_id, older in @holdings {
+      if comes_before(@holdings, older_id, id) and are_twins(older, holding) { result.has(id) }
+    }
   }
 
   find_redundant(@holdings, @rubric.best_rank())

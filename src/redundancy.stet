@@ -4,7 +4,7 @@
 // if the others do both of those jobs.
 
 import ./holding { Holding, Holdings }
-import ./lists { follows_order_of }
+import ./lists { comes_before, follows_order_of }
 
 // Returns the ids of precedents that can all be removed together, and leave none that's redundant.
 // `best` is the rank of the best grade.
@@ -13,6 +13,11 @@ pub fn find_redundant(holdings: Holdings, best: Size) -> List<Text> {
   claim every id in result { holdings.has(id) }
   claim follows_order_of(holdings, result)
   claim every id, _ in holdings { result.has(id) == is_implied(holdings, id, result, best) }
+  claim every id, holding in holdings {
+    every older_id, older in holdings {
+      if comes_before(holdings, older_id, id) and are_twins(older, holding) { result.has(id) }
+    }
+  }
 
   is_marked = mark_redundant(holdings, best)
   var ids = List<Text>()
@@ -33,10 +38,16 @@ fn mark_redundant(holdings: Holdings, best: Size) -> List<Bool> {
   proved require every _, holding in holdings { holding.rank <= best }
   claim result.size == holdings.size
   claim every at in 0..holdings.size { result[at] == is_covered(holdings, at, result, best) }
+  claim every at in 0..holdings.size {
+    if has_older_twin(holdings, at) { result[at] }
+  }
 
   var is_marked = List.filled(holdings.size, false)
   for at in reverse 0..holdings.size {
     invariant every i in 0..at { not is_marked[i] }
+    invariant every i in at..holdings.size {
+      if has_older_twin(holdings, i) { is_marked[i] }
+    }
 
     // If a stand-in is marked later, its own stand-ins take over its job.
     invariant every i in at..holdings.size {
@@ -88,6 +99,13 @@ fn did_as_well_with_no_more(weaker: Holding, stronger: Holding) -> Bool {
 
 pub spec fn is_floor(weaker: Holding, stronger: Holding) -> Bool {
   stronger.strength.dominates(weaker.strength) and weaker.rank >= stronger.rank
+}
+
+// Whether two precedents are equally strong, and got the same grade.
+pub spec fn are_twins(a: Holding, b: Holding) -> Bool { is_floor(a, b) and is_floor(b, a) }
+
+spec fn has_older_twin(holdings: Holdings, at: Int) -> Bool {
+  at < holdings.size and any i in 0..at { are_twins(holdings.value_at(i), holdings.value_at(at)) }
 }
 
 // Whether other precedents, that aren't among `removed`, do both of this one's jobs.
