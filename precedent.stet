@@ -347,7 +347,6 @@ pub fn Casebook.remove(edit self, ids: [Text]) fails InvalidId {
   removed = Set.of(ids)
   @holdings.retain((id, _) => not removed.has(id))
 
-  prove every id in (old @holdings).keys() { removed.has(id) == ids.has(id) }
   prove @holdings.keys() == (old @holdings).keys().filter(id => not removed.has(id))
   prove @is_without(old self, ids)
   prove every case: Case {

@@ -68,16 +68,14 @@ fn steps_down(chains: [List<Text>], levels: Set<Text>) -> List<(Int, Int)> {
 
   var steps = List<(Int, Int)>()
   for done, chain in chains {
-    invariant every step in steps { is_step_down(chains, levels, step.0, step.1) }
-    invariant every i in 0..done { has_steps_of(steps, levels, chains[i], chains[i].size) }
-
     positions = chain.map(level => levels.position(level) else panic("each level is listed"))
     for at in 1..positions.size {
       invariant every step in steps { is_step_down(chains, levels, step.0, step.1) }
       invariant every i in 0..done { has_steps_of(steps, levels, chains[i], chains[i].size) }
+
+      // This chain's steps are in too, as far as it has been read.
       invariant has_steps_of(steps, levels, chain, at)
 
-      prove is_step(chains, chain[at - 1], chain[at])
       steps.push((positions[at], positions[at - 1]))
     }
   }

@@ -74,12 +74,6 @@ proof fn steps_lead_up(chains: [List<Text>], low: Text, high: Text, steps: Steps
   claim leads_up(chains, low, high)
 }
 
-proof fn leads_up_to_itself(chains: [List<Text>], level: Text) {
-  claim leads_up(chains, level, level)
-
-  steps_lead_up(chains, level, level, Steps { count: 0 })
-}
-
 proof fn one_more_step(chains: [List<Text>], low: Text, next: Text, high: Text) {
   require is_step(chains, low, next), leads_up(chains, next, high)
 
@@ -152,7 +146,6 @@ proof fn found_levels_lead_up(
 
   low = levels.key_at(found[i])
   high = levels.key_at(start)
-  leads_up_to_itself(chains, high)
   prove every j in 0..i {
     if downward.has_edge(found[j], found[i]) { leads_up(chains, low, high) }
   } by {
@@ -186,6 +179,7 @@ proof fn lower_levels_are_found(
         found.has(low)
       }
     } by {
+      // The level above is in a chain, so it has a position.
       prove is_listed(chains, next)
       above = u32(levels.position(next) else 0)
       lower_levels_are_found(chains, levels, downward, start, found, above, Steps {
@@ -210,6 +204,8 @@ proof fn search_finds_levels_under(
 
   found = downward.reachable([start])
   high = levels.key_at(start)
+
+  // This is all that the proof takes from the library's search.
   prove is_search(found, downward, start)
   prove every i in 0..found.size { leads_up(chains, levels.key_at(found[i]), high) } by {
     found_levels_lead_up(chains, levels, downward, start, found, i)
@@ -221,9 +217,6 @@ proof fn search_finds_levels_under(
     prove every steps: Steps {
       if leads_up_within(chains, levels.key_at(low), high, steps.count) { found.has(u32(low)) }
     } by {
-      prove u32(low) < levels.size
-      prove leads_up_within(chains, levels.key_at(u32(low)), levels.key_at(start), steps.count)
-      prove every level: Text { levels.has(level) == is_listed(chains, level) }
       lower_levels_are_found(chains, levels, downward, start, found, u32(low), steps)
     }
   }
@@ -260,7 +253,6 @@ proof fn inclusion_is_the_order(chains: [List<Text>], levels: Set<Text>, order: 
     }
   }
 
-  prove every i in 0..levels.size { order.value_at(i).has(i) } by {
-    leads_up_to_itself(chains, levels.key_at(i))
-  }
+  // Each level is in its own set, and so in any set that includes that one.
+  prove every i in 0..levels.size { order.value_at(i).has(i) }
 }

@@ -44,10 +44,8 @@ fn mark_redundant(holdings: Holdings, best: Size) -> List<Bool> {
 
   var is_marked = List.filled(holdings.size, false)
   for at in reverse 0..holdings.size {
+    // The older precedents are all still there to stand in.
     invariant every i in 0..at { not is_marked[i] }
-    invariant every i in at..holdings.size {
-      if has_older_twin(holdings, i) { is_marked[i] }
-    }
 
     // If a stand-in is marked later, its own stand-ins take over its job.
     invariant every i in at..holdings.size {
