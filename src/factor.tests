@@ -95,7 +95,10 @@ fn transitive_closure(take is_below: Relation) -> Relation {
 
 fn expect_order(chains: [List<Text>], is_below: Relation) {
   if [0, 1, 2, 3].any(level => is_below[level][level]) {
-    expect Factor.partly_ranked("x", chains) fails :circular_ranking(_, _)
+    var circle = List<Text>()
+    _ = Factor.partly_ranked("x", chains) catch :circular_ranking("x", levels) { circle = levels }
+    expect not circle.is_empty()
+    for at, high in circle { expect chains.has([circle[(at + 1) % circle.size], high]) }
     return
   }
 
