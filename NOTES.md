@@ -19,6 +19,8 @@
 5. A refusal changes nothing, and a precedent is only overruled by a decision that names it.
 6. Every contradiction between precedents is found, and nothing else is called one.
 7. Removing the precedents marked redundant, all together, changes no case's bounds.
+8. A factor accepts just the values that its user declared, and orders them just as declared.
+9. Recording `precedents()` in a new casebook with the same factors and grades restores every bound.
 
 ## Other rules
 - A case that lies between contradictory precedents has its lowest bound above its highest. No grade
@@ -29,4 +31,7 @@
 - Of precedents with equal facts and the same grade, the later ones are marked redundant.
 - Ids, factors, levels, tags and grades are compared exactly as they're spelled. A factor, level, tag
   or grade that wasn't declared is refused, and so is a ranking that goes in a circle.
-- Precedents are listed oldest first, but `explain` puts first those that differ on fewest factors.
+- Precedents are listed oldest first, but `explain` puts first those that differ on fewest factors,
+  and among those the oldest.
+- `overruled` lists precedents in the order that they were overruled, and those of one decision in
+  the order that it named them.

@@ -82,28 +82,50 @@ about a millisecond with 50,000.
 
 ## What's proved
 For any factors, grades and precedents, even contradictory ones:
+- Each factor accepts just the values of its kind, with the levels or tags that it was given, and
+  compares them as the table above says. For `partly_ranked`, one level is at least as good as
+  another exactly if they're the same, or steps along the chains lead up to it. A case has the
+  values that it was given.
+- A setup is refused exactly if it has no grades, repeats a grade, a factor's name or a `ranked`
+  level, or has a ranking that's empty or goes in a circle.
 - The lowest grade allowed is the best that went to a precedent no stronger than the case, and the
   highest is the worst that went to one at least as strong. A bound that rules out any grade cites
   exactly the precedents that set it.
 - Improving a case, on one factor or several, never lowers either bound.
 - A well-formed decision is accepted exactly if it overrules the precedents that it contradicts and
   no others, and it contradicts none exactly if it's within the bounds. No decision adds a
-  contradiction, the other precedents are left alone, and a refusal changes nothing.
-- `contradictions` finds every contradictory pair, and no other. If there are none, every case is
-  allowed some grade.
+  contradiction, and the other precedents are left alone.
+- A refusal changes nothing. It names all the precedents that are left to overrule, or one that the
+  decision would overrule and doesn't contradict.
+- `precedents` and `overruled` give back every precedent as it was recorded, and none is in both.
+  Recording `precedents()` in a new casebook with the same factors and grades always succeeds, and
+  gives every case the same lowest and highest grades and the same citations.
+- `contradictions` finds every contradictory pair, once, and no other. If there are none, every case
+  is allowed some grade.
 - Removing any or all of the precedents marked redundant changes no case's lowest or highest grade.
-  The citations may change.
-- An explanation's verdict (stronger, weaker, equal or incomparable) is right.
-- In all of these, numbers, flags, ranked levels and tags are compared as the table above says.
+  The citations may change. A precedent that's just like an older one is always marked.
+- A comparison has the right verdict (stronger, weaker, equal or incomparable). It lists just the
+  factors that differ, in their order, each with its own verdict and both values.
+- `explain` covers each precedent in force once. Those that differ on the fewest factors come first,
+  and among those the oldest. Citations, `precedents`, `contradicted_by`, `contradictions` and
+  `redundant` are oldest first.
 - No index or sum in the package can go out of range.
 
+## Where the proofs stop
+- They're about calls that return, and say nothing of time or memory. They rely on the claims of
+  Stet's standard library, `bitset` and `graph`.
+- They end at the values that the package returns. Keeping those intact is up to whatever stores
+  them.
+- `partly_ranked` checks four things at run time, and panics if one is false: that there are at most
+  2^30 levels and steps, that it has numbered each level, that `graph` finds a circle where there is
+  one, and that the circle is made of levels.
+
 ## What's only tested
-- That a `partly_ranked` factor's order is the one that its chains describe. It's tried on every way
-  to link four levels. The proofs hold for whatever order is built.
-- That `explain` covers every precedent and lists the right factors, the order of each list, and the
-  wording of messages.
+- That precedents with every kind of value, and the answers, come back from JSON unchanged.
+- The wording of bounds, explanations and failures.
 - That each precedent that isn't marked redundant is needed for some bound once the marked
   ones are gone.
-- Which lists of factors and grades are accepted, and which reason a rejected call gives.
+- Which reason a bad setup, case or id is given, including which circle is named.
+- The order in `overruled` of precedents that one decision overruled together.
 
 The tests also compare the package with a plain model of the spec, on generated histories.
