@@ -1,26 +1,53 @@
-// A factor may have as many levels as a real list of diagnoses has codes. Checks that the codes
-// that no case uses don't slow an audit down. Times are only compared with each other, so the
-// machine's speed doesn't matter.
+// A factor may have as many levels or tags as a real list of diagnoses has codes. Checks that the
+// codes that no case uses don't change an audit's answers, or slow it down. Times are only compared
+// with each other, so the machine's speed doesn't matter.
 
-import precedent { Case, Casebook, Factor }
-import random
+import precedent { Case, Casebook, Factor, Value }
+import random { Rng }
 
 const code_count = 70_000
 const grades: List<Text> = ["E", "D", "C", "B", "A"]
 
+// The ways that a factor can order its codes.
+type Shape = ranked | unrelated | general_is_worse | general_is_better | more_tags | fewer_tags
+
+fn name_of(code: Int) -> Text { "code {code}" }
+
 // A code, after the ever narrower groups that it's in.
 fn path_to(code: Int) -> List<Text> {
-  ["any", "chapter {code / 5000}", "block {code / 200}", "group {code / 10}", "code {code}"]
+  ["any", "chapter {code / 5000}", "block {code / 200}", "group {code / 10}", name_of(code)]
+}
+
+fn factor_of(shape: Shape, codes: [Int]) -> Factor {
+  names = codes.map(name_of)
+  match shape {
+    :ranked => Factor.ranked("diagnosis", names)
+    :unrelated => Factor.partly_ranked("diagnosis", names.map(name => List.filled(1, name)))
+    :general_is_worse => Factor.partly_ranked("diagnosis", codes.map(path_to))
+    :general_is_better =>
+      Factor.partly_ranked("diagnosis", codes.map(code => path_to(code).reversed()))
+    :more_tags => Factor.more_tags_are_better("diagnosis", names)
+    :fewer_tags => Factor.fewer_tags_are_better("diagnosis", names)
+  }
+}
+
+fn draw_value(shape: Shape, codes: [Int], edit rng: Rng) -> Value {
+  drawn = List.filled_by(3, _ => codes[rng.below(codes.size)])
+  match shape {
+    :ranked | :unrelated => :level(name_of(drawn[0]))
+    :general_is_worse | :general_is_better => :level(path_to(drawn[0])[rng.below(5)])
+    :more_tags | :fewer_tags => :tags(drawn.first_items(rng.below(4)).map(name_of))
+  }
 }
 
 // The precedents only depend on the codes that are `used`.
-fn book_of(declared: [Int], used: [Int]) -> Casebook {
-  diagnosis = Factor.partly_ranked("diagnosis", declared.map(path_to))
-  var book = Casebook.new([diagnosis, Factor.higher_is_better("need")], grades)
+fn book_of(shape: Shape, declared: [Int], used: [Int]) -> Casebook {
+  var book = Casebook.new([factor_of(shape, declared), Factor.higher_is_better("need")], grades)
   var rng = random.new(1)
   for at in 0..2000 {
     need = rng.below(100)
-    case = Case.new().level("diagnosis", "code {used[rng.below(used.size)]}").number("need", need)
+    case =
+      Case.new().with_value("diagnosis", draw_value(shape, used, edit rng)).number("need", need)
     book.record_past("past {at}", case, grades[need / 20])
   }
 
@@ -39,23 +66,29 @@ fn time_of<E>(job: fn() fails E) -> Duration fails E {
   best
 }
 
-fn audit_time(book: Casebook) -> Duration {
+fn audit_time(book: Casebook, redundant: [Text]) -> Duration {
   time_of(() => {
-    if not book.is_consistent() or book.redundant().is_empty() { panic("the audit is wrong") }
+    if not book.is_consistent() or book.redundant() != redundant { panic("the audit is wrong") }
   })
 }
 
 fn keeps_up(job: Str, time: Duration, baseline: Duration) -> Bool {
   is_fast = time <= baseline * 6
-  Console.print(
-    "{job}: {time.ms()} ms against {baseline.ms()} ms{if is_fast { "" } else { ", TOO SLOW" }}"
-  )
+  verdict = if is_fast { "" } else { ", TOO SLOW" }
+  Console.print("{job}: {time.ms()} ms against {baseline.ms()} ms{verdict}")
   is_fast
 }
 
+fn unused_codes_are_cheap(shape: Shape, codes: [Int]) -> Bool {
+  used = codes.filter(code => code % 700 == 0)
+  short = book_of(shape, used, used)
+  long = book_of(shape, codes, used)
+  redundant = short.redundant()
+  keeps_up("audit, {shape.name}", audit_time(long, redundant), audit_time(short, redundant))
+}
+
 fn main() -> u8 {
-  used = List.filled_by(100, at => at * code_count / 100)
-  short = book_of(used, used)
-  long = book_of(List.filled_by(code_count, code => code), used)
-  if keeps_up("audit", audit_time(long), audit_time(short)) { 0 } else { 1 }
+  codes = List.filled_by(code_count, code => code)
+  verdicts = Shape.all.map(shape => unused_codes_are_cheap(shape, codes))
+  if verdicts.has(false) { 1 } else { 0 }
 }
