@@ -14,7 +14,7 @@ import ./src/comparison { compare_with, describes }
 import ./src/contradictions { are_in_order, find_contradictions, has_contradiction }
 import ./src/errors
 import ./src/factor
-import ./src/holding { Holding, Holdings }
+import ./src/holding { Holding, Holdings, take_out }
 import ./src/lists { comes_before, follows_order_of }
 import ./src/redundancy { are_twins, find_redundant, is_implied }
 import ./src/rubric { Rubric, is_valid_setup }
@@ -260,7 +260,7 @@ fn Casebook.overrule(edit self, ids: Set<Text>, overruled_by: Str) {
     @archive[id] = Overruled { precedent: @holdings[id].precedent, overruled_by }
   }
 
-  @holdings.retain((id, _) => not ids.has(id))
+  take_out(edit @holdings, ids)
 }
 
 fn Casebook.check_in_force(self, ids: [Text]) fails InvalidId {
@@ -344,10 +344,8 @@ pub fn Casebook.remove(edit self, ids: [Text]) fails InvalidId {
   }
 
   @check_in_force(ids)
-  removed = Set.of(ids)
-  @holdings.retain((id, _) => not removed.has(id))
+  take_out(edit @holdings, Set.of(ids))
 
-  prove @holdings.keys() == (old @holdings).keys().filter(id => not removed.has(id))
   prove @is_without(old self, ids)
   prove every case: Case {
     if @rubric.accepts(case) and every id in ids { (old self).redundant().has(id) } {

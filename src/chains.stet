@@ -3,12 +3,12 @@
 
 part chains_proof
 
-import bitset { BitSet }
 import graph { Graph }
 import ./errors { InvalidSetup }
+import ./positions { Positions, is_subset }
 
 // Returns, for each level, the positions in the map of the levels that it's at least as good as.
-pub fn order_levels(factor: Str, chains: [List<Text>]) -> Map<Text, BitSet> fails InvalidSetup {
+pub fn order_levels(factor: Str, chains: [List<Text>]) -> Map<Text, Positions> fails InvalidSetup {
   claim succeeds == is_ranking(chains)
   claim if succeeds {
     every level: Text { result.has(level) == is_listed(chains, level) }
@@ -22,13 +22,15 @@ pub fn order_levels(factor: Str, chains: [List<Text>]) -> Map<Text, BitSet> fail
     }
   }
 
+  claim if succeeds { is_ordered_by_inclusion(result) }
+
   levels = levels_in(chains)
   if levels.is_empty() { fail :no_levels(factor) }
   steps = steps_down(chains, levels)
   downward = Graph.from_edges(levels.size, steps) else panic("there are over 2^30 levels or steps")
   proof graph_has_the_steps(chains, levels, steps, downward)
 
-  var at_or_below = Map<Text, BitSet>()
+  var at_or_below = Map<Text, Positions>()
   for at in 0..levels.size {
     invariant at_or_below.size == at
     invariant every i in 0..at {
@@ -83,10 +85,10 @@ fn steps_down(chains: [List<Text>], levels: Set<Text>) -> List<(Int, Int)> {
   steps
 }
 
-fn reached_from(downward: Graph, start: Size) -> BitSet {
+fn reached_from(downward: Graph, start: Size) -> Positions {
   require start < downward.node_count
 
-  BitSet.of(downward.reachable([start]).map(node => Size(node)))
+  Positions.of(downward.reachable([start]).map(node => Size(node)))
 }
 
 // The sort doesn't claim that it fails only on a cycle, so it's used just to name one that's known.
@@ -97,6 +99,17 @@ fn find_circle(downward: Graph, levels: Set<Text>) -> List<Text> {
   }
 
   panic("the levels go in a circle")
+}
+
+// Whether a level's set has another level just if it includes that one's set. Then one lookup is
+// enough to compare them.
+pub spec fn is_ordered_by_inclusion(order: Map<Text, Positions>) -> Bool {
+  opaque
+  every high in 0..order.size {
+    every low in 0..order.size {
+      order.value_at(high).has(low) == is_subset(order.value_at(low), order.value_at(high))
+    }
+  }
 }
 
 pub spec fn is_listed(chains: [List<Text>], level: Text) -> Bool {
@@ -146,11 +159,5 @@ spec fn is_circular(chains: [List<Text>]) -> Bool {
   opaque
   any low: Text {
     any high: Text { is_step(chains, low, high) and leads_up(chains, high, low) }
-  }
-}
-
-pub spec fn is_subset(part: BitSet, whole: BitSet) -> Bool {
-  every n: Int {
-    if part.has(n) { whole.has(n) }
   }
 }

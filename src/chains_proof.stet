@@ -37,7 +37,7 @@ spec fn has_the_steps(downward: Graph, chains: [List<Text>], levels: Set<Text>) 
 
 // Whether `set` has the positions of just the levels that lead up to `high`.
 spec fn marks_levels_under(
-  set: BitSet,
+  set: Positions,
   chains: [List<Text>],
   levels: Set<Text>,
   high: Text,
@@ -48,7 +48,7 @@ spec fn marks_levels_under(
   }
 }
 
-spec fn is_closure(order: Map<Text, BitSet>, chains: [List<Text>], levels: Set<Text>) -> Bool {
+spec fn is_closure(order: Map<Text, Positions>, chains: [List<Text>], levels: Set<Text>) -> Bool {
   order.size == levels.size and every i in 0..levels.size {
     order.key_at(i) == levels.key_at(i)
       and marks_levels_under(order.value_at(i), chains, levels, levels.key_at(i))
@@ -226,7 +226,7 @@ proof fn circle_shows_in_a_step(
   chains: [List<Text>],
   levels: Set<Text>,
   steps: [(Int, Int)],
-  order: Map<Text, BitSet>,
+  order: Map<Text, Positions>,
 ) {
   require every level: Text { levels.has(level) == is_listed(chains, level) }
   require are_the_steps(steps, chains, levels), is_closure(order, chains, levels)
@@ -244,9 +244,14 @@ proof fn circle_shows_in_a_step(
   }
 }
 
-proof fn inclusion_is_the_order(chains: [List<Text>], levels: Set<Text>, order: Map<Text, BitSet>) {
+proof fn inclusion_is_the_order(
+  chains: [List<Text>],
+  levels: Set<Text>,
+  order: Map<Text, Positions>,
+) {
   require is_closure(order, chains, levels)
 
+  claim is_ordered_by_inclusion(order)
   claim every high, under_high in order {
     every low, under_low in order {
       is_subset(under_low, under_high) == leads_up(chains, low, high)

@@ -1,14 +1,15 @@
 // The kinds of factor, and which direction is favorable on each.
 
-import bitset { BitSet }
 import ./case { Value }
-import ./chains { is_listed, is_ranking, is_subset, leads_up, order_levels }
+import ./chains { is_listed, is_ordered_by_inclusion, is_ranking, leads_up, order_levels }
 import ./errors { InvalidCase, InvalidSetup }
 import ./lists { has_no_repeats }
+import ./positions { Positions, is_subset }
 import ./strength { Merit }
 
 // One respect in which a case can be stronger or weaker than another.
 pub type Factor { pub readonly name: Text, scale: Scale }
+  claim if @scale is :partly_ranked(at_or_below) { is_ordered_by_inclusion(at_or_below) }
 
 type Direction = more | less
 
@@ -17,7 +18,7 @@ type Scale =
   | flag(favors: Bool)
   | ranked(worst_to_best: Set<Text>)
   // For each level, the positions in this map of the levels that it's at least as good as.
-  | partly_ranked(at_or_below: Map<Text, BitSet>)
+  | partly_ranked(at_or_below: Map<Text, Positions>)
   | tags(favors: Direction, known: Set<Text>)
 
 // A number of which more is favorable. Count fractions in a small unit, such as cents.
@@ -168,26 +169,27 @@ internal fn Factor.merit_of(self, value: Value) -> Merit fails InvalidCase {
     }
     :partly_ranked(at_or_below) => {
       :level(level) = value else fail :wrong_kind(@name, "a level")
-      :advantages(at_or_below.get(level) else fail :unknown_level(@name, level))
+      position = at_or_below.position(level) else fail :unknown_level(@name, level)
+      :level(position, at_or_below.value_at(position))
     }
     :tags(favors, known) => {
       :tags(tags) = value else fail :wrong_kind(@name, "tags")
       present = tag_positions(@name, known, tags)
-      :advantages(if favors == :more { present } else { present.complement(known.size) })
+      if favors == :more { :advantages(present) } else { :drawbacks(present) }
     }
   }
 }
 
-fn tag_positions(factor: Str, known: Set<Text>, tags: [Text]) -> BitSet fails InvalidCase {
+fn tag_positions(factor: Str, known: Set<Text>, tags: [Text]) -> Positions fails InvalidCase {
   claim succeeds == every tag in tags { known.has(tag) }
-  claim if succeeds { marks_tags(result, known, tags, true) }
+  claim if succeeds { marks_tags(result, known, tags) }
 
-  var positions = BitSet.new()
+  var positions = List<Size>()
   for tag in tags {
-    positions.add(known.position(tag) else fail :unknown_tag(factor, tag))
+    positions.push(known.position(tag) else fail :unknown_tag(factor, tag))
   }
 
-  positions
+  Positions.of(positions)
 }
 
 // Whether a case may have this value.
@@ -224,18 +226,20 @@ internal spec fn Factor.has_merit(self, value: Value, merit: Merit) -> Bool {
     (:number(:less), :number(number), :score(score)) => score == -1 - number
     (:flag(favors), :flag(flag), :score(score)) => score == if flag == favors { 1 } else { 0 }
     (:ranked(levels), :level(level), :score(score)) => levels.position(level) == score
-    (:partly_ranked(at_or_below), :level(level), :advantages(set)) =>
-      at_or_below.get(level) is some(under) and identical(under, set)
-    (:tags(favors, known), :tags(tags), :advantages(set)) =>
-      @accepts(value) and marks_tags(set, known, tags, favors == :more)
+    (:partly_ranked(at_or_below), :level(level), :level(position, set)) =>
+      at_or_below.position(level) == position and identical(at_or_below.value_at(position), set)
+    (:tags(:more, known), :tags(tags), :advantages(set)) =>
+      @accepts(value) and marks_tags(set, known, tags)
+    (:tags(:less, known), :tags(tags), :drawbacks(set)) =>
+      @accepts(value) and marks_tags(set, known, tags)
     else => false
   }
 }
 
-// Whether `set` has the positions of just those known tags that are present, or that are absent.
-spec fn marks_tags(set: BitSet, known: Set<Text>, tags: [Text], are_present: Bool) -> Bool {
+// Whether `set` has the positions of just those known tags that are among `tags`.
+spec fn marks_tags(set: Positions, known: Set<Text>, tags: [Text]) -> Bool {
   every n: Int {
-    set.has(n) == (0 <= n < known.size and tags.has(known.key_at(n)) == are_present)
+    set.has(n) == (0 <= n < known.size and tags.has(known.key_at(n)))
   }
 }
 

@@ -21,3 +21,17 @@ pub fn Holding.forbids(self, strength: Strength, rank: Size) -> Bool {
   (rank < @rank and strength.is_at_least(@strength))
     or (rank > @rank and @strength.is_at_least(strength))
 }
+
+// Removes the precedents that have these ids, and keeps the order of the others.
+pub fn take_out(edit holdings: Holdings, ids: Set<Text>) {
+  claim holdings.keys() == (old holdings).keys().filter(id => not ids.has(id))
+  claim every id: Text {
+    if ids.has(id) {
+      not holdings.has(id)
+    } else {
+      identical(holdings.get(id), (old holdings).get(id))
+    }
+  }
+
+  holdings.retain((id, _) => not ids.has(id))
+}

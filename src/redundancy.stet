@@ -10,6 +10,7 @@ import ./lists { comes_before, follows_order_of }
 // `best` is the rank of the best grade.
 pub fn find_redundant(holdings: Holdings, best: Size) -> List<Text> {
   proved require every _, holding in holdings { holding.rank <= best }
+  proved require is_transitive(holdings)
   claim every id in result { holdings.has(id) }
   claim follows_order_of(holdings, result)
   claim every id, _ in holdings { result.has(id) == is_implied(holdings, id, result, best) }
@@ -36,6 +37,7 @@ pub fn find_redundant(holdings: Holdings, best: Size) -> List<Text> {
 // from the newest keeps the oldest of them.
 fn mark_redundant(holdings: Holdings, best: Size) -> List<Bool> {
   proved require every _, holding in holdings { holding.rank <= best }
+  proved require is_transitive(holdings)
   claim result.size == holdings.size
   claim every at in 0..holdings.size { result[at] == is_covered(holdings, at, result, best) }
   claim every at in 0..holdings.size {
@@ -93,6 +95,19 @@ fn did_as_well_with_no_more(weaker: Holding, stronger: Holding) -> Bool {
   claim result == is_floor(weaker, stronger)
 
   weaker.rank >= stronger.rank and stronger.strength.is_at_least(weaker.strength)
+}
+
+// Whether "at least as strong" is transitive here, as it is among precedents that share a rubric.
+pub spec fn is_transitive(holdings: Holdings) -> Bool {
+  every _, high in holdings {
+    every _, middle in holdings {
+      every _, low in holdings {
+        if high.strength.dominates(middle.strength) and middle.strength.dominates(low.strength) {
+          high.strength.dominates(low.strength)
+        }
+      }
+    }
+  }
 }
 
 pub spec fn is_floor(weaker: Holding, stronger: Holding) -> Bool {

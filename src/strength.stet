@@ -1,11 +1,15 @@
-// The order on cases. Each factor's value is turned into a merit, of which more is always better,
+// The order on cases. Each factor's value is turned into a merit, which carries its own order,
 // so the rest of the package needn't know about kinds of factor or their directions.
 
-import bitset { BitSet }
+import ./positions { Positions, is_subset }
 
-// Scores are totally ordered. Sets of advantages are ordered by inclusion, which is enough to
-// represent any partial order.
-pub type Merit = score(Int) | advantages(BitSet)
+pub type Merit =
+  | score(Int)
+  // A level of a partial order, and the levels that it's at least as good as.
+  | level(position: Size, at_or_below: Positions)
+  // Sets of advantages are ordered by inclusion, and sets of drawbacks the other way around.
+  | advantages(Positions)
+  | drawbacks(Positions)
 
 // A case's merit on each factor, in the order of the factors.
 pub data Strength { merits: List<Merit> }
@@ -15,12 +19,15 @@ pub fn Merit.is_at_least(self, other: Merit) -> Bool {
 
   match self {
     :score(mine) => other is :score(theirs) and mine >= theirs
+    :level(_, at_or_below) => other is :level(theirs, _) and at_or_below.has(theirs)
     :advantages(mine) => other is :advantages(theirs) and mine.has_all(theirs)
+    :drawbacks(mine) => other is :drawbacks(theirs) and theirs.has_all(mine)
   }
 }
 
 // Whether this is at least as good on every factor. No gain on one makes up for a loss on another.
-pub fn Strength.is_at_least(self, other: Strength) -> Bool {
+// It's inline because an audit calls it for every pair of precedents.
+pub inline fn Strength.is_at_least(self, other: Strength) -> Bool {
   claim result == @dominates(other)
 
   if @merits.size != other.merits.size { return false }
@@ -34,9 +41,9 @@ pub fn Strength.is_at_least(self, other: Strength) -> Bool {
 pub spec fn Merit.dominates(self, other: Merit) -> Bool {
   match self {
     :score(mine) => other is :score(theirs) and mine >= theirs
-    :advantages(mine) => other is :advantages(theirs) and every n: Int {
-      if theirs.has(n) { mine.has(n) }
-    }
+    :level(_, at_or_below) => other is :level(theirs, _) and at_or_below.has(theirs)
+    :advantages(mine) => other is :advantages(theirs) and is_subset(theirs, mine)
+    :drawbacks(mine) => other is :drawbacks(theirs) and is_subset(mine, theirs)
   }
 }
 
@@ -44,11 +51,4 @@ pub spec fn Strength.dominates(self, other: Strength) -> Bool {
   opaque
   @merits.size == other.merits.size
     and every at in 0..@merits.size { @merits[at].dominates(other.merits[at]) }
-}
-
-pub proof fn dominates_itself(strength: Strength) { claim strength.dominates(strength) }
-
-pub proof fn dominance_is_transitive(high: Strength, middle: Strength, low: Strength) {
-  about high.dominates(middle), middle.dominates(low)
-  claim if high.dominates(middle) and middle.dominates(low) { high.dominates(low) }
 }

@@ -1,0 +1,76 @@
+// Sets of levels or tags, by their positions among a factor's.
+
+import bitset { BitSet }
+
+// Bits are the fastest to compare, but take room and time for every position up to the last. A case
+// often has just a few of a factor's thousands of codes, so a thin set is listed instead.
+pub type Positions = packed(BitSet) | listed(Ascending)
+
+pub type Ascending { positions: List<Size> }
+  claim every later in 0..@positions.size {
+    every earlier in 0..later { @positions[earlier] <= @positions[later] }
+  }
+
+// Returns the set of these positions, which takes at most a word for each.
+pub fn Positions.of(positions: [Size]) -> Positions {
+  claim every n: Int {
+    result.has(n) == any given in positions { given == n }
+  }
+
+  if positions.all(position => position / 64 < positions.size) {
+    :packed(BitSet.of(positions))
+  } else {
+    :listed(Ascending { positions: positions.sorted() })
+  }
+}
+
+pub fn Positions.has(self, position: Int) -> Bool {
+  match self {
+    :packed(bits) => bits.has(position)
+    :listed(list) => list.has(position)
+  }
+}
+
+pub fn Positions.has_all(self, other: Positions) -> Bool {
+  claim result == is_subset(other, self)
+
+  match other {
+    :packed(theirs) => match self {
+      :packed(mine) => mine.has_all(theirs)
+      :listed(mine) => mine.has_all(theirs)
+    }
+    :listed(theirs) => theirs.positions.all(position => @has(position))
+  }
+}
+
+fn Ascending.has(self, position: Int) -> Bool {
+  claim result == any each in @positions { each == position }
+
+  at = @positions.partition_point(each => each < position)
+  at < @positions.size and @positions[at] == position
+}
+
+fn Ascending.has_all(self, bits: BitSet) -> Bool {
+  claim result == every n: Int {
+    if bits.has(n) { @has(n) }
+  }
+
+  var from = 0
+  while bits.first_from(from) is some(position) {
+    decreases Int.max_value() - from
+    invariant every n: Int {
+      if n < from and bits.has(n) { @has(n) }
+    }
+
+    if not @has(position) { return false }
+    from = position + 1
+  }
+
+  true
+}
+
+pub spec fn is_subset(part: Positions, whole: Positions) -> Bool {
+  every n: Int {
+    if part.has(n) { whole.has(n) }
+  }
+}

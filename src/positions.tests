@@ -1,0 +1,32 @@
+// Among the subsets of these, some are packed and some listed, and each kind includes the other.
+const samples: List<Size> = [128, 0, 70_000, 64, 63, 191]
+
+fn subset(choice: Int) -> List<Size> {
+  var chosen = List<Size>()
+  for at, position in samples {
+    if (choice >> at) & 1 == 1 { chosen.push(position) }
+  }
+
+  chosen
+}
+
+test "a set is packed unless that takes more than a word for each position" {
+  expect Positions.of([0, 127]) is :packed(_)
+  expect Positions.of([0, 128]) is :listed(_)
+}
+
+test "a set has just the positions that it was given, however often" {
+  given = subset(each(0..64)).repeat(each(1, 2))
+  set = Positions.of(given)
+  for sample in samples {
+    for n in sample - 1..=sample + 1 { expect set.has(n) == given.any(each => each == n) }
+  }
+}
+
+test "sets are compared by inclusion, whichever way each is kept" {
+  mine = subset(each(0..64))
+  for choice in 0..64 {
+    theirs = subset(choice)
+    expect Positions.of(mine).has_all(Positions.of(theirs)) == theirs.all(each => mine.has(each))
+  }
+}
