@@ -1,6 +1,7 @@
 // A factor may have as many levels or tags as a real list of diagnoses has codes. Checks that the
-// codes that no case uses don't change an audit's answers, or slow it down. Times are only compared
-// with each other, so the machine's speed doesn't matter.
+// codes that no case uses don't change an audit's answers, or slow it down, and that repeated steps
+// don't slow a setup. Times are only compared with each other, so the machine's speed doesn't
+// matter.
 
 import precedent { Case, Casebook, Factor, Value }
 import random { Rng }
@@ -72,6 +73,10 @@ fn audit_time(book: Casebook, redundant: [Text]) -> Duration {
   })
 }
 
+fn setup_time(chains: [List<Text>]) -> Duration {
+  time_of(() => { _ = Factor.partly_ranked("diagnosis", chains) })
+}
+
 fn keeps_up(job: Str, time: Duration, baseline: Duration) -> Bool {
   is_fast = time <= baseline * 6
   verdict = if is_fast { "" } else { ", TOO SLOW" }
@@ -87,8 +92,18 @@ fn unused_codes_are_cheap(shape: Shape, codes: [Int]) -> Bool {
   keeps_up("audit, {shape.name}", audit_time(long, redundant), audit_time(short, redundant))
 }
 
+// Chains that each start from the bottom repeat their first steps many times.
+fn repeated_steps_are_cheap(codes: [Int]) -> Bool {
+  stem: List<Text> = ["no complaint", "complaint", "examined", "referred"]
+  in_full = codes.map(code => stem + [name_of(code)])
+  var once = codes.map(code => stem.last_items(1) + [name_of(code)])
+  once.insert(0, stem)
+  keeps_up("setup, repeated steps", setup_time(in_full), setup_time(once))
+}
+
 fn main() -> u8 {
   codes = List.filled_by(code_count, code => code)
-  verdicts = Shape.all.map(shape => unused_codes_are_cheap(shape, codes))
+  var verdicts = Shape.all.map(shape => unused_codes_are_cheap(shape, codes))
+  verdicts.push(repeated_steps_are_cheap(codes))
   if verdicts.has(false) { 1 } else { 0 }
 }
