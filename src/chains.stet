@@ -63,7 +63,7 @@ fn levels_in(chains: [List<Text>]) -> Set<Text> {
   levels
 }
 
-// Returns each step in the chains, as the positions of its higher level and its lower one.
+// Returns each step in the chains once, as the positions of its higher level and its lower one.
 fn steps_down(chains: [List<Text>], levels: Set<Text>) -> List<(Int, Int)> {
   proved require every level: Text { levels.has(level) == is_listed(chains, level) }
   claim are_the_steps(result, chains, levels)
@@ -82,7 +82,8 @@ fn steps_down(chains: [List<Text>], levels: Set<Text>) -> List<(Int, Int)> {
     }
   }
 
-  steps
+  // Otherwise each search would follow a shared step once for every chain that has it.
+  Set.of(steps).keys()
 }
 
 fn reached_from(downward: Graph, start: Size) -> Positions {
