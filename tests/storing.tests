@@ -16,6 +16,15 @@ test "a caller can store the precedents, and rebuild the casebook from them" {
   expect stored.overruled == book.overruled()
 }
 
+test "the precedents can be stored as they are, and are written as they are inside a record" {
+  book = grants([("weak", 1, 9, "loan")])
+  text =
+    `[{"id":"weak","case":{"values":{"need":{"number":1},"cost":{"number":9}}},"grade":"loan"}]`
+  expect json.encode(book.precedents()) == text
+  expect json.decode<List<Precedent>>(text) == book.precedents()
+  expect json.encode(Stored { precedents: book.precedents(), overruled: [] }).contains(text)
+}
+
 fn book_with_every_kind() -> Casebook {
   factors = [
     Factor.higher_is_better("need"),
