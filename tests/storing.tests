@@ -1,5 +1,9 @@
+import bytes { Bytes }
 import json { Json }
-import precedent { Bounds, Case, Casebook, Comparison, Contradiction, Factor, Overruled, Precedent }
+import precedent {
+  Bound, Bounds, Case, Casebook, Comparison, Contradiction, Difference, Factor, Overruled,
+  Precedent, Standing, Value,
+}
 import ./grants { grants, request }
 
 data Stored is Json { precedents: List<Precedent>, overruled: List<Overruled> }
@@ -81,4 +85,31 @@ test "a caller can send the answers as JSON" {
   }
 
   expect json.decode<Report>(json.encode(report)) == report
+}
+
+fn survives_json<T: Json + Equal + Owned>(original: T) -> Bool {
+  json.decode<T>(json.encode(original)) == original
+}
+
+test "any record is JSON by itself" (value: Value, case: Case, past: Precedent, entry: Overruled) {
+  expect survives_json(value) and survives_json(case)
+  expect survives_json(past) and survives_json(entry)
+}
+
+test "any answer, or part of one, is JSON by itself" (
+  bound: Bound,
+  bounds: Bounds,
+  standing: Standing,
+  difference: Difference,
+  comparison: Comparison,
+  contradiction: Contradiction,
+) {
+  expect survives_json(bound) and survives_json(bounds) and survives_json(contradiction)
+  expect survives_json(standing) and survives_json(difference) and survives_json(comparison)
+}
+
+Stored is Bytes
+
+test "a caller can choose another format" (stored: Stored) {
+  expect bytes.try_decode<Stored>(bytes.encode(stored)) == stored
 }
