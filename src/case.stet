@@ -1,7 +1,11 @@
 // The facts of a case, as its reviewer states them.
 
+import json { Json }
+
 // A case's value on one factor.
 pub type Value = number(Int) | flag(Bool) | level(Text) | tags(List<Text>)
+
+Value is Json
 
 // Returns the value as an explanation shows it. If Value were `Shown`, it would need a line for
 // each format that a caller might store a case in.
@@ -17,7 +21,7 @@ pub fn Value.describe(self) -> Text {
 // A value for each factor, by the factor's name. Build one as in
 // `Case.new().number("income", 900).flag("insured", false)`. Each of those calls replaces any value
 // that the factor had, so they also make a variation on an existing case.
-pub data Case { values: Map<Text, Value> }
+pub data Case is Json { values: Map<Text, Value> }
 
 // Returns a case that has no values yet.
 pub fn Case.new() -> Case {

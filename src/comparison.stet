@@ -12,6 +12,8 @@ import ./strength { Strength }
 // neither is at least as strong as the other.
 pub type Standing = equal | stronger | weaker | incomparable
 
+Standing is Json
+
 // A factor on which a case isn't equal to a precedent.
 pub data Difference is Json {
   factor: Text,

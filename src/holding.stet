@@ -1,10 +1,11 @@
 // A past decision, and the rule that it stands for.
 
+import json { Json }
 import ./case { Case }
 import ./strength { Strength }
 
 // A case that has been decided, and the grade that it got.
-pub data Precedent { id: Text, case: Case, grade: Text }
+pub data Precedent is Json { id: Text, case: Case, grade: Text }
 
 // What a precedent holds: a case of at least this strength gets at least this rank, and a case of
 // at most this strength gets at most this rank.
@@ -14,7 +15,7 @@ pub data Holding { strength: Strength, rank: Size, precedent: Precedent }
 pub type Holdings = Map<Text, Holding>
 
 // A precedent that no longer binds, and the id of the decision that overruled it.
-pub data Overruled { precedent: Precedent, overruled_by: Text }
+pub data Overruled is Json { precedent: Precedent, overruled_by: Text }
 
 // Whether giving this rank to a case of this strength would go against the holding.
 pub fn Holding.forbids(self, strength: Strength, rank: Size) -> Bool {
