@@ -209,9 +209,14 @@ pub fn Casebook.decide(edit self, id: Str, case: Case, grade: Str, overruling: [
       and (old @archive).keys().is_prefix_of(@archive.keys())
   }
 
+  // An id or a case is only blamed if it's at fault, so a well-formed decision gets a Refusal.
+  claim if fails :taken(other) { other == id and (@holdings.has(id) or @archive.has(id)) }
+  claim if fails :not_in_force(other) { overruling.has(other) and not @holdings.has(other) }
+  claim if fails InvalidCase(_) { not (@rubric.accepts(case) and @rubric.grades.has(grade)) }
+
   // A refusal gives a true reason, and names all that's left to overrule.
   claim if fails :contradicts(standing) {
-    every other: Text {
+    not standing.is_empty() and every other: Text {
       standing.has(other) == (@is_contradicted(other, case, grade) and not overruling.has(other))
     }
   }
@@ -271,7 +276,7 @@ fn check_overruling(contradicted: Set<Text>, overruled: Set<Text>) fails Refusal
   claim succeeds == every id: Text { overruled.has(id) == contradicted.has(id) }
   claim if fails :needless_overruling(id) { overruled.has(id) and not contradicted.has(id) }
   claim if fails :contradicts(ids) {
-    every id: Text {
+    not ids.is_empty() and every id: Text {
       ids.has(id) == (contradicted.has(id) and not overruled.has(id))
     }
   }
