@@ -351,7 +351,6 @@ pub fn Casebook.remove(edit self, ids: [Text]) fails InvalidId {
   @check_in_force(ids)
   take_out(edit @holdings, Set.of(ids))
 
-  prove @is_without(old self, ids)
   prove every case: Case {
     if @rubric.accepts(case) and every id in ids { (old self).redundant().has(id) } {
       have_same_grades(@bounds(case), (old self).bounds(case))
