@@ -8,6 +8,18 @@
 - **May past cases contradict each other?** The spec refuses such decisions, but also asks to find
   contradictory precedents. Today history is recorded as it happened, and only new decisions are
   refused.
+- **Should a precedent that was removed as redundant come back when what implied it is overruled?**
+  Say needs of 1 and 9 both got "full", so the second is redundant. Denying a need of 5 overrules the
+  first. A need of 9 is then still owed "full" if the second was kept, but may be denied if it was
+  removed. Today removal is final. It could set the precedent aside instead.
+- **Should a rebuilt casebook know what was overruled?** Today `overruled()` can't be loaded back. So
+  after a restart those ids are free, and importing the old history again puts an overruled
+  precedent back in force, which the first casebook would refuse. A call could restore that list.
+- **May a decision that overruled others be removed?** Today it may, and it can be marked redundant.
+  Its id is then free, so `overruled_by` can name no case, or an unrelated later one. The id could
+  stay taken instead.
+- **Should `contradictions` take a limit?** Today it returns every pair. 10,000 similar cases with
+  arbitrary grades have 25 million, which take 2 GB.
 
 ## Rules that must always hold
 1. A case that's at least as strong as a precedent on every factor is never allowed a lower grade,
@@ -27,10 +39,13 @@
   is allowed, and deciding it means overruling one side or both.
 - A bound that rules out no grade cites nothing, even if a comparable precedent got that grade.
 - Overruling or removing a decision doesn't revive the precedents that it overruled.
-- An overruled precedent's id stays taken, and a removed precedent's id is free again.
+- An overruled precedent's id stays taken in that casebook, and a removed precedent's id is free
+  again.
 - Of precedents with equal facts and the same grade, the later ones are marked redundant.
 - Ids, factors, levels, tags and grades are compared exactly as they're spelled. A factor, level, tag
   or grade that wasn't declared is refused, and so is a ranking that goes in a circle.
+- Explanations and bounds print names without quotes, so the tag "a, b" looks like two tags. Their
+  data tells them apart.
 - Precedents are listed oldest first, but `explain` puts first those that differ on fewest factors,
   and among those the oldest.
 - `overruled` lists precedents in the order that they were overruled, and those of one decision in

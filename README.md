@@ -68,17 +68,19 @@ precedent.
 | `redundant()`, `remove(ids)` | Find the precedents that the others imply, and forget precedents. |
 | `precedents()`, `overruled()` | List the precedents in force, and those that were overruled and by what. |
 
-A precedent is only redundant while those that imply it stand, so settle contradictions before you
-remove any. `record_past` and `remove` never refuse for the sake of consistency, so give
-reviewers only `decide`.
+A precedent is only redundant while those that imply it stand. If you remove it and they're later
+overruled, it's no longer there to bind, so settle contradictions before you remove any.
+`record_past` and `remove` never refuse for the sake of consistency, so give reviewers only `decide`.
 
-The package saves nothing. To keep a casebook, store its `precedents()`, and pass them to
-`record_past` next time. That restores every bound. Store `overruled()` too if you want the history,
-since a rebuilt casebook doesn't have it.
+The package saves nothing. To keep a casebook, store its precedents, for example as
+`json.encode(book.precedents())`, and pass them to `record_past` next time. That restores every
+bound. Store `overruled()` too if you want the history, since a rebuilt casebook doesn't have it, and
+lets the overruled ids be used again.
 
 `contradictions`, `is_consistent` and `redundant` compare every pair of precedents, which with five
-factors takes under a second for 10,000, and 10 to 15 seconds for 50,000. `bounds` and `decide` take
-about a millisecond with 50,000.
+factors takes a second or two for 10,000, and about 25 seconds for 50,000. `bounds` and `decide` take
+a millisecond or two with 50,000. Levels and tags that no case uses make little difference to those
+times. `contradictions` also needs about 80 bytes for each pair that it finds.
 
 ## What's proved
 For any factors, grades and precedents, even contradictory ones:
@@ -96,7 +98,8 @@ For any factors, grades and precedents, even contradictory ones:
   no others, and it contradicts none exactly if it's within the bounds. No decision adds a
   contradiction, and the other precedents are left alone.
 - A refusal changes nothing. It names all the precedents that are left to overrule, or one that the
-  decision would overrule and doesn't contradict.
+  decision would overrule and doesn't contradict. `decide` only blames an id, or the case and its
+  grade, if they're at fault.
 - `precedents` and `overruled` give back every precedent as it was recorded, and none is in both.
   Recording `precedents()` in a new casebook with the same factors and grades always succeeds, and
   gives every case the same lowest and highest grades and the same citations.
@@ -121,11 +124,13 @@ For any factors, grades and precedents, even contradictory ones:
   one, and that the circle is made of levels.
 
 ## What's only tested
-- That precedents with every kind of value, and the answers, come back from JSON unchanged.
+- That cases, precedents and answers come back from JSON unchanged.
+- That unused levels and tags, and steps that chains repeat, cost little time.
 - The wording of bounds, explanations and failures.
 - That each precedent that isn't marked redundant is needed for some bound once the marked
   ones are gone.
-- Which reason a bad setup, case or id is given, including which circle is named.
+- Which reason a bad setup or case is given, including which circle is named, and outside `decide`,
+  which reason a bad id is given.
 - The order in `overruled` of precedents that one decision overruled together.
 
 The tests also compare the package with a plain model of the spec, on generated histories.
