@@ -10,6 +10,11 @@ spec fn Casebook.can_record(self, id: Str, case: Case, grade: Str) -> Bool {
     and @rubric.grades.has(grade)
 }
 
+// Whether the record of overrulings has this id, on either side.
+spec fn Casebook.archive_mentions(self, id: Str) -> Bool {
+  any _, entry in @archive { entry.precedent.id == id or entry.overruled_by == id }
+}
+
 // Whether giving this grade to this case would contradict the precedent with this id.
 spec fn Casebook.is_contradicted(self, id: Str, case: Case, grade: Str) -> Bool {
   holding = @holdings.get(id) else return false

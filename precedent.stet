@@ -47,6 +47,15 @@ pub type Casebook { rubric: Rubric, holdings: Holdings, archive: Map<Text, Overr
   // An overruled precedent never comes back into force.
   claim every id, entry in @archive { entry.precedent.id == id and not @holdings.has(id) }
   claim every method { identical(@rubric, old @rubric) }
+  // The record of overrulings only grows, and no new case gets an id that it mentions.
+  claim every method {
+    every id, entry in old @archive { identical(@archive.get(id), entry) }
+  }
+  claim every method {
+    every id, holding in @holdings {
+      if (old self).archive_mentions(id) { identical((old @holdings).get(id), holding) }
+    }
+  }
 
 // Returns a casebook with no precedents. List the grades from worst to best.
 pub fn Casebook.new(factors: [Factor], grades: [Text]) -> Casebook fails InvalidSetup {

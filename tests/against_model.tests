@@ -1,8 +1,8 @@
 // Compares the package with the model, on generated histories that may contradict themselves.
 
-import precedent { Case, Casebook, Contradiction, Factor, Refusal, Standing }
+import precedent { Case, Casebook, Contradiction, Factor, Overruled, Precedent, Refusal, Standing }
 import ./grants { ids_in_force }
-import ./model { Decision, Rank, Request, all_requests }
+import ./model { Decision, Docket, Rank, Request, all_requests }
 
 const grades: List<Text> = ["deny", "loan", "half", "full"]
 
@@ -105,6 +105,66 @@ test "decisions are refused, and precedents overruled, as in the model" (
     expect ids_in_force(book) == model.ids(past)
     expect book.overruled().map(each => (copy each.precedent.id, copy each.overruled_by))
       == overruled
+  }
+}
+
+// With so few, steps often use the same one.
+type Name = ann | bob | cat | dee | eve
+
+// A decision here overrules whatever it contradicts.
+type Step = record(Name, Request, Rank) | decide(Name, Request, Rank) | remove(Name)
+
+// Takes a step in both, and expects the same outcome.
+fn take_step(edit book: Casebook, edit docket: Docket, step: Step) {
+  match step {
+    :record(name, _, _) | :decide(name, _, _) if docket.is_taken(name.name) => {
+      case = case_of(all_requests()[0])
+      expect book.record_past(name.name, case, "deny") fails :taken(name.name)
+      expect book.decide(name.name, case, "deny") fails :taken(name.name)
+    }
+    :record(name, request, rank) => {
+      book.record_past(name.name, case_of(request), grades[rank])
+      docket.in_force.push(Decision { id: name.name, request, rank })
+    }
+    :decide(name, request, rank) => {
+      contradicted = model.contradicted(docket.in_force, request, rank)
+      book.decide(name.name, case_of(request), grades[rank], overruling: contradicted)
+      docket.decide(Decision { id: name.name, request, rank })
+    }
+    :remove(name) if model.ids(docket.in_force).has(name.name) => {
+      book.remove([name.name])
+      docket.in_force.retain(each => each.id != name.name)
+    }
+    :remove(name) => expect book.remove([name.name]) fails :not_in_force(name.name)
+  }
+}
+
+fn precedent_of(decision: Decision) -> Precedent {
+  Precedent { id: decision.id, case: case_of(decision.request), grade: grades[decision.rank] }
+}
+
+fn expect_same_state(book: Casebook, docket: Docket) {
+  expect book.precedents() == docket.in_force.map(precedent_of)
+  expect book.overruled() == docket.overruled.map(((loser, winner)) => Overruled {
+    precedent: precedent_of(loser),
+    overruled_by: winner,
+  })
+
+  for name in Name.all {
+    var trial = copy book, is_refused = false
+    trial.record_past(name.name, case_of(all_requests()[0]), "deny") catch :taken(_) {
+      is_refused = true
+    }
+
+    expect is_refused == docket.is_taken(name.name)
+  }
+}
+
+test "ids are taken and freed as in the model" (steps: List<Step>) {
+  var book = book_of([]), docket = Docket {}
+  for step in steps {
+    take_step(edit book, edit docket, step)
+    expect_same_state(book, docket)
   }
 }
 

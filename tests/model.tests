@@ -62,3 +62,21 @@ pub fn contradicted(past: [Decision], request: Request, rank: Int) -> List<Text>
 pub fn all_bounds(past: [Decision]) -> List<(Int, Int)> {
   all_requests().map(request => (lowest(past, request).0, highest(past, request).0))
 }
+
+// The decisions in force, and each that was overruled, with the id of the one that overruled it.
+pub data Docket { in_force: List<Decision> = [], overruled: List<(Decision, Text)> = [] }
+
+pub fn Docket.is_taken(self, id: Str) -> Bool {
+  ids(@in_force).has(id) or @overruled.any(((loser, winner)) => loser.id == id or winner == id)
+}
+
+// Adds a decision, which overrules whatever it contradicts.
+pub fn Docket.decide(edit self, decision: Decision) {
+  losers = contradicted(@in_force, decision.request, decision.rank)
+  for loser in @in_force.filter(each => losers.has(each.id)) {
+    @overruled.push((loser, decision.id))
+  }
+
+  @in_force.retain(each => not losers.has(each.id))
+  @in_force.push(decision)
+}
