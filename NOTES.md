@@ -15,9 +15,6 @@
 - **Should a rebuilt casebook know what was overruled?** Today `overruled()` can't be loaded back. So
   after a restart those ids are free, and importing the old history again puts an overruled
   precedent back in force, which the first casebook would refuse. A call could restore that list.
-- **May a decision that overruled others be removed?** Today it may, and it can be marked redundant.
-  Its id is then free, so `overruled_by` can name no case, or an unrelated later one. The id could
-  stay taken instead.
 - **Should `contradictions` take a limit?** Today it returns every pair. 10,000 similar cases with
   arbitrary grades have 25 million, which take 2 GB.
 
@@ -33,14 +30,15 @@
 7. Removing the precedents marked redundant, all together, changes no case's bounds.
 8. A factor accepts just the values that its user declared, and orders them just as declared.
 9. Recording `precedents()` in a new casebook with the same factors and grades restores every bound.
+10. No new case ever gets an id that the record of overrulings mentions.
 
 ## Other rules
 - A case that lies between contradictory precedents has its lowest bound above its highest. No grade
   is allowed, and deciding it means overruling one side or both.
 - A bound that rules out no grade cites nothing, even if a comparable precedent got that grade.
 - Overruling or removing a decision doesn't revive the precedents that it overruled.
-- An overruled precedent's id stays taken in that casebook, and a removed precedent's id is free
-  again.
+- A decision that overruled others may be marked redundant, and may be removed, but its id stays
+  taken. Any other removed precedent's id is free again.
 - Of precedents with equal facts and the same grade, the later ones are marked redundant.
 - Ids, factors, levels, tags and grades are compared exactly as they're spelled. A factor, level, tag
   or grade that wasn't declared is refused, and so is a ranking that goes in a circle.

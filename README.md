@@ -72,6 +72,9 @@ A precedent is only redundant while those that imply it stand. If you remove it 
 overruled, it's no longer there to bind, so settle contradictions before you remove any.
 `record_past` and `remove` never refuse for the sake of consistency, so give reviewers only `decide`.
 
+An id that `overruled()` mentions, on either side, stays taken for good, even if the decision that
+did the overruling is removed. Any other removed id is free again.
+
 The package saves nothing. To keep a casebook, store its precedents, for example as
 `json.encode(book.precedents())`, and pass them to `record_past` next time. That restores every
 bound. Store `overruled()` too if you want the history, since a rebuilt casebook doesn't have it, and
@@ -100,6 +103,8 @@ For any factors, grades and precedents, even contradictory ones:
 - A refusal changes nothing. It names all the precedents that are left to overrule, or one that the
   decision would overrule and doesn't contradict. `decide` only blames an id, or the case and its
   grade, if they're at fault.
+- An id is taken exactly if its precedent is in force, or `overruled` mentions it on either side. No
+  call gives a new case such an id, or changes or drops an entry of `overruled`.
 - `precedents` and `overruled` give back every precedent as it was recorded, and none is in both.
   Recording `precedents()` in a new casebook with the same factors and grades always succeeds, and
   gives every case the same lowest and highest grades and the same citations.

@@ -4,11 +4,10 @@ part of precedent
 
 // Whether the id is free, and the case and the grade fit the rubric.
 spec fn Casebook.can_record(self, id: Str, case: Case, grade: Str) -> Bool {
-  not @holdings.has(id)
-    and not @archive.has(id)
-    and @rubric.accepts(case)
-    and @rubric.grades.has(grade)
+  not @is_taken(id) and @rubric.accepts(case) and @rubric.grades.has(grade)
 }
+
+spec fn Casebook.is_taken(self, id: Str) -> Bool { @holdings.has(id) or @archive_mentions(id) }
 
 // Whether the record of overrulings has this id, on either side.
 spec fn Casebook.archive_mentions(self, id: Str) -> Bool {

@@ -36,7 +36,13 @@ pub type InvalidId = errors.InvalidId
 pub type Refusal = errors.Refusal
 
 // The factors and grades of one kind of request, and the precedents for it.
-pub type Casebook { rubric: Rubric, holdings: Holdings, archive: Map<Text, Overruled> }
+pub type Casebook {
+  rubric: Rubric,
+  holdings: Holdings,
+  archive: Map<Text, Overruled>,
+  // Each `overruled_by` in the archive, so that checking an id needn't search it.
+  overrulers: Set<Text>,
+}
   // Each precedent is applied with the facts and the grade that it was recorded with.
   claim every id, holding in @holdings {
     holding.precedent.id == id
@@ -46,6 +52,9 @@ pub type Casebook { rubric: Rubric, holdings: Holdings, archive: Map<Text, Overr
   }
   // An overruled precedent never comes back into force.
   claim every id, entry in @archive { entry.precedent.id == id and not @holdings.has(id) }
+  claim every id: Text {
+    @overrulers.has(id) == any _, entry in @archive { entry.overruled_by == id }
+  }
   claim every method { identical(@rubric, old @rubric) }
   // The record of overrulings only grows, and no new case gets an id that it mentions.
   claim every method {
@@ -66,7 +75,12 @@ pub fn Casebook.new(factors: [Factor], grades: [Text]) -> Casebook fails Invalid
       and result.rubric.is_made_of(factors, grades)
   }
 
-  Casebook { rubric: Rubric.new(factors, grades), holdings: Map(), archive: Map() }
+  Casebook {
+    rubric: Rubric.new(factors, grades),
+    holdings: Map(),
+    archive: Map(),
+    overrulers: Set(),
+  }
 }
 
 // Records a case that was decided in the past, even if it contradicts others. For a new decision,
@@ -84,7 +98,7 @@ pub fn Casebook.record_past(edit self, id: Str, case: Case, grade: Str)
 
 fn Casebook.new_holding(self, id: Str, case: Case, grade: Str) -> Holding
     fails InvalidCase | InvalidId {
-  if @holdings.has(id) or @archive.has(id) { fail InvalidId.taken(id) }
+  if @holdings.has(id) or @archive.has(id) or @overrulers.has(id) { fail InvalidId.taken(id) }
   Holding {
     strength: @rubric.strength_of(case),
     rank: @rubric.rank_of(grade),
@@ -219,7 +233,7 @@ pub fn Casebook.decide(edit self, id: Str, case: Case, grade: Str, overruling: [
   }
 
   // An id or a case is only blamed if it's at fault, so a well-formed decision gets a Refusal.
-  claim if fails :taken(other) { other == id and (@holdings.has(id) or @archive.has(id)) }
+  claim if fails :taken(other) { other == id and @is_taken(id) }
   claim if fails :not_in_force(other) { overruling.has(other) and not @holdings.has(other) }
   claim if fails InvalidCase(_) { not (@rubric.accepts(case) and @rubric.grades.has(grade)) }
 
@@ -264,6 +278,10 @@ fn Casebook.overrule(edit self, ids: Set<Text>, overruled_by: Str) {
   for id in ids {
     invariant (old @archive).keys().is_prefix_of(@archive.keys())
     invariant every other: Text {
+      @overrulers.has(other) == any _, entry in @archive { entry.overruled_by == other }
+    }
+
+    invariant every other: Text {
       if ids.has(other) and not _rest.has(other) {
         @has_archived(@holdings[other].precedent, overruled_by)
       } else {
@@ -272,6 +290,7 @@ fn Casebook.overrule(edit self, ids: Set<Text>, overruled_by: Str) {
     }
 
     @archive[id] = Overruled { precedent: @holdings[id].precedent, overruled_by }
+    @overrulers.add(overruled_by)
   }
 
   take_out(edit @holdings, ids)
@@ -343,8 +362,8 @@ pub fn Casebook.redundant(self) -> List<Text> {
   find_redundant(@holdings, @rubric.best_rank())
 }
 
-// Forgets precedents that are redundant, or were recorded by mistake, and frees their ids. Unlike
-// overruling, it leaves no record.
+// Forgets precedents that are redundant, or were recorded by mistake. Unlike overruling, it leaves
+// no record. It frees their ids, except for those of decisions that overruled others.
 pub fn Casebook.remove(edit self, ids: [Text]) fails InvalidId {
   claim succeeds == every id in ids { (old @holdings).has(id) }
   claim if succeeds { @is_without(old self, ids) } else { identical(self, old self) }
