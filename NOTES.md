@@ -1,22 +1,7 @@
 # Notes
 
 ## Open questions
-- **May a case leave a factor out?** The spec doesn't say. Today it's refused, since a guess could
-  bind a reviewer to the wrong precedent. "Unknown" can be a level of a partly ranked factor.
-- **Can grades be only partly ordered too?** The spec says that only of factors, and speaks of "the
-  lowest and highest grades". Today the grades are one list, from worst to best.
-- **May past cases contradict each other?** The spec refuses such decisions, but also asks to find
-  contradictory precedents. Today history is recorded as it happened, and only new decisions are
-  refused.
-- **Should a precedent that was removed as redundant come back when what implied it is overruled?**
-  Say needs of 1 and 9 both got "full", so the second is redundant. Denying a need of 5 overrules the
-  first. A need of 9 is then still owed "full" if the second was kept, but may be denied if it was
-  removed. Today removal is final. It could set the precedent aside instead.
-- **Should a rebuilt casebook know what was overruled?** Today `overruled()` can't be loaded back. So
-  after a restart those ids are free, and importing the old history again puts an overruled
-  precedent back in force, which the first casebook would refuse. A call could restore that list.
-- **Should `contradictions` take a limit?** Today it returns every pair. 10,000 similar cases with
-  arbitrary grades have 25 million, which take 2 GB.
+None.
 
 ## Rules that must always hold
 1. A case that's at least as strong as a precedent on every factor is never allowed a lower grade,
@@ -31,8 +16,23 @@
 8. A factor accepts just the values that its user declared, and orders them just as declared.
 9. Recording `precedents()` in a new casebook with the same factors and grades restores every bound.
 10. No new case ever gets an id that the record of overrulings mentions.
+11. A casebook that's restored with the same factors and grades answers and refuses every later call
+    just as the original would have.
 
 ## Other rules
+- A case gives every factor, and is refused if it leaves one out. "Unknown" can be a level of a
+  partly ranked factor.
+- The grades are one list, from worst to best.
+- Past cases may contradict each other. History is recorded as it happened, and only new decisions
+  are refused for a contradiction.
+- Removal is final, even if what implied the removed precedent is later overruled.
+- `contradictions` returns every pair, with no limit.
+- `restore` refuses a bad setup, a case or a grade in either list that doesn't fit the setup, and a
+  precedent's id that comes twice, in one list or across both. If several entries are faulty, it
+  names any one of them.
+- `restore` takes each `overruled_by` as given, even if it's the id of an unrelated precedent.
+- Restoring takes about as long as recording that many cases, and a long record of overrulings
+  doesn't slow `record_past` or `decide`.
 - A case that lies between contradictory precedents has its lowest bound above its highest. No grade
   is allowed, and deciding it means overruling one side or both.
 - A bound that rules out no grade cites nothing, even if a comparable precedent got that grade.
