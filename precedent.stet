@@ -33,6 +33,7 @@ pub type Contradiction = contradictions.Contradiction
 pub type InvalidSetup = errors.InvalidSetup
 pub type InvalidCase = errors.InvalidCase
 pub type InvalidId = errors.InvalidId
+pub type InvalidEntry = errors.InvalidEntry
 pub type Refusal = errors.Refusal
 
 // The factors and grades of one kind of request, and the precedents for it.
@@ -83,6 +84,36 @@ pub fn Casebook.new(factors: [Factor], grades: [Text]) -> Casebook fails Invalid
   }
 }
 
+// Returns a casebook as it was when `precedents` and `overruled` returned these lists. Each
+// `overruled_by` is taken as given, since the lists can't show whether it's true.
+pub fn Casebook.restore(
+  factors: [Factor],
+  grades: [Text],
+  precedents: [Precedent],
+  overruled: [Overruled],
+) -> Casebook fails InvalidSetup | InvalidEntry {
+  var book = Casebook.new(factors, grades)
+  for precedent in precedents {
+    book.holdings[precedent.id] = book.restored_holding(precedent)
+  }
+
+  for entry in overruled {
+    _ = book.restored_holding(entry.precedent)
+    book.archive[entry.precedent.id] = entry
+    book.overrulers.add(entry.overruled_by)
+  }
+
+  book
+}
+
+// Checks a stored precedent. Unlike a new case, it may have the id of a decision that overruled
+// others, since it's usually that decision.
+fn Casebook.restored_holding(self, precedent: Precedent) -> Holding fails InvalidEntry {
+  id = precedent.id
+  if @holdings.has(id) or @archive.has(id) { fail :repeated_id(id) }
+  @holding_of(precedent) catch reason { fail :does_not_fit(id, reason) }
+}
+
 // Records a case that was decided in the past, even if it contradicts others. For a new decision,
 // use `decide`.
 pub fn Casebook.record_past(edit self, id: Str, case: Case, grade: Str)
@@ -99,10 +130,14 @@ pub fn Casebook.record_past(edit self, id: Str, case: Case, grade: Str)
 fn Casebook.new_holding(self, id: Str, case: Case, grade: Str) -> Holding
     fails InvalidCase | InvalidId {
   if @holdings.has(id) or @archive.has(id) or @overrulers.has(id) { fail InvalidId.taken(id) }
+  @holding_of(Precedent { id, case, grade })
+}
+
+fn Casebook.holding_of(self, take precedent: Precedent) -> Holding fails InvalidCase {
   Holding {
-    strength: @rubric.strength_of(case),
-    rank: @rubric.rank_of(grade),
-    precedent: Precedent { id, case, grade },
+    strength: @rubric.strength_of(precedent.case),
+    rank: @rubric.rank_of(precedent.grade),
+    precedent,
   }
 }
 

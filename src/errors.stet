@@ -58,6 +58,21 @@ InvalidId is Shown {
   }
 }
 
+// A stored precedent, in force or overruled, can't be restored.
+pub type InvalidEntry =
+  // The id comes twice, in one list or across both.
+  | repeated_id(id: Text)
+  | does_not_fit(id: Text, reason: InvalidCase)
+
+InvalidEntry is Shown {
+  fn text(self) -> Text {
+    match self {
+      :repeated_id(id) => "the precedent '{id}' is listed twice"
+      :does_not_fit(id, reason) => "the precedent '{id}' doesn't fit the setup: {reason}"
+    }
+  }
+}
+
 // Precedent doesn't allow a decision.
 pub type Refusal =
   // It contradicts these precedents, and doesn't overrule them.

@@ -30,5 +30,10 @@ test "a bad case names what's wrong with it" {
 expect InvalidId.taken("a").text() == "there is already a case 'a'"
 expect InvalidId.not_in_force("a").text() == "no precedent 'a' is in force"
 
+expect InvalidEntry.repeated_id("a").text() == "the precedent 'a' is listed twice"
+
+expect InvalidEntry.does_not_fit("a", :unknown_grade("Z")).text()
+  == "the precedent 'a' doesn't fit the setup: there is no grade 'Z'"
+
 expect Refusal.needless_overruling("a").text()
   == "the decision can't overrule 'a', which it doesn't contradict"

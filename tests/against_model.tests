@@ -26,8 +26,8 @@ fn case_of(request: Request) -> Case {
     .tags("faults", faults)
 }
 
-fn book_of(past: [Decision]) -> Casebook {
-  factors = [
+fn factors() -> List<Factor> {
+  [
     Factor.lower_is_better("cost"),
     Factor.partly_ranked("evidence", [
       ["nothing", "letter", "audit"],
@@ -35,8 +35,10 @@ fn book_of(past: [Decision]) -> Casebook {
     ]),
     Factor.fewer_tags_are_better("faults", ["late", "unsigned"]),
   ]
+}
 
-  var book = Casebook.new(factors, grades)
+fn book_of(past: [Decision]) -> Casebook {
+  var book = Casebook.new(factors(), grades)
   for each in past {
     book.record_past(each.id, case_of(each.request), grades[each.rank])
   }
@@ -112,7 +114,7 @@ test "decisions are refused, and precedents overruled, as in the model" (
 type Name = ann | bob | cat | dee | eve
 
 // A decision here overrules whatever it contradicts.
-type Step = record(Name, Request, Rank) | decide(Name, Request, Rank) | remove(Name)
+type Step = record(Name, Request, Rank) | decide(Name, Request, Rank) | remove(Name) | restart
 
 // Takes a step in both, and expects the same outcome.
 fn take_step(edit book: Casebook, edit docket: Docket, step: Step) {
@@ -136,6 +138,7 @@ fn take_step(edit book: Casebook, edit docket: Docket, step: Step) {
       docket.in_force.retain(each => each.id != name.name)
     }
     :remove(name) => expect book.remove([name.name]) fails :not_in_force(name.name)
+    :restart => book = Casebook.restore(factors(), grades, book.precedents(), book.overruled())
   }
 }
 
@@ -160,7 +163,7 @@ fn expect_same_state(book: Casebook, docket: Docket) {
   }
 }
 
-test "ids are taken and freed as in the model" (steps: List<Step>) {
+test "ids are taken and freed as in the model, which never restarts" (steps: List<Step>) {
   var book = book_of([]), docket = Docket {}
   for step in steps {
     take_step(edit book, edit docket, step)
