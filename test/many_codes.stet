@@ -5,6 +5,7 @@
 
 import precedent { Case, Casebook, Factor, Value }
 import random { Rng }
+import ./support/timing { keeps_up, time_of }
 
 const code_count = 70_000
 const grades: List<Text> = ["E", "D", "C", "B", "A"]
@@ -55,18 +56,6 @@ fn book_of(shape: Shape, declared: [Int], used: [Int]) -> Casebook {
   book
 }
 
-// The best of three runs, since the machine may be busy during one.
-fn time_of<E>(job: fn() fails E) -> Duration fails E {
-  var best = 24h
-  for _ in 0..3 {
-    start = Clock.monotonic()
-    job()
-    best = min(best, Clock.monotonic() - start)
-  }
-
-  best
-}
-
 fn audit_time(book: Casebook, redundant: [Text]) -> Duration {
   time_of(() => {
     if not book.is_consistent() or book.redundant() != redundant { panic("the audit is wrong") }
@@ -75,13 +64,6 @@ fn audit_time(book: Casebook, redundant: [Text]) -> Duration {
 
 fn setup_time(chains: [List<Text>]) -> Duration {
   time_of(() => { _ = Factor.partly_ranked("diagnosis", chains) })
-}
-
-fn keeps_up(job: Str, time: Duration, baseline: Duration) -> Bool {
-  is_fast = time <= baseline * 6
-  verdict = if is_fast { "" } else { ", TOO SLOW" }
-  Console.print("{job}: {time.ms()} ms against {baseline.ms()} ms{verdict}")
-  is_fast
 }
 
 fn unused_codes_are_cheap(shape: Shape, codes: [Int]) -> Bool {
