@@ -67,6 +67,7 @@ precedent.
 | `contradictions()`, `is_consistent()` | Find pairs in which a case that's at least as strong got a lower grade. |
 | `redundant()`, `remove(ids)` | Find the precedents that the others imply, and forget precedents. |
 | `precedents()`, `overruled()` | List the precedents in force, and those that were overruled and by what. |
+| `Casebook.restore(factors, grades, precedents, overruled)` | Makes a casebook from those two lists. |
 
 A precedent is only redundant while those that imply it stand. If you remove it and they're later
 overruled, it's no longer there to bind, so settle contradictions before you remove any.
@@ -75,15 +76,69 @@ overruled, it's no longer there to bind, so settle contradictions before you rem
 An id that `overruled()` mentions, on either side, stays taken for good, even if the decision that
 did the overruling is removed. Any other removed id is free again.
 
-The package saves nothing. To keep a casebook, store its precedents, for example as
-`json.encode(book.precedents())`, and pass them to `record_past` next time. That restores every
-bound. Store `overruled()` too if you want the history, since a rebuilt casebook doesn't have it, and
-lets the overruled ids be used again.
-
 `contradictions`, `is_consistent` and `redundant` compare every pair of precedents, which with five
 factors takes a second or two for 10,000, and about 25 seconds for 50,000. `bounds` and `decide` take
 a millisecond or two with 50,000. Levels and tags that no case uses make little difference to those
 times. `contradictions` also needs about 80 bytes for each pair that it finds.
+
+## Storing and restoring
+The package saves nothing. To keep a casebook, store what `precedents()` and `overruled()` return,
+and pass both to `Casebook.restore` next time. Store them together, so that they're from the same
+moment:
+
+```stet
+import json { Json }
+import local/precedent { Case, Casebook, Factor, InvalidId, Overruled, Precedent }
+
+data Stored is Json { precedents: List<Precedent>, overruled: List<Overruled> }
+
+fn need(amount: Int) -> Case { Case.new().number("need", amount) }
+
+fn main() {
+  factors = [Factor.higher_is_better("need")]
+  grades: List<Text> = ["deny", "half", "full"]
+
+  var book = Casebook.new(factors, grades)
+  book.record_past("Ann", need(1), "full")
+  book.decide("Bob", need(5), "deny", overruling: ["Ann"])
+
+  // Keep this text in a file or a database.
+  text = json.encode(Stored { precedents: book.precedents(), overruled: book.overruled() })
+
+  // After a restart:
+  stored = json.decode<Stored>(text)
+  var restored = Casebook.restore(factors, grades, stored.precedents, stored.overruled)
+  for entry in restored.overruled() {
+    Console.print("{entry.precedent.id} was overruled by {entry.overruled_by}")
+  }
+
+  Console.print("{restored.bounds(need(3))}")
+  restored.record_past("Ann", need(1), "full") catch InvalidId(error) { Console.print("{error}") }
+}
+```
+
+It prints:
+
+```text
+Ann was overruled by Bob
+at least deny, at most deny (by Bob)
+there is already a case 'Ann'
+```
+
+With the same factors and grades, `restore` always succeeds, even if the precedents contradict each
+other, and the casebook answers every call as the original would have. It takes about as long as
+recording that many cases.
+
+It refuses a bad setup as `Casebook.new` does. It refuses a faulty entry of either list with an
+`InvalidEntry`, which is `:does_not_fit(id, reason)` for a case or a grade that doesn't fit the
+setup, and `:repeated_id(id)` for a precedent's id that comes twice, in one list or across both.
+
+`restore` takes each `overruled_by` as given, since the lists can't show whether it's true. Earlier
+versions let a removed decision's id be used again. Their lists still load, and there `overruled_by`
+may name an unrelated case.
+
+Passing `precedents()` to `record_past` in a new casebook also restores every bound. But that
+casebook has no record of overrulings, and lets the ids in it be used again.
 
 ## What's proved
 For any factors, grades and precedents, even contradictory ones:
@@ -130,7 +185,8 @@ For any factors, grades and precedents, even contradictory ones:
 
 ## What's only tested
 - That cases, precedents and answers come back from JSON unchanged.
-- That unused levels and tags, and steps that chains repeat, cost little time.
+- That unused levels and tags, steps that chains repeat, and a long record of overrulings cost little
+  time, and that restoring is about as fast as recording.
 - The wording of bounds, explanations and failures.
 - That each precedent that isn't marked redundant is needed for some bound once the marked
   ones are gone.
