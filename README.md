@@ -163,6 +163,9 @@ For any factors, grades and precedents, even contradictory ones:
 - `precedents` and `overruled` give back every precedent as it was recorded, and none is in both.
   Recording `precedents()` in a new casebook with the same factors and grades always succeeds, and
   gives every case the same lowest and highest grades and the same citations.
+- `restore` succeeds exactly if the setup is good, every case and grade in both lists fits it, and no
+  precedent's id comes twice. Both lists then come back as they were given, in order. It only blames
+  the setup if that's bad, and an entry that it names does repeat an id, or doesn't fit, as it says.
 - `contradictions` finds every contradictory pair, once, and no other. If there are none, every case
   is allowed some grade.
 - Removing any or all of the precedents marked redundant changes no case's lowest or highest grade.
@@ -190,8 +193,8 @@ For any factors, grades and precedents, even contradictory ones:
 - The wording of bounds, explanations and failures.
 - That each precedent that isn't marked redundant is needed for some bound once the marked
   ones are gone.
-- Which reason a bad setup or case is given, including which circle is named, and outside `decide`,
-  which reason a bad id is given.
+- Which reason a bad setup or case is given, including which circle is named, and outside `decide`
+  and `restore`, which reason a bad id is given.
 - The order in `overruled` of precedents that one decision overruled together.
 
 The tests also compare the package with a plain model of the spec, on generated histories.

@@ -7,6 +7,10 @@ spec fn Casebook.can_record(self, id: Str, case: Case, grade: Str) -> Bool {
   not @is_taken(id) and @rubric.accepts(case) and @rubric.grades.has(grade)
 }
 
+spec fn fits(precedent: Precedent, rubric: Rubric) -> Bool {
+  rubric.accepts(precedent.case) and rubric.grades.has(precedent.grade)
+}
+
 spec fn Casebook.is_taken(self, id: Str) -> Bool { @holdings.has(id) or @archive_mentions(id) }
 
 // Whether the record of overrulings has this id, on either side.

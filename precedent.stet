@@ -15,7 +15,7 @@ import ./src/contradictions { are_in_order, find_contradictions, has_contradicti
 import ./src/errors
 import ./src/factor
 import ./src/holding { Holding, Holdings, take_out }
-import ./src/lists { comes_before, follows_order_of }
+import ./src/lists { comes_before, follows_order_of, has_no_repeats }
 import ./src/redundancy { are_twins, find_redundant, is_implied }
 import ./src/rubric { Rubric, is_valid_setup }
 
@@ -53,6 +53,7 @@ pub type Casebook {
   }
   // An overruled precedent never comes back into force.
   claim every id, entry in @archive { entry.precedent.id == id and not @holdings.has(id) }
+  claim every _, entry in @archive { fits(entry.precedent, @rubric) }
   claim every id: Text {
     @overrulers.has(id) == any _, entry in @archive { entry.overruled_by == id }
   }
@@ -92,12 +93,43 @@ pub fn Casebook.restore(
   precedents: [Precedent],
   overruled: [Overruled],
 ) -> Casebook fails InvalidSetup | InvalidEntry {
+  spec stored = precedents + overruled.map(entry => entry.precedent)
+
+  claim succeeds
+    == (is_valid_setup(factors, grades)
+      and has_no_repeats(stored.map(each => each.id))
+      and every each in stored { fits(each, Rubric.new(factors, grades)) })
+
+  claim if succeeds {
+    result.rubric.is_made_of(factors, grades)
+      and identical(result.precedents(), precedents)
+      and identical(result.overruled(), overruled)
+  }
+
+  // A refusal blames the setup or an entry only if it's at fault.
+  claim if fails InvalidSetup(_) { not is_valid_setup(factors, grades) }
+  claim if fails :repeated_id(id) { stored.count(each => each.id == id) > 1 }
+  claim if fails :does_not_fit(id, _) {
+    any each in stored {
+      each.id == id and not fits(each, Rubric.new(factors, grades))
+    }
+  }
+
   var book = Casebook.new(factors, grades)
-  for precedent in precedents {
+  for at, precedent in precedents {
+    invariant identical(book.rubric, Rubric.new(factors, grades)) and book.archive.is_empty()
+    invariant book.holdings.size == at
+    invariant every i in 0..at {
+      identical(book.holdings.value_at(i).precedent, precedents[i])
+    }
+
     book.holdings[precedent.id] = book.restored_holding(precedent)
   }
 
-  for entry in overruled {
+  for at, entry in overruled {
+    invariant book.archive.size == at
+    invariant every i in 0..at { identical(book.archive.value_at(i), overruled[i]) }
+
     _ = book.restored_holding(entry.precedent)
     book.archive[entry.precedent.id] = entry
     book.overrulers.add(entry.overruled_by)
