@@ -166,6 +166,8 @@ For any factors, grades and precedents, even contradictory ones:
 - `restore` succeeds exactly if the setup is good, every case and grade in both lists fits it, and no
   precedent's id comes twice. Both lists then come back as they were given, in order. It only blames
   the setup if that's bad, and an entry that it names does repeat an id, or doesn't fit, as it says.
+- Restoring a casebook's two lists, with the same factors and grades, always succeeds and gives the
+  very same casebook. So it answers and refuses every later call as the original would have.
 - `contradictions` finds every contradictory pair, once, and no other. If there are none, every case
   is allowed some grade.
 - Removing any or all of the precedents marked redundant changes no case's lowest or highest grade.
@@ -179,7 +181,8 @@ For any factors, grades and precedents, even contradictory ones:
 
 ## Where the proofs stop
 - They're about calls that return, and say nothing of time or memory. They rely on the claims of
-  Stet's standard library, `bitset` and `graph`.
+  Stet's standard library, `bitset` and `graph`. That a restored casebook is the very same one leaves
+  out the layout of its hash tables, which no code can see.
 - They end at the values that the package returns. Keeping those intact is up to whatever stores
   them.
 - `partly_ranked` checks four things at run time, and panics if one is false: that there are at most

@@ -11,11 +11,31 @@ spec fn fits(precedent: Precedent, rubric: Rubric) -> Bool {
   rubric.accepts(precedent.case) and rubric.grades.has(precedent.grade)
 }
 
+// The same, in terms of the lists that a rubric is made of.
+spec fn fits_setup(precedent: Precedent, factors: [Factor], grades: [Text]) -> Bool {
+  opaque
+  values = precedent.case.values
+  grades.has(precedent.grade)
+    and (every name, _ in values {
+      any factor in factors { factor.name == name }
+    })
+    and every factor in factors {
+      values.get(factor.name) is some(value) and factor.accepts(value)
+    }
+}
+
 spec fn Casebook.is_taken(self, id: Str) -> Bool { @holdings.has(id) or @archive_mentions(id) }
 
 // Whether the record of overrulings has this id, on either side.
 spec fn Casebook.archive_mentions(self, id: Str) -> Bool {
   any _, entry in @archive { entry.precedent.id == id or entry.overruled_by == id }
+}
+
+// Each `overruled_by` once, in order of first mention.
+spec fn overrulers_of(entries: [Overruled]) -> [Text] {
+  last = entries.last() else return []
+  earlier = overrulers_of(entries[..entries.size - 1])
+  if earlier.has(last.overruled_by) { earlier } else { earlier + [last.overruled_by] }
 }
 
 // Whether giving this grade to this case would contradict the precedent with this id.

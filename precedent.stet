@@ -51,12 +51,17 @@ pub type Casebook {
       and @rubric.has_strength(holding.precedent.case, holding.strength)
       and @rubric.grades.position(holding.precedent.grade) == holding.rank
   }
+  // This and the order of `overrulers` leave nothing that `restore` can't work out again.
+  claim every _, holding in @holdings {
+    identical(holding.strength, @rubric.strength_of(holding.precedent.case))
+  }
   // An overruled precedent never comes back into force.
   claim every id, entry in @archive { entry.precedent.id == id and not @holdings.has(id) }
   claim every _, entry in @archive { fits(entry.precedent, @rubric) }
   claim every id: Text {
     @overrulers.has(id) == any _, entry in @archive { entry.overruled_by == id }
   }
+  claim @overrulers.keys() == overrulers_of(@archive.values())
   claim every method { identical(@rubric, old @rubric) }
   // The record of overrulings only grows, and no new case gets an id that it mentions.
   claim every method {
@@ -98,7 +103,7 @@ pub fn Casebook.restore(
   claim succeeds
     == (is_valid_setup(factors, grades)
       and has_no_repeats(stored.map(each => each.id))
-      and every each in stored { fits(each, Rubric.new(factors, grades)) })
+      and every each in stored { fits_setup(each, factors, grades) })
 
   claim if succeeds {
     result.rubric.is_made_of(factors, grades)
@@ -110,14 +115,13 @@ pub fn Casebook.restore(
   claim if fails InvalidSetup(_) { not is_valid_setup(factors, grades) }
   claim if fails :repeated_id(id) { stored.count(each => each.id == id) > 1 }
   claim if fails :does_not_fit(id, _) {
-    any each in stored {
-      each.id == id and not fits(each, Rubric.new(factors, grades))
-    }
+    any each in stored { each.id == id and not fits_setup(each, factors, grades) }
   }
 
   var book = Casebook.new(factors, grades)
+  proof rubric_stands_for_setup(book.rubric, factors, grades)
   for at, precedent in precedents {
-    invariant identical(book.rubric, Rubric.new(factors, grades)) and book.archive.is_empty()
+    invariant book.archive.is_empty()
     invariant book.holdings.size == at
     invariant every i in 0..at {
       identical(book.holdings.value_at(i).precedent, precedents[i])
@@ -129,6 +133,15 @@ pub fn Casebook.restore(
   for at, entry in overruled {
     invariant book.archive.size == at
     invariant every i in 0..at { identical(book.archive.value_at(i), overruled[i]) }
+
+    prove identical(stored[precedents.size + at], entry.precedent)
+    prove if book.holdings.position(entry.precedent.id) is some(i) {
+      stored[i].id == entry.precedent.id
+    }
+
+    prove if book.archive.position(entry.precedent.id) is some(i) {
+      stored[precedents.size + i].id == entry.precedent.id
+    }
 
     _ = book.restored_holding(entry.precedent)
     book.archive[entry.precedent.id] = entry
@@ -344,6 +357,7 @@ fn Casebook.overrule(edit self, ids: Set<Text>, overruled_by: Str) {
 
   for id in ids {
     invariant (old @archive).keys().is_prefix_of(@archive.keys())
+    invariant @overrulers.keys() == overrulers_of(@archive.values())
     invariant every other: Text {
       @overrulers.has(other) == any _, entry in @archive { entry.overruled_by == other }
     }
