@@ -48,9 +48,7 @@ pub proof fn restoring_changes_nothing(book: Casebook, factors: [Factor], grades
 
   stored = book.precedents() + book.overruled().map(entry => entry.precedent)
   lists_are_restorable(book, stored)
-  prove is_valid_setup(factors, grades)
   rubric_stands_for_setup(book.rubric, factors, grades)
-  prove every each in stored { fits_setup(each, factors, grades) }
   if Casebook.restore(factors, grades, book.precedents(), book.overruled()) returns restored {
     rubrics_are_same(restored.rubric, book.rubric, factors, grades)
     lists_settle_casebook(restored, book)
@@ -61,11 +59,6 @@ proof fn rubric_stands_for_setup(rubric: Rubric, factors: [Factor], grades: [Tex
   require rubric.is_made_of(factors, grades)
 
   claim every each: Precedent { fits(each, rubric) == fits_setup(each, factors, grades) }
-
-  prove every grade: Text { rubric.grades.has(grade) == grades.has(grade) }
-  prove every name: Text {
-    rubric.factors.has(name) == any factor in factors { factor.name == name }
-  }
 }
 
 proof fn lists_are_restorable(book: Casebook, stored: [Precedent]) {
@@ -75,9 +68,6 @@ proof fn lists_are_restorable(book: Casebook, stored: [Precedent]) {
   claim every each in stored { fits(each, book.rubric) }
 
   prove every at in 0..book.holdings.size { stored[at].id == book.holdings.key_at(at) }
-  prove every at in book.holdings.size..stored.size {
-    stored[at].id == book.archive.key_at(at - book.holdings.size)
-  }
 }
 
 proof fn rubrics_are_same(rubric: Rubric, other: Rubric, factors: [Factor], grades: [Text]) {
@@ -87,8 +77,6 @@ proof fn rubrics_are_same(rubric: Rubric, other: Rubric, factors: [Factor], grad
 
   maps_go_by_entries()
   prove identical(rubric.grades, other.grades)
-  prove identical(rubric.factors.entry_list(), other.factors.entry_list())
-  prove identical(rubric.factors, other.factors)
 }
 
 proof fn lists_settle_casebook(book: Casebook, other: Casebook) {
@@ -103,12 +91,6 @@ proof fn lists_settle_casebook(book: Casebook, other: Casebook) {
     book.holdings.key_at(at) == other.holdings.key_at(at)
       and identical(book.holdings.value_at(at), other.holdings.value_at(at))
   }
-
-  prove identical(book.holdings.entry_list(), other.holdings.entry_list())
-  prove identical(book.holdings, other.holdings)
-  prove identical(book.archive.entry_list(), other.archive.entry_list())
-  prove identical(book.archive, other.archive)
-  prove identical(book.overrulers, other.overrulers)
 }
 
 // Recording `precedents()` in a new casebook always works, and restores every bound. A claim can't
