@@ -191,8 +191,8 @@ For any factors, grades and precedents, even contradictory ones:
 
 ## What's only tested
 - That cases, precedents and answers come back from JSON unchanged.
-- That unused levels and tags, steps that chains repeat, and a long record of overrulings cost little
-  time, and that restoring is about as fast as recording.
+- That unused levels and tags, steps that chains repeat, and a long record of overrulings cost
+  little time, and that restoring is about as fast as recording.
 - The wording of bounds, explanations and failures.
 - That each precedent that isn't marked redundant is needed for some bound once the marked
   ones are gone.

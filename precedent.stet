@@ -51,13 +51,14 @@ pub type Casebook {
       and @rubric.has_strength(holding.precedent.case, holding.strength)
       and @rubric.grades.position(holding.precedent.grade) == holding.rank
   }
-  // This and the order of `overrulers` leave nothing that `restore` can't work out again.
+  // A strength depends only on its case, so `restore` works out the very same one.
   claim every _, holding in @holdings {
     identical(holding.strength, @rubric.strength_of(holding.precedent.case))
   }
   // An overruled precedent never comes back into force.
   claim every id, entry in @archive { entry.precedent.id == id and not @holdings.has(id) }
   claim every _, entry in @archive { fits(entry.precedent, @rubric) }
+  // `overrulers` depends only on the archive, even in its order.
   claim every id: Text {
     @overrulers.has(id) == any _, entry in @archive { entry.overruled_by == id }
   }
@@ -143,6 +144,7 @@ pub fn Casebook.restore(
       stored[precedents.size + i].id == entry.precedent.id
     }
 
+    // An overruled precedent is checked like any other, but it doesn't bind.
     _ = book.restored_holding(entry.precedent)
     book.archive[entry.precedent.id] = entry
     book.overrulers.add(entry.overruled_by)
