@@ -10,14 +10,21 @@ None.
 3. Improving a case on one factor never lowers either bound.
 4. A decision outside the bounds is refused, unless the precedents that it contradicts are overruled
    with it. So no decision adds a contradiction.
-5. A refusal changes nothing, and a precedent is only overruled by a decision that names it.
+5. A refusal changes nothing, and a precedent is only overruled by a decision or a settlement that
+   names it.
 6. Every contradiction between precedents is found, and nothing else is called one.
 7. Removing the precedents marked redundant, all together, changes no case's bounds.
 8. A factor accepts just the values that its user declared, and orders them just as declared.
 9. Recording `precedents()` in a new casebook with the same factors and grades restores every bound.
-10. No new case ever gets an id that the record of overrulings mentions.
+10. No new case or settlement ever gets an id that the record of overrulings mentions.
 11. A casebook that's restored with the same factors and grades answers and refuses every later call
     just as the original would have.
+12. A settlement leaves no contradiction, and sets aside only precedents that it names and that
+    contradict one that stays.
+13. A proposal has no protected precedent, no smaller set would do, and settling with it straight
+    away, under a free id, is always accepted.
+14. Of the smallest sets, a lenient proposal leaves every case's bounds at least as high as any other
+    would, and a strict one at least as low. The precedents' ages make no difference to the set.
 
 ## Other rules
 - A case gives every factor, and is refused if it leaves one out. "Unknown" can be a level of a
@@ -46,5 +53,13 @@ None.
   data tells them apart.
 - Precedents are listed oldest first, but `explain` puts first those that differ on fewest factors,
   and among those the oldest.
-- `overruled` lists precedents in the order that they were overruled, and those of one decision in
-  the order that it named them.
+- `overruled` lists precedents in the order that they were overruled, and those of one decision or
+  settlement in the order that it first named them.
+- Precedents that are just alike each count toward a proposal's size.
+- An id that's protected twice counts once.
+- If a proposal or a settlement could be refused for several reasons, it gives any one of them.
+- A settlement's id is checked even if its list is empty. It's refused in the same words as a new
+  case's, "there is already a case 'Audit'", whether a case or a settlement took it.
+- A settlement isn't a precedent, so it can't be removed, overruled or protected. It revives nothing.
+- Proposing or settling takes at most a few times as long as listing the contradictions, with 30,000
+  precedents and 250,000 contradictory pairs.
