@@ -11,13 +11,14 @@ must only panic explicitly
 import ./src/bounds { lower_bound, upper_bound }
 import ./src/case
 import ./src/comparison { compare_with, describes }
-import ./src/contradictions { are_in_order, find_contradictions, has_contradiction }
+import ./src/contradictions { are_in_order, find_contradictions, first_contradiction }
 import ./src/errors
 import ./src/factor
 import ./src/holding { Holding, Holdings, take_out }
 import ./src/lists { comes_before, follows_order_of, has_no_repeats }
 import ./src/redundancy { are_twins, find_redundant, is_implied }
 import ./src/rubric { Rubric, is_valid_setup }
+import ./src/strength { Strength }
 
 pub type Factor = factor.Factor
 pub type Value = case.Value
@@ -220,7 +221,10 @@ pub fn Casebook.bounds(self, case: Case) -> Bounds fails InvalidCase {
     every at, grade in result.allowed { @rubric.grades.position(grade) == result.lowest.rank + at }
   }
 
-  strength = @rubric.strength_of(case)
+  @bounds_at(@rubric.strength_of(case))
+}
+
+fn Casebook.bounds_at(self, strength: Strength) -> Bounds {
   (low, below) = lower_bound(@holdings, strength)
   (high, above) = upper_bound(@holdings, strength, @rubric.best_rank())
   grades = @rubric.grades.keys()
@@ -424,7 +428,7 @@ pub fn Casebook.is_consistent(self) -> Bool {
     every other, _ in @holdings { not @fared_worse(id, other) }
   }
 
-  not has_contradiction(@holdings)
+  first_contradiction(@holdings) is none
 }
 
 // Returns the ids of precedents that the others imply, oldest first. Removing any or all of them

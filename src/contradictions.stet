@@ -47,8 +47,14 @@ pub fn find_contradictions(holdings: Holdings) -> List<Contradiction> {
   found
 }
 
-pub fn has_contradiction(holdings: Holdings) -> Bool {
-  holdings.any((_, holding) => holdings.any((_, other) => fared_unfairly(holding, other)))
+pub fn first_contradiction(holdings: Holdings) -> Contradiction? {
+  for stronger, holding in holdings {
+    for weaker, other in holdings {
+      if fared_unfairly(holding, other) { return Contradiction { stronger, weaker } }
+    }
+  }
+
+  none
 }
 
 spec fn is_among(pair: Contradiction, holdings: Holdings) -> Bool {
