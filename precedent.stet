@@ -3,7 +3,7 @@
 
 pub module
 
-part definitions, laws
+part definitions, laws, settling
 
 // The claims only cover calls that return, so no index or sum may be left to fail at run time.
 must only panic explicitly
@@ -17,6 +17,7 @@ import ./src/factor
 import ./src/holding { Holding, Holdings, take_out }
 import ./src/lists { comes_before, follows_order_of, has_no_repeats }
 import ./src/redundancy { are_twins, find_redundant, is_implied }
+import ./src/report
 import ./src/rubric { Rubric, is_valid_setup }
 import ./src/strength { Strength }
 
@@ -31,11 +32,14 @@ pub type Standing = comparison.Standing
 pub type Difference = comparison.Difference
 pub type Comparison = comparison.Comparison
 pub type Contradiction = contradictions.Contradiction
+pub type Misgrade = report.Misgrade
+pub type SetAside = report.SetAside
 pub type InvalidSetup = errors.InvalidSetup
 pub type InvalidCase = errors.InvalidCase
 pub type InvalidId = errors.InvalidId
 pub type InvalidEntry = errors.InvalidEntry
 pub type Refusal = errors.Refusal
+pub type SettlementRefusal = errors.SettlementRefusal
 
 // The factors and grades of one kind of request, and the precedents for it.
 pub type Casebook {
@@ -177,8 +181,12 @@ pub fn Casebook.record_past(edit self, id: Str, case: Case, grade: Str)
 
 fn Casebook.new_holding(self, id: Str, case: Case, grade: Str) -> Holding
     fails InvalidCase | InvalidId {
-  if @holdings.has(id) or @archive.has(id) or @overrulers.has(id) { fail InvalidId.taken(id) }
+  @check_free(id)
   @holding_of(Precedent { id, case, grade })
+}
+
+fn Casebook.check_free(self, id: Str) fails InvalidId {
+  if @holdings.has(id) or @archive.has(id) or @overrulers.has(id) { fail :taken(id) }
 }
 
 fn Casebook.holding_of(self, take precedent: Precedent) -> Holding fails InvalidCase {

@@ -1,5 +1,7 @@
 // Why a call is rejected. Each failure prints as a sentence that can be shown to a reviewer.
 
+import ./contradictions { Contradiction }
+
 // The factors or the grades don't describe an order.
 pub type InvalidSetup =
   | no_grades
@@ -46,7 +48,8 @@ InvalidCase is Shown {
   }
 }
 
-// A new case's id is already in use, or an id doesn't name a precedent that's in force.
+// The id for a new case or a settlement is already in use, or an id doesn't name a precedent that's
+// in force.
 pub type InvalidId = taken(id: Text) | not_in_force(id: Text)
 
 InvalidId is Shown {
@@ -85,6 +88,23 @@ Refusal is Shown {
     match self {
       :contradicts(ids) => "the decision contradicts {quoted(ids)}, which it doesn't overrule"
       :needless_overruling(id) => "the decision can't overrule '{id}', which it doesn't contradict"
+    }
+  }
+}
+
+// A settlement sets aside too little, or too much.
+pub type SettlementRefusal =
+  // Both of these would stay.
+  | leaves_contradiction(pair: Contradiction)
+  // It would set aside a precedent that contradicts none that stays.
+  | needless_setting_aside(id: Text)
+
+SettlementRefusal is Shown {
+  fn text(self) -> Text {
+    match self {
+      :leaves_contradiction(pair) => "the settlement leaves a contradiction: {pair}"
+      :needless_setting_aside(id) =>
+        "the settlement can't set aside '{id}', which contradicts no precedent that stays"
     }
   }
 }

@@ -37,3 +37,9 @@ expect InvalidEntry.does_not_fit("a", :unknown_grade("Z")).text()
 
 expect Refusal.needless_overruling("a").text()
   == "the decision can't overrule 'a', which it doesn't contradict"
+
+expect SettlementRefusal.leaves_contradiction(Contradiction { stronger: "a", weaker: "b" }).text()
+  == "the settlement leaves a contradiction: a is at least as strong as b, but got a lower grade"
+
+expect SettlementRefusal.needless_setting_aside("a").text()
+  == "the settlement can't set aside 'a', which contradicts no precedent that stays"

@@ -14,7 +14,7 @@ pub data Holding { strength: Strength, rank: Size, precedent: Precedent }
 // The precedents in force, by id, oldest first.
 pub type Holdings = Map<Text, Holding>
 
-// A precedent that no longer binds, and the id of the decision that overruled it.
+// A precedent that no longer binds, and the id of the decision or the settlement that overruled it.
 pub data Overruled is Json { precedent: Precedent, overruled_by: Text }
 
 // Whether giving this rank to a case of this strength would go against the holding.

@@ -1,6 +1,6 @@
-// A casebook with one factor, which the tests of overruling share.
+// A casebook with one factor, which the tests of overruling and settling share.
 
-import precedent { Case, Casebook, Factor }
+import precedent { Case, Casebook, Factor, SetAside }
 
 pub const grades: List<Text> = ["deny", "half", "full"]
 
@@ -17,4 +17,26 @@ pub fn ann_overruled_by_bob() -> Casebook {
 
 pub fn overrulings(book: Casebook) -> List<Text> {
   book.overruled().map(entry => "{entry.precedent.id} by {entry.overruled_by}")
+}
+
+// Each past case is an id, a need and a grade.
+pub fn history(past: [(Str, Int, Str)]) -> Casebook {
+  var book = Casebook.new(factors(), grades)
+  for (id, amount, grade) in past { book.record_past(id, need(amount), grade) }
+  book
+}
+
+// Ann contradicts Bob, Cat and Dee.
+pub fn the_start() -> Casebook {
+  history([
+    ("Ann", 1, "full"),
+    ("Bob", 3, "deny"),
+    ("Cat", 4, "deny"),
+    ("Dee", 5, "half"),
+    ("Eve", 9, "full"),
+  ])
+}
+
+pub fn summary(report: [SetAside]) -> List<Text> {
+  report.map(entry => "{entry.id} {entry.misgrade.name}: {entry.bounds}")
 }

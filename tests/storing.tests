@@ -1,8 +1,8 @@
 import bytes { Bytes }
 import json { Json }
 import precedent {
-  Bound, Bounds, Case, Casebook, Comparison, Contradiction, Difference, Factor, Overruled,
-  Precedent, Standing, Value,
+  Bound, Bounds, Case, Casebook, Comparison, Contradiction, Difference, Factor, Misgrade, Overruled,
+  Precedent, SetAside, Standing, Value,
 }
 import ./grants { grants, request }
 
@@ -106,6 +106,14 @@ test "any answer, or part of one, is JSON by itself" (
 ) {
   expect survives_json(bound) and survives_json(bounds) and survives_json(contradiction)
   expect survives_json(standing) and survives_json(difference) and survives_json(comparison)
+}
+
+test "a report, or part of one, is JSON by itself" (
+  report: List<SetAside>,
+  entry: SetAside,
+  misgrade: Misgrade,
+) {
+  expect survives_json(report) and survives_json(entry) and survives_json(misgrade)
 }
 
 Stored is Bytes
