@@ -16,6 +16,7 @@ import ./src/errors
 import ./src/factor
 import ./src/holding { Holding, Holdings, take_out }
 import ./src/lists { comes_before, follows_order_of, has_no_repeats }
+import ./src/proposal { fewest_to_set_aside }
 import ./src/redundancy { are_twins, find_redundant, is_implied }
 import ./src/report
 import ./src/rubric { Rubric, is_valid_setup }
@@ -32,12 +33,14 @@ pub type Standing = comparison.Standing
 pub type Difference = comparison.Difference
 pub type Comparison = comparison.Comparison
 pub type Contradiction = contradictions.Contradiction
+pub type Leaning = proposal.Leaning
 pub type Misgrade = report.Misgrade
 pub type SetAside = report.SetAside
 pub type InvalidSetup = errors.InvalidSetup
 pub type InvalidCase = errors.InvalidCase
 pub type InvalidId = errors.InvalidId
 pub type InvalidEntry = errors.InvalidEntry
+pub type InvalidProtection = errors.InvalidProtection
 pub type Refusal = errors.Refusal
 pub type SettlementRefusal = errors.SettlementRefusal
 

@@ -2,6 +2,20 @@
 
 part of precedent
 
+// Reports on a smallest set of precedents whose going leaves no contradiction, oldest first. The
+// set has none of those in `protecting`. If several are smallest, `:lenient` takes the one that
+// leaves every case's bounds highest, and `:strict` the one that leaves them lowest. To adopt it,
+// pass its ids to `settle`.
+pub fn Casebook.propose(
+  self,
+  protecting: [Text] = [],
+  leaning: Leaning = :lenient,
+) -> List<SetAside> fails InvalidId | InvalidProtection {
+  @check_in_force(protecting)
+  ids = fewest_to_set_aside(@holdings, Set.of(protecting), leaning)
+  @report_on(ids, @without(ids))
+}
+
 // Overrules the named precedents in one step, under the settlement's id, and reports on them,
 // oldest first. It's refused unless that leaves no contradiction, and each of them contradicts a
 // precedent that stays. The settlement isn't a precedent itself.

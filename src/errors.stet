@@ -92,6 +92,17 @@ Refusal is Shown {
   }
 }
 
+// A proposal can't keep all of the protected precedents, since these two contradict each other.
+pub type InvalidProtection = protects_contradiction(pair: Contradiction)
+
+InvalidProtection is Shown {
+  fn text(self) -> Text {
+    match self {
+      :protects_contradiction(pair) => "two protected precedents contradict each other: {pair}"
+    }
+  }
+}
+
 // A settlement sets aside too little, or too much.
 pub type SettlementRefusal =
   // Both of these would stay.

@@ -43,3 +43,6 @@ expect SettlementRefusal.leaves_contradiction(Contradiction { stronger: "a", wea
 
 expect SettlementRefusal.needless_setting_aside("a").text()
   == "the settlement can't set aside 'a', which contradicts no precedent that stays"
+
+expect InvalidProtection.protects_contradiction(Contradiction { stronger: "a", weaker: "b" }).text()
+  == "two protected precedents contradict each other: a is at least as strong as b, but got a lower grade"

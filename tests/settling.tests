@@ -1,5 +1,5 @@
 import json
-import precedent { Casebook, Contradiction, Overruled, Precedent }
+import precedent { Casebook, Contradiction, Leaning, Overruled, Precedent }
 import ./grants { ids_in_force }
 import ./needs { ann_overruled_by_bob, factors, grades, need, overrulings, summary, the_start }
 
@@ -68,6 +68,7 @@ test "a settlement's ids stay taken after a restore, unless it set nothing aside
   }
 
   expect book.remove(["Audit"]) fails :not_in_force("Audit")
+  expect book.propose().is_empty()
   expect book.settle("Later", []).is_empty()
   expect book.precedents() == precedents and book.overruled() == overruled
   book.record_past("Later", need(9), "full")
@@ -77,6 +78,9 @@ test "setting a decision aside doesn't revive what it overruled" {
   var book = ann_overruled_by_bob()
   book.record_past("Cat", need(2), "half")
   book.record_past("Dee", need(3), "half")
+  expect summary(book.propose(leaning: each(Leaning.all)))
+    == ["Bob too_low: at least half (by Cat, Dee), at most full"]
+  expect book.propose(protecting: ["Ann"]) fails :not_in_force("Ann")
   expect book.settle("Audit", ["Ann", "Bob"]) fails :not_in_force("Ann")
 
   _ = book.settle("Audit", ["Bob"])
