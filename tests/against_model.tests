@@ -1,6 +1,8 @@
 // Compares the package with the model, on generated histories that may contradict themselves.
 
-import precedent { Case, Casebook, Contradiction, Factor, Overruled, Precedent, Refusal, Standing }
+import precedent {
+  Case, Casebook, Contradiction, Factor, Leaning, Overruled, Precedent, Refusal, SetAside, Standing,
+}
 import ./grants { ids_in_force }
 import ./model { Decision, Docket, Rank, Request, all_requests }
 
@@ -113,16 +115,23 @@ test "decisions are refused, and precedents overruled, as in the model" (
 // With so few, steps often use the same one.
 type Name = ann | bob | cat | dee | eve
 
-// A decision here overrules whatever it contradicts.
-type Step = record(Name, Request, Rank) | decide(Name, Request, Rank) | remove(Name) | restart
+// A decision here overrules whatever it contradicts, and a settlement adopts a proposal, newest
+// first.
+type Step =
+  | record(Name, Request, Rank)
+  | decide(Name, Request, Rank)
+  | settle(Name, Leaning)
+  | remove(Name)
+  | restart
 
 // Takes a step in both, and expects the same outcome.
 fn take_step(edit book: Casebook, edit docket: Docket, step: Step) {
   match step {
-    :record(name, _, _) | :decide(name, _, _) if docket.is_taken(name.name) => {
+    :record(name, _, _) | :decide(name, _, _) | :settle(name, _) if docket.is_taken(name.name) => {
       case = case_of(all_requests()[0])
       expect book.record_past(name.name, case, "deny") fails :taken(name.name)
       expect book.decide(name.name, case, "deny") fails :taken(name.name)
+      expect book.settle(name.name, ids_of(book.propose())) fails :taken(name.name)
     }
     :record(name, request, rank) => {
       book.record_past(name.name, case_of(request), grades[rank])
@@ -132,6 +141,11 @@ fn take_step(edit book: Casebook, edit docket: Docket, step: Step) {
       contradicted = model.contradicted(docket.in_force, request, rank)
       book.decide(name.name, case_of(request), grades[rank], overruling: contradicted)
       docket.decide(Decision { id: name.name, request, rank })
+    }
+    :settle(name, leaning) => {
+      named = ids_of(book.propose(leaning: leaning)).reversed()
+      _ = book.settle(name.name, named)
+      docket.settle(name.name, named)
     }
     :remove(name) if model.ids(docket.in_force).has(name.name) => {
       book.remove([name.name])
@@ -196,6 +210,92 @@ test "the redundant precedents can all go, and then every other is needed" (hist
   expect model.all_bounds(kept) == expected
   for needed in kept {
     expect model.all_bounds(kept.filter(each => each != needed)) != expected
+  }
+}
+
+fn ids_of(report: [SetAside]) -> List<Text> { report.map(entry => copy entry.id) }
+
+fn expect_report(report: [SetAside], past: [Decision], named: [Text]) {
+  staying = model.without(past, named)
+  going = past.filter(each => named.has(each.id))
+  expect ids_of(report) == model.ids(going)
+  for at, entry in report {
+    Decision { request, rank, .. } = going[at]
+    expect entry.grade == grades[rank] and entry.bounds == book_of(staying).bounds(case_of(request))
+    expect (entry.misgrade == :too_low)
+      == staying.any(each => model.is_too_harsh(request, rank, each))
+    expect (entry.misgrade == :too_high)
+      == staying.any(each => model.is_too_kind(request, rank, each))
+  }
+}
+
+fn is_among(pair: Contradiction, past: [Decision]) -> Bool {
+  book_of(past).contradictions().has(pair)
+}
+
+// The model tries every set, so these histories are short.
+type ShortHistory = History where it.size <= 9
+type Age = Int where 0 <= it < 9
+type FewAges = List<Age> where it.size <= 3
+
+test "a proposal is the one smallest set that the leaning asks for" (
+  history: ShortHistory,
+  upheld: FewAges,
+  leaning: Leaning,
+) {
+  past = decisions(history)
+  protected = upheld.filter(at => at < past.size).map(at => copy past[at].id)
+  smallest = model.smallest_sets(past, protected)
+  var book = book_of(past)
+  report = book.propose(protected, leaning) catch :protects_contradiction(pair) {
+    expect smallest.is_empty() and is_among(pair, past.filter(each => protected.has(each.id)))
+    return
+  }
+
+  best = smallest.filter(set => smallest.all(other => {
+    (ours, theirs) = (model.without(past, set), model.without(past, other))
+    match leaning {
+      :lenient => model.is_as_lenient(ours, theirs)
+      :strict => model.is_as_lenient(theirs, ours)
+    }
+  }))
+
+  expect best == [ids_of(report)]
+  expect_report(report, past, best[0])
+  expect book.settle("audit", best[0]) == report
+}
+
+test "a longer history's proposal is accepted, and doesn't depend on ages" (
+  history: History,
+  leaning: Leaning,
+) {
+  past = decisions(history)
+  proposed = ids_of(book_of(past).propose(leaning: leaning))
+  expect model.can_settle(past, proposed)
+  expect ids_of(book_of(past.reversed()).propose(leaning: leaning)) == proposed.reversed()
+}
+
+test "every list is accepted or refused as in the model, and for a true reason" (
+  history: ShortHistory,
+) {
+  past = decisions(history)
+  before = book_of(past)
+  for named in model.all_sets(past) {
+    var book = copy before
+    report = book.settle("audit", named) catch reason {
+      expect match reason {
+        :leaves_contradiction(pair) => is_among(pair, model.without(past, named))
+        :needless_setting_aside(id) => named.has(id) and not model.is_at_fault(past, named, id)
+        else => false
+      }
+
+      expect book.precedents() == before.precedents() and book.overruled().is_empty()
+      continue
+    }
+
+    expect model.can_settle(past, named)
+    expect ids_in_force(book) == model.ids(model.without(past, named))
+    expect_report(report, past, named)
   }
 }
 

@@ -63,6 +63,50 @@ pub fn all_bounds(past: [Decision]) -> List<(Int, Int)> {
   all_requests().map(request => (lowest(past, request).0, highest(past, request).0))
 }
 
+pub fn is_consistent(past: [Decision]) -> Bool {
+  past.all(each => contradicted(past, each.request, each.rank).is_empty())
+}
+
+pub fn without(past: [Decision], named: [Text]) -> List<Decision> {
+  past.filter(each => not named.has(each.id))
+}
+
+// Every set of the decisions' ids, each oldest first.
+pub fn all_sets(past: [Decision]) -> List<List<Text>> {
+  var sets: List<List<Text>> = [[]]
+  for each in past { sets += sets.map(set => set + [each.id]) }
+  sets
+}
+
+// The smallest sets that have no protected id, and whose going leaves no contradiction.
+pub fn smallest_sets(past: [Decision], protected: [Text]) -> List<List<Text>> {
+  sets = all_sets(past).filter(set => {
+    not set.any(id => protected.has(id)) and is_consistent(without(past, set))
+  })
+
+  sets.filter(set => sets.all(other => set.size <= other.size))
+}
+
+// Whether every case's lowest and highest grades are at least as high under `past` as under
+// `other`.
+pub fn is_as_lenient(past: [Decision], other: [Decision]) -> Bool {
+  all_requests().all(request => {
+    lowest(past, request).0 >= lowest(other, request).0
+      and highest(past, request).0 >= highest(other, request).0
+  })
+}
+
+// Whether the named decision contradicts one that stays.
+pub fn is_at_fault(past: [Decision], named: [Text], id: Str) -> Bool {
+  past.any(each => {
+    each.id == id and not contradicted(without(past, named), each.request, each.rank).is_empty()
+  })
+}
+
+pub fn can_settle(past: [Decision], named: [Text]) -> Bool {
+  is_consistent(without(past, named)) and named.all(id => is_at_fault(past, named, id))
+}
+
 // The decisions in force, and each that was overruled, with the id of the one that overruled it.
 pub data Docket { in_force: List<Decision> = [], overruled: List<(Decision, Text)> = [] }
 
@@ -79,4 +123,11 @@ pub fn Docket.decide(edit self, decision: Decision) {
 
   @in_force.retain(each => not losers.has(each.id))
   @in_force.push(decision)
+}
+
+pub fn Docket.settle(edit self, id: Str, named: [Text]) {
+  for name in named {
+    for loser in @in_force.filter(each => each.id == name) { @overruled.push((loser, id)) }
+    @in_force.retain(each => each.id != name)
+  }
 }
