@@ -1,0 +1,95 @@
+// Checks that proposing and settling take at most a few times as long as listing the
+// contradictions, on histories of several shapes. An argument sets the number of precedents, and
+// each history has about eight contradictory pairs for each.
+
+import precedent { Case, Casebook, Factor, Leaning }
+import random
+import ./support/timing { keeps_up, time_of }
+
+// A case's need and merit, and the rank of its grade.
+type History = List<(Int, Int, Int)>
+
+fn recorded(history: History) -> Casebook {
+  factors = [Factor.higher_is_better("need"), Factor.higher_is_better("merit")]
+  best = history.map(past => past.2).max() else 0
+  var book = Casebook.new(factors, List.filled_by(best + 1, rank => "grade {rank}"))
+  for at, (need, merit, rank) in history {
+    book.record_past(
+      "past {at}",
+      Case.new().number("need", need).number("merit", merit),
+      "grade {rank}",
+    )
+  }
+
+  book
+}
+
+// Reviewers follow a formula, but not closely.
+fn careless(size: Int) -> History {
+  var rng = random.new(1)
+
+  // The number of pairs grows with the cube of the noise.
+  noise = (8.0e6 / F64(size).pow(1.0 / 3.0)).to_int_clamped(1, 1_000_000)
+  List.filled_by(size, _ => {
+    (need, merit) = (rng.below(1_000_000), rng.below(1_000_000))
+    (need, merit, (need + merit + rng.below(noise)) / 450_000)
+  })
+}
+
+// Each denial contradicts the 17 nearest grants. A change at one end of this band can reach the
+// other, which is the hard case for a matching. Half of the precedents have to go.
+fn banded(size: Int) -> History {
+  var history = History()
+  for at in 0..size / 2 { history.extend([(at, -at, 1), (at + 16, -at, 0)]) }
+  var rng = random.new(2)
+  rng.shuffle(edit history)
+  history
+}
+
+// One run of cases is graded backward, so all but one of them have to go. The rest are all denied,
+// which makes listing the contradictions as fast as it can be.
+fn backward(size: Int) -> History {
+  run = (16 * size).isqrt()
+  List.filled_by(size, at => if at < run { (at, 0, run - at) } else { (-at, at, 0) })
+}
+
+// A third of the precedents go, and each of their bounds could cite another third, until the newest
+// precedent sets a tighter one.
+fn outranked(size: Int) -> History {
+  var history = History()
+  for _ in 0..size / 3 { history.push((-size, -size, 1)) }
+  for at in 0..size / 3 { history.extend([(at, -at, 4), (at + 24, -at, 3)]) }
+  history + [(-size, -size, 2)]
+}
+
+fn is_quick(shape: Str, history: History) -> Bool {
+  book = recorded(history)
+  var pair_count = 0
+  listing = time_of(() => { pair_count = book.contradictions().size })
+  Console.print("{shape}: {history.size} precedents, {pair_count} pairs")
+
+  var verdicts = List<Bool>(), ids = List<Text>()
+  for leaning in Leaning.all {
+    proposing = time_of(() => { ids = book.propose(leaning: leaning).map(entry => entry.id) })
+    verdicts.push(keeps_up("  proposing {ids.size}, {leaning.name}", proposing, listing))
+  }
+
+  settling = time_of(() => {
+    var settled = copy book
+    _ = settled.settle("Audit", ids)
+  })
+
+  keeps_up("  settling", settling, listing) and not verdicts.has(false)
+}
+
+fn main() -> u8 {
+  size = if Env.args() is [arg] { arg.to_int() else panic("the size isn't a number") } else { 6000 }
+  verdicts = [
+    is_quick("careless", careless(size)),
+    is_quick("banded", banded(size)),
+    is_quick("backward", backward(size)),
+    is_quick("outranked", outranked(size)),
+  ]
+
+  if verdicts.has(false) { 1 } else { 0 }
+}
