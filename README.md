@@ -65,6 +65,8 @@ precedent.
 | `decide(id, case, grade, overruling: ids)` | Adds a decision. It's refused unless `overruling`, which is empty by default, names exactly the precedents that it contradicts. |
 | `contradicted_by(case, grade)` | Lists what that decision would have to overrule. |
 | `contradictions()`, `is_consistent()` | Find pairs in which a case that's at least as strong got a lower grade. |
+| `propose(protecting: ids, leaning: :lenient)` | Reports on a smallest set of precedents whose going leaves no contradiction. Both arguments are optional. |
+| `settle(id, ids)` | Sets those precedents aside in one step, and keeps a record of it. |
 | `redundant()`, `remove(ids)` | Find the precedents that the others imply, and forget precedents. |
 | `precedents()`, `overruled()` | List the precedents in force, and those that were overruled and by what. |
 | `Casebook.restore(factors, grades, precedents, overruled)` | Makes a casebook from those two lists. |
@@ -80,6 +82,81 @@ did the overruling is removed. Any other removed id is free again.
 factors takes a second or two for 10,000, and about 25 seconds for 50,000. `bounds` and `decide` take
 a millisecond or two with 50,000. Levels and tags that no case uses make little difference to those
 times. `contradictions` also needs about 80 bytes for each pair that it finds.
+
+## Settling a contradictory history
+If past cases contradict each other, some new cases are allowed no grade at all. `propose` says which
+precedents to set aside, and changes nothing. `settle` adopts that list, or one of your own:
+
+```stet
+import local/precedent { Case, Casebook, Factor, SettlementRefusal }
+
+fn need(amount: Int) -> Case { Case.new().number("need", amount) }
+
+fn main() {
+  var book = Casebook.new([Factor.higher_is_better("need")], ["deny", "half", "full"])
+  book.record_past("Ann", need(1), "full")
+  book.record_past("Bob", need(3), "deny")
+  book.record_past("Cat", need(4), "deny")
+  book.record_past("Dee", need(5), "half")
+  book.record_past("Eve", need(9), "full")
+  Console.print("Before: {book.bounds(need(2))}")
+
+  proposal = book.propose()
+  for entry in proposal { Console.print("Proposed: {entry}") }
+
+  // What would it take to keep Ann?
+  for entry in book.propose(protecting: ["Ann"]) { Console.print("To keep Ann: {entry}") }
+
+  // The panel's own list isn't enough.
+  _ = book.settle("Audit", ["Bob", "Cat"]) catch SettlementRefusal(refusal) {
+    Console.print("Refused: {refusal}")
+  }
+
+  report = book.settle("Audit", proposal.map(entry => entry.id))
+  for entry in report { Console.print("Set aside: {entry.id}") }
+  for entry in book.overruled() {
+    Console.print("On record: {entry.precedent.id} was overruled by {entry.overruled_by}")
+  }
+
+  Console.print("After: {book.bounds(need(2))}")
+}
+```
+
+It prints:
+
+```text
+Before: at least full (by Ann), at most deny (by Bob, Cat), so no grade is allowed
+Proposed: Ann got full, which is too high: the precedents that stay allow at least deny, at most deny (by Bob, Cat)
+To keep Ann: Bob got deny, which is too low: the precedents that stay allow at least full (by Ann), at most full
+To keep Ann: Cat got deny, which is too low: the precedents that stay allow at least full (by Ann), at most full
+To keep Ann: Dee got half, which is too low: the precedents that stay allow at least full (by Ann), at most full
+Refused: the settlement leaves a contradiction: Dee is at least as strong as Ann, but got a lower grade
+Set aside: Ann
+On record: Ann was overruled by Audit
+After: at least deny, at most deny (by Bob, Cat)
+```
+
+Both return a report, which is a `List<SetAside>`, oldest first, and can be stored as JSON. An entry
+has the precedent's `id` and `grade`, a `misgrade` that's `:too_low` or `:too_high`, and the `bounds`
+of its case under just the precedents that stay. Those that are `:too_low` were shortchanged.
+
+A proposal is a smallest set that has none of the precedents in `protecting`. If several are
+smallest, `leaning: :lenient`, the default, takes the one that leaves every case's lowest and highest
+grades at least as high as any other would, and `:strict` the one that leaves them at least as low.
+The precedents' ages make no difference.
+
+A settlement's list needn't be a smallest one, and an id that's named twice counts once. Its
+precedents go to the end of `overruled()`, in the order named, and their ids and the settlement's
+stay taken for good. The settlement isn't a precedent, and revives nothing. With nothing to set
+aside, it changes nothing and leaves its id free.
+
+| Call | Failure | Why |
+|-|-|-|
+| Either | `InvalidId`, `:not_in_force(id)` | A protected or named precedent isn't in force. |
+| `propose` | `InvalidProtection`, `:protects_contradiction(pair)` | Two protected precedents contradict each other. |
+| `settle` | `InvalidId`, `:taken(id)` | The settlement's id is taken, by the same rule as a new case's. |
+| `settle` | `SettlementRefusal`, `:leaves_contradiction(pair)` | Both of the pair would stay. |
+| `settle` | `SettlementRefusal`, `:needless_setting_aside(id)` | That precedent contradicts none that stays, so its id may be mistyped. |
 
 ## Storing and restoring
 The package saves nothing. To keep a casebook, store what `precedents()` and `overruled()` return,
