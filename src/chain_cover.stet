@@ -14,6 +14,8 @@ pub data Place { chain: Size, depth: Size }
 pub data Cover { chains: List<List<Size>>, places: List<Place> }
 
 pub fn fewest_chains(order: Order) -> Cover {
+  claim result.is_cover_of(order)
+
   chains = matched_chains(order)
   var places = List.filled(order.size, Place { chain: 0, depth: 0 })
   for chain, nodes in chains {
@@ -30,6 +32,10 @@ pub fn fewest_chains(order: Order) -> Cover {
 // Matches as many nodes as it can with one above, using no upper node twice. Each match joins two
 // chains into one, so the most matches leave the fewest chains.
 fn matched_chains(order: Order) -> List<List<Size>> {
+  claim every chain in result {
+    every node in chain { node < order.size }
+  }
+
   // The network has each node twice: as a lower end, and `size` further on as an upper end.
   size = order.size
   (source, sink) = (2 * size, 2 * size + 1)
@@ -44,6 +50,10 @@ fn matched_chains(order: Order) -> List<List<Size>> {
 
   var next_below = List<Size?>.filled(size, none), is_top = List.filled(size, true)
   for at, (from, to) in edges {
+    invariant every next in next_below {
+      if next is some(node) { node < size }
+    }
+
     if flow.edge_flows[at] > 0 and 0 <= from < size and size <= to < source {
       next_below[to - size] = from
       is_top[from] = false
@@ -52,9 +62,15 @@ fn matched_chains(order: Order) -> List<List<Size>> {
 
   var chains = List<List<Size>>()
   for top in 0..size {
+    invariant every each in chains {
+      every node in each { node < size }
+    }
+
     if not is_top[top] { continue }
     var chain: List<Size> = [top], bottom: Size = top
     while next_below[bottom] is some(node) {
+      invariant every each in chain { each < size }
+
       chain.push(node)
       bottom = node
     }
@@ -65,8 +81,9 @@ fn matched_chains(order: Order) -> List<List<Size>> {
   chains
 }
 
-// Whether these are chains of the order, and hold each node at its place and nowhere else.
 fn Cover.fits(self, order: Order) -> Bool {
+  claim if result { @is_cover_of(order) }
+
   if @places.size != order.size { return false }
   for node, place in @places {
     if not (@chains.get(place.chain) is some(nodes) and nodes.get(place.depth) == node) {
@@ -83,4 +100,58 @@ fn Cover.fits(self, order: Order) -> Bool {
   }
 
   true
+}
+
+pub spec fn is_above(order: Order, high: Int, low: Int) -> Bool {
+  0 <= low < order.size and any each in order[low] { each == high }
+}
+
+// Whether the lists hold only other nodes, and whatever is above a node is above those below it.
+pub spec fn is_order(order: Order) -> Bool {
+  (every low, highs in order {
+    every high in highs { high < order.size and high != low }
+  }) and is_transitive(order)
+}
+
+spec fn is_transitive(order: Order) -> Bool {
+  opaque
+  every high in 0..order.size {
+    every middle in 0..order.size {
+      every low in 0..order.size {
+        if is_above(order, high, middle) and is_above(order, middle, low) {
+          is_above(order, high, low)
+        }
+      }
+    }
+  }
+}
+
+// Whether these are chains of the order, and hold each node at its place and nowhere else.
+pub spec fn Cover.is_cover_of(self, order: Order) -> Bool {
+  @places.size == order.size
+    and (every node, place in @places {
+      place.chain < @chains.size
+        and place.depth < @chains[place.chain].size
+        and @chains[place.chain][place.depth] == node
+    })
+    and every chain, nodes in @chains {
+      nodes.size > 0 and every depth, node in nodes {
+        node < order.size
+          and @places[node].chain == chain
+          and @places[node].depth == depth
+          and (depth == 0 or is_above(order, nodes[depth - 1], node))
+      }
+    }
+}
+
+pub proof fn chains_descend(order: Order, cover: Cover, high: Int, low: Int) {
+  require is_order(order), cover.is_cover_of(order), 0 <= high < order.size, 0 <= low < order.size
+  require cover.places[high].chain == cover.places[low].chain
+  require cover.places[high].depth < cover.places[low].depth
+  decreases cover.places[low].depth
+
+  claim is_above(order, high, low)
+
+  middle = cover.chains[cover.places[low].chain][cover.places[low].depth - 1]
+  if middle != high { chains_descend(order, cover, high, middle) }
 }

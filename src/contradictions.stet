@@ -48,6 +48,14 @@ pub fn find_contradictions(holdings: Holdings) -> List<Contradiction> {
 }
 
 pub fn first_contradiction(holdings: Holdings) -> Contradiction? {
+  claim if result is some(pair) {
+    is_among(pair, holdings)
+  } else {
+    every _, stronger in holdings {
+      every _, weaker in holdings { not is_unfair(stronger, weaker) }
+    }
+  }
+
   for stronger, holding in holdings {
     for weaker, other in holdings {
       if fared_unfairly(holding, other) { return Contradiction { stronger, weaker } }
@@ -57,11 +65,14 @@ pub fn first_contradiction(holdings: Holdings) -> Contradiction? {
   none
 }
 
-spec fn is_among(pair: Contradiction, holdings: Holdings) -> Bool {
+pub spec fn is_unfair(stronger: Holding, weaker: Holding) -> Bool {
+  stronger.strength.dominates(weaker.strength) and stronger.rank < weaker.rank
+}
+
+pub spec fn is_among(pair: Contradiction, holdings: Holdings) -> Bool {
   holdings.get(pair.stronger) is some(stronger)
     and holdings.get(pair.weaker) is some(weaker)
-    and stronger.strength.dominates(weaker.strength)
-    and stronger.rank < weaker.rank
+    and is_unfair(stronger, weaker)
 }
 
 // Whether these are in order of the stronger's age and then the weaker's, and so none is repeated.
