@@ -142,3 +142,65 @@ spec fn Casebook.is_explained_before(self, first: Comparison, second: Comparison
     or (first.differences.size == second.differences.size
       and comes_before(@holdings, first.id, second.id))
 }
+
+// All that `bounds` claims of its answer.
+spec fn Casebook.are_bounds(self, answer: Bounds, case: Case) -> Bool {
+  Bounds { lowest, highest, allowed } = answer
+  @is_lower_bound(lowest, case)
+    and @is_upper_bound(highest, case)
+    and follows_order_of(@holdings, lowest.binding)
+    and follows_order_of(@holdings, highest.binding)
+    and allowed.size == max(highest.rank - lowest.rank + 1, 0)
+    and every at, grade in allowed { @rubric.grades.position(grade) == lowest.rank + at }
+}
+
+// Whether no contradiction is left once these are gone.
+spec fn Casebook.is_cured_by(self, ids: [Text]) -> Bool {
+  every stronger, _ in @holdings {
+    every weaker, _ in @holdings {
+      if @fared_worse(stronger, weaker) { ids.has(stronger) or ids.has(weaker) }
+    }
+  }
+}
+
+// Whether this precedent contradicts one that isn't among those to go.
+spec fn Casebook.is_at_fault(self, id: Str, going: [Text]) -> Bool {
+  any other, _ in @holdings {
+    not going.has(other) and (@fared_worse(id, other) or @fared_worse(other, id))
+  }
+}
+
+spec fn Casebook.can_settle(self, ids: [Text]) -> Bool {
+  @is_cured_by(ids) and every id in ids { @holdings.has(id) and @is_at_fault(id, ids) }
+}
+
+// Whether the precedents in force are those of another casebook, in order, except for these.
+spec fn Casebook.is_rest_of(self, whole: Casebook, ids: [Text]) -> Bool {
+  identical(@rubric, whole.rubric)
+    and @holdings.keys() == whole.ids_without(ids)
+    and every id: Text {
+      if ids.has(id) {
+        not @holdings.has(id)
+      } else {
+        identical(@holdings.get(id), whole.holdings.get(id))
+      }
+    }
+}
+
+spec fn ids_of(entries: [SetAside]) -> [Text] { entries.map(entry => entry.id) }
+
+// Whether there's a true entry for each of these precedents, oldest first, and no other.
+spec fn Casebook.is_report(self, entries: [SetAside], ids: [Text], staying: Casebook) -> Bool {
+  follows_order_of(@holdings, ids_of(entries))
+    and (every id: Text { ids_of(entries).has(id) == ids.has(id) })
+    and every entry in entries { @is_entry(entry, staying) }
+}
+
+spec fn Casebook.is_entry(self, entry: SetAside, staying: Casebook) -> Bool {
+  opaque
+  holding = @holdings.get(entry.id) else return false
+  entry.grade == holding.precedent.grade
+    and staying.are_bounds(entry.bounds, holding.precedent.case)
+    and (entry.misgrade is :too_low) == (holding.rank < entry.bounds.lowest.rank)
+    and (entry.misgrade is :too_high) == (holding.rank > entry.bounds.highest.rank)
+}

@@ -3,7 +3,7 @@
 
 pub module
 
-part definitions, laws, settling
+part definitions, laws, settling, settling_laws
 
 // The claims only cover calls that return, so no index or sum may be left to fail at run time.
 must only panic explicitly
@@ -16,7 +16,7 @@ import ./src/errors
 import ./src/factor
 import ./src/holding { Holding, Holdings, take_out }
 import ./src/lists { comes_before, follows_order_of, has_no_repeats }
-import ./src/proposal { fewest_to_set_aside }
+import ./src/proposal { are_at_fault, clash, fewest_to_set_aside, is_remedy }
 import ./src/redundancy { are_twins, find_redundant, is_implied }
 import ./src/report
 import ./src/rubric { Rubric, is_valid_setup }
@@ -236,6 +236,10 @@ pub fn Casebook.bounds(self, case: Case) -> Bounds fails InvalidCase {
 }
 
 fn Casebook.bounds_at(self, strength: Strength) -> Bounds {
+  claim every case: Case {
+    if @rubric.has_strength(case, strength) { @are_bounds(result, case) }
+  }
+
   (low, below) = lower_bound(@holdings, strength)
   (high, above) = upper_bound(@holdings, strength, @rubric.best_rank())
   grades = @rubric.grades.keys()
@@ -370,23 +374,25 @@ fn Casebook.overrule(edit self, ids: Set<Text>, overruled_by: Str) {
   }
 
   claim @holdings.keys() == (old @holdings).keys().filter(id => not ids.has(id))
-  claim (old @archive).keys().is_prefix_of(@archive.keys())
+  claim @archive.keys() == (old @archive).keys() + ids.keys()
 
-  for id in ids {
-    invariant (old @archive).keys().is_prefix_of(@archive.keys())
+  for at in 0..ids.size {
+    invariant @archive.keys() == (old @archive).keys() + ids.keys()[..at]
     invariant @overrulers.keys() == overrulers_of(@archive.values())
     invariant every other: Text {
       @overrulers.has(other) == any _, entry in @archive { entry.overruled_by == other }
     }
 
     invariant every other: Text {
-      if ids.has(other) and not _rest.has(other) {
+      if ids.position(other) is some(i) and i < at {
         @has_archived(@holdings[other].precedent, overruled_by)
       } else {
         identical(@archive.get(other), (old @archive).get(other))
       }
     }
 
+    id = ids.key_at(at)
+    prove ids.position(id) == at and not @archive.has(id)
     @archive[id] = Overruled { precedent: @holdings[id].precedent, overruled_by }
     @overrulers.add(overruled_by)
   }

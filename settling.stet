@@ -13,6 +13,7 @@ pub fn Casebook.propose(
 ) -> List<SetAside> fails InvalidId | InvalidProtection {
   @check_in_force(protecting)
   ids = fewest_to_set_aside(@holdings, Set.of(protecting), leaning)
+  proof remedy_can_settle(self, ids, Set.of(protecting).keys())
   @report_on(ids, @without(ids))
 }
 
@@ -21,28 +22,105 @@ pub fn Casebook.propose(
 // precedent that stays. The settlement isn't a precedent itself.
 pub fn Casebook.settle(edit self, id: Str, setting_aside: [Text]) -> List<SetAside>
     fails InvalidId | SettlementRefusal {
+  claim succeeds == (not (old self).is_taken(id) and (old self).can_settle(setting_aside))
+  claim if succeeds {
+    @is_taken(id) == not setting_aside.is_empty()
+  } else {
+    identical(self, old self)
+  }
+
+  claim if succeeds {
+    @is_rest_of(old self, setting_aside) and (old self).is_report(result, setting_aside, self)
+  }
+
+  claim if succeeds {
+    every other: Text {
+      if setting_aside.has(other) {
+        @has_overruled(old self, other, id)
+      } else {
+        @has_kept(old self, other)
+      }
+    }
+  }
+
+  // They go at the end of the archive, in the order that they were first named.
+  claim if succeeds {
+    @archive.keys() == (old @archive).keys() + Set.of(setting_aside).keys()
+  }
+
+  // No contradiction is left, and no innocent precedent goes.
+  claim if succeeds {
+    every stronger, _ in @holdings {
+      every weaker, _ in @holdings { not @fared_worse(stronger, weaker) }
+    }
+  }
+
+  claim every other, holding in old @holdings {
+    @holdings.has(other) or any kept, _ in @holdings {
+      @is_contradicted(kept, holding.precedent.case, holding.precedent.grade)
+    }
+  }
+
+  // A refusal gives a true reason.
+  claim if fails :taken(other) { other == id and @is_taken(id) }
+  claim if fails :not_in_force(other) { setting_aside.has(other) and not @holdings.has(other) }
+  claim if fails :leaves_contradiction(pair) {
+    @fared_worse(pair.stronger, pair.weaker)
+      and not setting_aside.has(pair.stronger)
+      and not setting_aside.has(pair.weaker)
+  }
+
+  claim if fails :needless_setting_aside(other) {
+    setting_aside.has(other) and not @is_at_fault(other, setting_aside)
+  }
+
   @check_free(id)
   @check_in_force(setting_aside)
   named = Set.of(setting_aside)
   staying = @without(named)
-  if first_contradiction(staying.holdings) is some(pair) { fail :leaves_contradiction(pair) }
-
-  // Otherwise a mistyped id could quietly strike out an innocent precedent.
-  for each in named {
-    holding = @holdings[each]
-    if not staying.holdings.any((_, other) => other.forbids(holding.strength, holding.rank)) {
-      fail :needless_setting_aside(each)
-    }
-  }
+  proof rest_goes_by_members(self, staying, named.keys(), setting_aside)
+  @check_settlement(setting_aside, staying)
 
   entries = @report_on(named, staying)
   @overrule(named, id)
+  proof rest_goes_by_members(old self, self, named.keys(), setting_aside)
+  proof report_carries_over(old self, entries, named.keys(), staying, setting_aside, self)
+  proof settlement_does_no_harm(old self, setting_aside, self)
   entries
+}
+
+fn Casebook.check_settlement(self, ids: [Text], staying: Casebook) fails SettlementRefusal {
+  proved require staying.is_rest_of(self, ids), every id in ids { @holdings.has(id) }
+  claim succeeds == @can_settle(ids)
+  claim if fails :needless_setting_aside(id) { ids.has(id) and not @is_at_fault(id, ids) }
+  claim if fails :leaves_contradiction(pair) {
+    @fared_worse(pair.stronger, pair.weaker)
+      and not ids.has(pair.stronger)
+      and not ids.has(pair.weaker)
+  }
+
+  if first_contradiction(staying.holdings) is some(pair) { fail :leaves_contradiction(pair) }
+
+  // Otherwise a mistyped id could quietly strike out an innocent precedent.
+  named = Set.of(ids)
+  for id in named {
+    invariant every done in ids { _rest.has(done) or @is_at_fault(done, ids) }
+
+    if not staying.contradicts(@holdings[id]) { fail :needless_setting_aside(id) }
+  }
+}
+
+fn Casebook.contradicts(self, holding: Holding) -> Bool {
+  claim result == any _, other in @holdings { clash(holding, other) }
+
+  @holdings.any((_, other) => other.forbids(holding.strength, holding.rank))
 }
 
 // Returns a casebook of just the other precedents in force. It has no record of overrulings, which
 // may be long, and has no bearing on bounds.
 fn Casebook.without(self, ids: Set<Text>) -> Casebook {
+  claim result.is_rest_of(self, ids.keys())
+
   Casebook {
     rubric: @rubric,
     holdings: @holdings.filter((id, _) => not ids.has(id)),
@@ -51,12 +129,22 @@ fn Casebook.without(self, ids: Set<Text>) -> Casebook {
   }
 }
 
-// Each of these precedents has to contradict one that stays, so its grade is outside its bounds.
 fn Casebook.report_on(self, ids: Set<Text>, staying: Casebook) -> List<SetAside> {
+  proved require staying.is_rest_of(self, ids.keys()), @can_settle(ids.keys())
+  claim @is_report(result, ids.keys(), staying)
+
   var entries = List<SetAside>()
   for id, holding in @holdings {
+    invariant follows_order_of(@holdings, ids_of(entries))
+    invariant every other: Text {
+      ids_of(entries).has(other) == (ids.has(other) and not _rest.has(other))
+    }
+
+    invariant every entry in entries { @is_entry(entry, staying) }
+
     if not ids.has(id) { continue }
     allowed = staying.bounds_at(holding.strength)
+    proof grade_is_out_of_bounds(self, ids.keys(), staying, id, allowed)
     misgrade: Misgrade = if holding.rank < allowed.lowest.rank { :too_low } else { :too_high }
     entries.push(SetAside { id, grade: holding.precedent.grade, misgrade, bounds: allowed })
   }
