@@ -163,6 +163,10 @@ spec fn Casebook.is_cured_by(self, ids: [Text]) -> Bool {
   }
 }
 
+spec fn Casebook.would_do(self, ids: [Text], protecting: [Text]) -> Bool {
+  @is_cured_by(ids) and every id in protecting { not ids.has(id) }
+}
+
 // Whether this precedent contradicts one that isn't among those to go.
 spec fn Casebook.is_at_fault(self, id: Str, going: [Text]) -> Bool {
   any other, _ in @holdings {

@@ -16,7 +16,9 @@ import ./src/errors
 import ./src/factor
 import ./src/holding { Holding, Holdings, take_out }
 import ./src/lists { comes_before, follows_order_of, has_no_repeats }
-import ./src/proposal { are_at_fault, clash, fewest_to_set_aside, is_remedy }
+import ./src/proposal {
+  are_at_fault, clash, fewest_to_set_aside, is_no_worse, is_preferred, is_remedy, keeps_preferred,
+}
 import ./src/redundancy { are_twins, find_redundant, is_implied }
 import ./src/report
 import ./src/rubric { Rubric, is_valid_setup }

@@ -11,10 +11,68 @@ pub fn Casebook.propose(
   protecting: [Text] = [],
   leaning: Leaning = :lenient,
 ) -> List<SetAside> fails InvalidId | InvalidProtection {
+  claim succeeds == every id in protecting {
+    @holdings.has(id) and every other in protecting { not @fared_worse(id, other) }
+  }
+
+  claim if fails :not_in_force(id) { protecting.has(id) and not @holdings.has(id) }
+  claim if fails :protects_contradiction(pair) {
+    @fared_worse(pair.stronger, pair.weaker)
+      and protecting.has(pair.stronger)
+      and protecting.has(pair.weaker)
+  }
+
+  // It has no protected precedent, and `settle` accepts it under any free id.
+  claim if succeeds {
+    @would_do(ids_of(result), protecting) and @can_settle(ids_of(result))
+  }
+
+  claim if succeeds {
+    any staying: Casebook {
+      staying.is_rest_of(self, ids_of(result)) and @is_report(result, ids_of(result), staying)
+    }
+  }
+
+  // No smaller set would do. For what the leaning means to bounds, see
+  // `leaning_decides_the_bounds`.
+  claim if succeeds {
+    every other: List<Text> {
+      if @would_do(other, protecting) {
+        result.size < other.size
+          or (result.size == other.size
+            and keeps_preferred(ids_of(result), other, @holdings, leaning))
+      }
+    }
+  }
+
   @check_in_force(protecting)
-  ids = fewest_to_set_aside(@holdings, Set.of(protecting), leaning)
-  proof remedy_can_settle(self, ids, Set.of(protecting).keys())
-  @report_on(ids, @without(ids))
+  protected = Set.of(protecting)
+  ids = fewest_to_set_aside(@holdings, protected, leaning)
+  proof remedy_can_settle(self, ids, protected.keys())
+  staying = @without(ids)
+  entries = @report_on(ids, staying)
+
+  spec proposed = ids_of(entries)
+  proof rest_goes_by_members(self, staying, ids.keys(), proposed)
+  proof report_has_each_once(self, entries, ids, staying)
+  prove @is_report(entries, proposed, staying)
+  prove @would_do(proposed, protecting)
+  prove every id in protecting {
+    every other in protecting { not @fared_worse(id, other) }
+  }
+
+  prove every other: List<Text> {
+    if @would_do(other, protecting) {
+      entries.size < other.size
+        or (entries.size == other.size and keeps_preferred(proposed, other, @holdings, leaning))
+    }
+  } by {
+    what_would_do_is_a_remedy(self, other, protecting, protected)
+    preference_goes_by_members(ids.keys(), proposed, other, @holdings, leaning)
+    prove is_no_worse(ids, other, @holdings, leaning)
+  }
+
+  entries
 }
 
 // Overrules the named precedents in one step, under the settlement's id, and reports on them,

@@ -3,6 +3,189 @@
 
 part of precedent
 
+// Against any other set that would do and is as small, a lenient proposal leaves every case's
+// bounds at least as high, and a strict one at least as low.
+pub proof fn leaning_decides_the_bounds(
+  book: Casebook,
+  protecting: [Text],
+  leaning: Leaning,
+  proposal: [SetAside],
+  other: List<Text>,
+  ours: Casebook,
+  theirs: Casebook,
+  case: Case,
+) {
+  require book.propose(protecting, leaning) returns entries and identical(entries, proposal)
+  require book.would_do(other, protecting), other.size <= proposal.size, book.rubric.accepts(case)
+  require ours.is_rest_of(book, ids_of(proposal)), theirs.is_rest_of(book, other)
+
+  claim match leaning {
+    :lenient => are_as_high(ours.bounds(case), theirs.bounds(case))
+    :strict => are_as_high(theirs.bounds(case), ours.bounds(case))
+  }
+
+  proposed = ids_of(proposal)
+  prove keeps_preferred(proposed, other, book.holdings, leaning)
+  if leaning is :lenient {
+    lenience_raises_bounds(
+      book,
+      proposed,
+      other,
+      ours,
+      theirs,
+      case,
+      ours.bounds(case),
+      theirs.bounds(case),
+    )
+  } else {
+    prove keeps_preferred(other, proposed, book.holdings, :lenient)
+    lenience_raises_bounds(
+      book,
+      other,
+      proposed,
+      theirs,
+      ours,
+      case,
+      theirs.bounds(case),
+      ours.bounds(case),
+    )
+  }
+}
+
+spec fn are_as_high(a: Bounds, b: Bounds) -> Bool {
+  a.lowest.rank >= b.lowest.rank and a.highest.rank >= b.highest.rank
+}
+
+// Casebooks with the same precedents, in any order, get proposals with the same precedents.
+pub proof fn ages_make_no_difference(
+  book: Casebook,
+  shuffled: Casebook,
+  protecting: [Text],
+  leaning: Leaning,
+) {
+  require identical(book.rubric, shuffled.rubric)
+  require every id: Text { identical(book.holdings.get(id), shuffled.holdings.get(id)) }
+
+  claim if book.propose(protecting, leaning) returns ours
+      and shuffled.propose(protecting, leaning) returns theirs {
+    every id: Text { ids_of(ours).has(id) == ids_of(theirs).has(id) }
+  }
+
+  if book.propose(protecting, leaning) returns ours
+      and shuffled.propose(protecting, leaning) returns theirs {
+    cure_carries_over(book, shuffled, ids_of(ours))
+    cure_carries_over(shuffled, book, ids_of(theirs))
+    prove shuffled.would_do(ids_of(ours), protecting) and book.would_do(ids_of(theirs), protecting)
+    prove ours.size <= theirs.size and theirs.size <= ours.size
+    prove keeps_preferred(ids_of(ours), ids_of(theirs), book.holdings, leaning)
+    prove keeps_preferred(ids_of(theirs), ids_of(ours), shuffled.holdings, leaning)
+    preference_carries_over(shuffled, book, ids_of(theirs), ids_of(ours), leaning)
+    prove every id in ids_of(ours) { ids_of(theirs).has(id) } by {
+      preference_is_one_way(book, ids_of(ours), ids_of(theirs), leaning, id)
+    }
+
+    prove every id in ids_of(theirs) { ids_of(ours).has(id) } by {
+      preference_is_one_way(book, ids_of(theirs), ids_of(ours), leaning, id)
+    }
+  }
+}
+
+proof fn cure_carries_over(book: Casebook, shuffled: Casebook, ids: [Text]) {
+  require identical(book.rubric, shuffled.rubric), book.is_cured_by(ids)
+  require every id: Text { identical(book.holdings.get(id), shuffled.holdings.get(id)) }
+
+  claim shuffled.is_cured_by(ids)
+}
+
+proof fn preference_carries_over(
+  book: Casebook,
+  shuffled: Casebook,
+  ours: [Text],
+  theirs: [Text],
+  leaning: Leaning,
+) {
+  require every id: Text { identical(book.holdings.get(id), shuffled.holdings.get(id)) }
+  require keeps_preferred(ours, theirs, book.holdings, leaning)
+
+  claim keeps_preferred(ours, theirs, shuffled.holdings, leaning)
+
+  prove every id, holding in book.holdings { identical(shuffled.holdings.get(id), holding) }
+  prove every id, holding in shuffled.holdings { identical(book.holdings.get(id), holding) }
+}
+
+proof fn preference_is_one_way(
+  book: Casebook,
+  ours: [Text],
+  theirs: [Text],
+  leaning: Leaning,
+  id: Text,
+) {
+  require book.is_cured_by(theirs), book.holdings.has(id), ours.has(id)
+  require keeps_preferred(ours, theirs, book.holdings, leaning),
+    keeps_preferred(theirs, ours, book.holdings, leaning)
+
+  claim theirs.has(id)
+
+  what_would_do_is_a_remedy(book, theirs, [], Set())
+  if not theirs.has(id) {
+    prove every kept_id, kept in book.holdings {
+      if not theirs.has(kept_id) { not is_preferred(kept, book.holdings[id], leaning) }
+    }
+
+    prove every kept_id, kept in book.holdings {
+      if not ours.has(kept_id) { not is_preferred(kept, book.holdings[id], leaning) }
+    }
+  }
+}
+
+proof fn lenience_raises_bounds(
+  book: Casebook,
+  ids: [Text],
+  other: [Text],
+  ours: Casebook,
+  theirs: Casebook,
+  case: Case,
+  high: Bounds,
+  low: Bounds,
+) {
+  require ours.is_rest_of(book, ids), theirs.is_rest_of(book, other)
+  require keeps_preferred(ids, other, book.holdings, :lenient)
+  require ours.is_lower_bound(high.lowest, case), ours.is_upper_bound(high.highest, case)
+  require theirs.is_lower_bound(low.lowest, case), theirs.is_upper_bound(low.highest, case)
+
+  claim are_as_high(high, low)
+
+  if low.lowest.binding.first() is some(id) {
+    prove low.lowest.binding.has(id) and theirs.holdings.has(id) and book.holdings.has(id)
+    holding = book.holdings[id]
+    prove book.rubric.is_as_strong(case, holding.precedent.case) and holding.rank == low.lowest.rank
+    prove every kept_id, kept in book.holdings {
+      if not ids.has(kept_id) and is_preferred(kept, holding, :lenient) {
+        kept.rank <= high.lowest.rank
+      }
+    } by {
+      prove identical(ours.holdings.get(kept_id), kept)
+      prove book.rubric.is_as_strong(holding.precedent.case, kept.precedent.case)
+    }
+  }
+
+  prove high.lowest.rank >= low.lowest.rank
+  if high.highest.binding.first() is some(id) {
+    prove high.highest.binding.has(id) and ours.holdings.has(id) and book.holdings.has(id)
+    holding = book.holdings[id]
+    prove book.rubric.is_as_strong(holding.precedent.case, case)
+      and holding.rank == high.highest.rank
+    prove every kept_id, kept in book.holdings {
+      if not other.has(kept_id) and is_preferred(holding, kept, :lenient) {
+        kept.rank >= low.highest.rank
+      }
+    } by {
+      prove identical(theirs.holdings.get(kept_id), kept)
+      prove book.rubric.is_as_strong(kept.precedent.case, holding.precedent.case)
+    }
+  }
+}
+
 proof fn rest_goes_by_members(book: Casebook, rest: Casebook, ids: [Text], same: [Text]) {
   require rest.is_rest_of(book, ids), every id: Text { ids.has(id) == same.has(id) }
 
@@ -97,4 +280,38 @@ proof fn remedy_can_settle(book: Casebook, ids: Set<Text>, protected: [Text]) {
   require is_remedy(ids.keys(), book.holdings, protected), are_at_fault(ids, book.holdings)
 
   claim book.can_settle(ids.keys())
+}
+
+proof fn what_would_do_is_a_remedy(
+  book: Casebook,
+  ids: [Text],
+  protecting: [Text],
+  protected: Set<Text>,
+) {
+  require book.would_do(ids, protecting), every id in protected { protecting.has(id) }
+
+  claim is_remedy(ids, book.holdings, protected.keys())
+}
+
+proof fn preference_goes_by_members(
+  ids: [Text],
+  same: [Text],
+  other: [Text],
+  holdings: Holdings,
+  leaning: Leaning,
+) {
+  require every id: Text { ids.has(id) == same.has(id) }
+
+  claim if keeps_preferred(ids, other, holdings, leaning) {
+    keeps_preferred(same, other, holdings, leaning)
+  }
+}
+
+proof fn report_has_each_once(book: Casebook, entries: [SetAside], ids: Set<Text>, rest: Casebook) {
+  require book.is_report(entries, ids.keys(), rest)
+
+  claim entries.size == ids.size
+
+  pigeonhole(ids_of(entries), id => id, ids.keys())
+  pigeonhole(ids.keys(), id => id, ids_of(entries))
 }
