@@ -73,17 +73,16 @@ pub proof fn ages_make_no_difference(
 
   if book.propose(protecting, leaning) returns ours
       and shuffled.propose(protecting, leaning) returns theirs {
+    // Each proposal would do for the other casebook, so each is preferred to the other.
     cure_carries_over(book, shuffled, ids_of(ours))
     cure_carries_over(shuffled, book, ids_of(theirs))
     prove shuffled.would_do(ids_of(ours), protecting) and book.would_do(ids_of(theirs), protecting)
-    prove ours.size <= theirs.size and theirs.size <= ours.size
-    prove keeps_preferred(ids_of(ours), ids_of(theirs), book.holdings, leaning)
-    prove keeps_preferred(ids_of(theirs), ids_of(ours), shuffled.holdings, leaning)
     preference_carries_over(shuffled, book, ids_of(theirs), ids_of(ours), leaning)
     prove every id in ids_of(ours) { ids_of(theirs).has(id) } by {
       preference_is_one_way(book, ids_of(ours), ids_of(theirs), leaning, id)
     }
 
+    // The same holds the other way around.
     prove every id in ids_of(theirs) { ids_of(ours).has(id) } by {
       preference_is_one_way(book, ids_of(theirs), ids_of(ours), leaning, id)
     }
@@ -192,11 +191,6 @@ proof fn rest_goes_by_members(book: Casebook, rest: Casebook, ids: [Text], same:
   claim rest.is_rest_of(book, same) and book.can_settle(ids) == book.can_settle(same)
 
   filter_same(book.holdings.keys(), id => not ids.has(id), id => not same.has(id))
-  prove rest.is_rest_of(book, same)
-  prove book.is_cured_by(ids) == book.is_cured_by(same)
-  prove every id: Text { book.is_at_fault(id, ids) == book.is_at_fault(id, same) }
-  prove every id in same { ids.has(id) }
-  prove every id in ids { same.has(id) }
 }
 
 proof fn report_carries_over(
@@ -213,7 +207,6 @@ proof fn report_carries_over(
   claim book.is_report(entries, same, other)
 
   prove every entry in entries { book.is_entry(entry, other) } by {
-    prove book.is_entry(entry, rest)
     bounds_carry_over(rest, other, entry.bounds, book.holdings[entry.id].precedent.case)
   }
 }
@@ -268,12 +261,6 @@ proof fn consistent_bounds_are_in_order(book: Casebook, case: Case, allowed: Bou
   }
 
   claim allowed.lowest.rank <= allowed.highest.rank
-
-  if allowed.lowest.binding.first() is some(weaker)
-      and allowed.highest.binding.first() is some(stronger) {
-    prove allowed.lowest.binding.has(weaker) and allowed.highest.binding.has(stronger)
-    prove not book.fared_worse(stronger, weaker)
-  }
 }
 
 proof fn remedy_can_settle(book: Casebook, ids: Set<Text>, protected: [Text]) {

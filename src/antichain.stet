@@ -18,9 +18,6 @@ pub fn leaders_of(order: Order) -> List<Size> {
   depths = lowered_leaders(order, cover)
   leaders = cover.places.map(place => cover.chains[place.chain][depths[place.chain]])
   proof depths_give_leaders(order, cover, depths, leaders)
-  prove every picked: List<Bool> { is_no_higher(picked, leaders, order) } by {
-    leaders_are_highest(order, cover, depths, leaders, picked)
-  }
 
   leaders
 }
@@ -34,13 +31,12 @@ fn lowered_leaders(order: Order, cover: Cover) -> List<Size> {
 
   var depths = List<Size>.filled(cover.chains.size, 0)
   var unchecked = cover.chains.map(nodes => nodes[0])
-  prove every node, place in cover.places {
-    if place.depth == 0 { unchecked[place.chain] == node }
-  }
 
   while unchecked.pop() is some(low) {
     invariant only_skips_useless(depths, order, cover)
     invariant every node in unchecked { node < order.size and has_led(node, depths, cover) }
+
+    // So once none is left to check, no leader is above another.
     invariant every node in 0..order.size {
       unchecked.has(node) or is_checked(node, depths, order, cover)
     }

@@ -57,7 +57,6 @@ proof fn higher_nodes_are_useless(order: Order, cover: Cover, depths: [Size], hi
     }
   } by {
     if node != high { chains_descend(order, cover, node, high) }
-    prove is_above(order, node, low)
     prove every picked: List<Bool> {
       if meets_every_chain(picked, order, cover) { not picked[node] }
     } by {
@@ -85,7 +84,6 @@ proof fn is_not_picked(
       is_above(order, high, node)
     }
   } by {
-    prove not is_useless(node, order, cover)
     if node != low { chains_descend(order, cover, low, node) }
   }
 }
@@ -111,28 +109,5 @@ proof fn depths_give_leaders(order: Order, cover: Cover, depths: [Size], leaders
     }
   } by {
     chains_descend(order, cover, high, low)
-  }
-}
-
-proof fn leaders_are_highest(
-  order: Order,
-  cover: Cover,
-  depths: [Size],
-  leaders: [Size],
-  picked: List<Bool>,
-) {
-  require is_order(order), cover.is_cover_of(order), are_at_depths(leaders, depths, cover)
-  require only_skips_useless(depths, order, cover)
-
-  claim is_no_higher(picked, leaders, order)
-
-  if is_antichain(picked, order) and follows_each(picked, leaders) {
-    prove meets_every_chain(picked, order, cover)
-    prove every node, leader in leaders {
-      if picked[node] and node != leader { is_above(order, leader, node) }
-    } by {
-      prove not is_useless(node, order, cover)
-      chains_descend(order, cover, leader, node)
-    }
   }
 }

@@ -69,8 +69,6 @@ fn matched_chains(order: Order) -> List<List<Size>> {
     if not is_top[top] { continue }
     var chain: List<Size> = [top], bottom: Size = top
     while next_below[bottom] is some(node) {
-      invariant every each in chain { each < size }
-
       chain.push(node)
       bottom = node
     }

@@ -40,7 +40,6 @@ pub fn fewest_to_set_aside(holdings: Holdings, protected: Set<Text>, leaning: Le
   forced = forced_out(pairs, protected)
   proof pairs_force_out(holdings, pairs, protected, forced)
   order = order_of(holdings, pairs, forced, leaning)
-  proof contradiction_is_an_order(holdings, forced, leaning, order)
   leaders = leaders_of(order)
 
   var ids = Set<Text>()
@@ -102,16 +101,8 @@ fn order_of(
   claim is_order_of(result, holdings, forced, leaning)
 
   var order = List.filled(holdings.size, List<Size>())
-  for at, pair in pairs {
-    invariant order.size == holdings.size
-    invariant every low, highs in order {
-      every high in highs { is_ranked_above(high, low, holdings, forced, leaning) }
-    }
-
-    invariant every i in 0..at { has_pair(order, pairs[i], holdings, forced, leaning) }
-
+  for pair in pairs {
     if forced.has(pair.stronger) or forced.has(pair.weaker) { continue }
-    prove is_among(pair, holdings)
     stronger = holdings.position(pair.stronger) else panic("each pair is in force")
     weaker = holdings.position(pair.weaker) else panic("each pair is in force")
 

@@ -36,7 +36,6 @@ proof fn pairs_force_out(
 
   claim are_forced(forced, holdings, protected)
 
-  prove every pair in pairs { is_among(pair, holdings) }
   prove every stronger, holding in holdings {
     every weaker, other in holdings {
       if is_unfair(holding, other) {
@@ -127,21 +126,6 @@ proof fn pairs_give_order(
   }
 }
 
-proof fn contradiction_is_an_order(
-  holdings: Holdings,
-  forced: Set<Text>,
-  leaning: Leaning,
-  order: Order,
-) {
-  require is_transitive(holdings), is_order_of(order, holdings, forced, leaning)
-
-  claim is_order(order)
-
-  prove every low, highs in order {
-    every high in highs { is_above(order, high, low) }
-  }
-}
-
 // All that `fewest_to_set_aside` was given and worked out.
 spec data Search {
   holdings: Holdings,
@@ -163,16 +147,6 @@ spec fn Search.is_done(self) -> Bool {
     }
 }
 
-// Two precedents of one chain contradict each other, and neither is forced out.
-proof fn chains_clash(search: Search, a: Int, b: Int) {
-  require search.is_done(), 0 <= a < search.holdings.size, 0 <= b < search.holdings.size
-  require a != b, search.leaders[a] == search.leaders[b]
-
-  claim clash(search.holdings.value_at(a), search.holdings.value_at(b))
-  claim not search.forced.has(search.holdings.key_at(a))
-  claim not search.forced.has(search.holdings.key_at(b))
-}
-
 // A precedent that isn't forced out has a leader that stays.
 proof fn leaders_stay(search: Search, at: Int) {
   require search.is_done(), 0 <= at < search.holdings.size, search.leaders[at] != at
@@ -181,8 +155,6 @@ proof fn leaders_stay(search: Search, at: Int) {
   claim not search.ids.has(search.holdings.key_at(search.leaders[at]))
   claim not search.protected.has(search.holdings.key_at(at))
   claim clash(search.holdings.value_at(at), search.holdings.value_at(search.leaders[at]))
-
-  chains_clash(search, at, search.leaders[at])
 }
 
 proof fn search_finds_remedy(search: Search) {
@@ -237,31 +209,11 @@ proof fn remedy_has_the_forced(search: Search, other: [Text]) {
   }
 }
 
-proof fn counterpart_is_named(search: Search, other: [Text], id: Text) {
-  require search.is_done(),
-    is_remedy(other, search.holdings, search.protected.keys()),
-    search.ids.has(id)
-
-  claim other.has(search.counterpart(id, other))
-  claim other.has(id) or not search.ids.has(search.counterpart(id, other))
-
-  remedy_has_the_forced(search, other)
-  if search.holdings.position(id) is some(at) and not other.has(id) { leaders_stay(search, at) }
-}
-
 proof fn counterparts_differ(search: Search, other: [Text], a: Text, b: Text) {
   require search.is_done(), is_remedy(other, search.holdings, search.protected.keys())
   require search.ids.has(a), search.ids.has(b), a != b
 
   claim search.counterpart(a, other) != search.counterpart(b, other)
-
-  counterpart_is_named(search, other, a)
-  counterpart_is_named(search, other, b)
-  if search.holdings.position(a) is some(i)
-      and search.holdings.position(b) is some(j)
-      and search.leaders[i] == search.leaders[j] {
-    chains_clash(search, i, j)
-  }
 }
 
 proof fn search_finds_best(search: Search, other: List<Text>) {
@@ -271,9 +223,6 @@ proof fn search_finds_best(search: Search, other: List<Text>) {
   claim is_no_worse(search.ids, other, search.holdings, search.leaning)
 
   ours = search.ids.keys()
-  prove every id in ours { other.has(search.counterpart(id, other)) } by {
-    counterpart_is_named(search, other, id)
-  }
 
   prove every later in 0..ours.size {
     every earlier in 0..later {
@@ -287,7 +236,6 @@ proof fn search_finds_best(search: Search, other: List<Text>) {
   if ours.size == other.size {
     picked = search.holdings.keys().map(id => search.forced.has(id) or not other.has(id))
     picks_each_chain(search, other, picked)
-    prove is_no_higher(picked, search.leaders, search.order)
     lower_picks_are_less_preferred(search, other, picked)
   }
 }
@@ -311,18 +259,6 @@ proof fn picks_each_chain(search: Search, other: [Text], picked: [Bool]) {
 
   prove every leader in search.leaders {
     any node in 0..search.leaders.size { picked[node] and search.leaders[node] == leader }
-  } by {
-    if not picked[leader] {
-      named = search.holdings.key_at(leader)
-      prove other.has(named) and not search.ids.has(named)
-      prove every id in search.ids {
-        if search.counterpart(id, other) == named {
-          search.holdings.position(id) is some(node)
-            and picked[node]
-            and search.leaders[node] == leader
-        }
-      }
-    }
   }
 }
 
