@@ -167,6 +167,13 @@ spec fn Casebook.would_do(self, ids: [Text], protecting: [Text]) -> Bool {
   @is_cured_by(ids) and every id in protecting { not ids.has(id) }
 }
 
+// Whether a proposal is smaller than another set, or as small and more to the leaning's liking.
+spec fn Casebook.is_as_good(self, proposal: [SetAside], other: [Text], leaning: Leaning) -> Bool {
+  proposal.size < other.size
+    or (proposal.size == other.size
+      and keeps_preferred(ids_of(proposal), other, @holdings, leaning))
+}
+
 // Whether this precedent contradicts one that isn't among those to go.
 spec fn Casebook.is_at_fault(self, id: Str, going: [Text]) -> Bool {
   any other, _ in @holdings {

@@ -37,11 +37,7 @@ pub fn Casebook.propose(
   // `leaning_decides_the_bounds`.
   claim if succeeds {
     every other: List<Text> {
-      if @would_do(other, protecting) {
-        result.size < other.size
-          or (result.size == other.size
-            and keeps_preferred(ids_of(result), other, @holdings, leaning))
-      }
+      if @would_do(other, protecting) { @is_as_good(result, other, leaning) }
     }
   }
 
@@ -51,27 +47,8 @@ pub fn Casebook.propose(
   proof remedy_can_settle(self, ids, protected.keys())
   staying = @without(ids)
   entries = @report_on(ids, staying)
-
-  spec proposed = ids_of(entries)
-  proof rest_goes_by_members(self, staying, ids.keys(), proposed)
-  proof report_has_each_once(self, entries, ids, staying)
-  prove @is_report(entries, proposed, staying)
-  prove @would_do(proposed, protecting)
-  prove every id in protecting {
-    every other in protecting { not @fared_worse(id, other) }
-  }
-
-  prove every other: List<Text> {
-    if @would_do(other, protecting) {
-      entries.size < other.size
-        or (entries.size == other.size and keeps_preferred(proposed, other, @holdings, leaning))
-    }
-  } by {
-    what_would_do_is_a_remedy(self, other, protecting, protected)
-    preference_goes_by_members(ids.keys(), proposed, other, @holdings, leaning)
-    prove is_no_worse(ids, other, @holdings, leaning)
-  }
-
+  proof rest_goes_by_members(self, staying, ids.keys(), ids_of(entries))
+  proof report_is_smallest(self, protecting, protected, leaning, ids, entries, staying)
   entries
 }
 

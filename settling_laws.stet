@@ -302,3 +302,29 @@ proof fn report_has_each_once(book: Casebook, entries: [SetAside], ids: Set<Text
   pigeonhole(ids_of(entries), id => id, ids.keys())
   pigeonhole(ids.keys(), id => id, ids_of(entries))
 }
+
+proof fn report_is_smallest(
+  book: Casebook,
+  protecting: [Text],
+  protected: Set<Text>,
+  leaning: Leaning,
+  ids: Set<Text>,
+  entries: [SetAside],
+  rest: Casebook,
+) {
+  require book.is_report(entries, ids.keys(), rest), every id in protected { protecting.has(id) }
+  require every other: List<Text> {
+    if is_remedy(other, book.holdings, protected.keys()) {
+      is_no_worse(ids, other, book.holdings, leaning)
+    }
+  }
+
+  claim every other: List<Text> {
+    if book.would_do(other, protecting) { book.is_as_good(entries, other, leaning) }
+  } by {
+    report_has_each_once(book, entries, ids, rest)
+    what_would_do_is_a_remedy(book, other, protecting, protected)
+    preference_goes_by_members(ids.keys(), ids_of(entries), other, book.holdings, leaning)
+    prove is_no_worse(ids, other, book.holdings, leaning)
+  }
+}

@@ -103,8 +103,8 @@ fn order_of(
   var order = List.filled(holdings.size, List<Size>())
   for pair in pairs {
     if forced.has(pair.stronger) or forced.has(pair.weaker) { continue }
-    stronger = holdings.position(pair.stronger) else panic("each pair is in force")
-    weaker = holdings.position(pair.weaker) else panic("each pair is in force")
+    stronger = holdings.position(pair.stronger) else never
+    weaker = holdings.position(pair.weaker) else never
 
     // It's the weaker that got the higher grade.
     match leaning {
