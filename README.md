@@ -158,6 +158,10 @@ aside, it changes nothing and leaves its id free.
 | `settle` | `SettlementRefusal`, `:leaves_contradiction(pair)` | Both of the pair would stay. |
 | `settle` | `SettlementRefusal`, `:needless_setting_aside(id)` | That precedent contradicts none that stays, so its id may be mistyped. |
 
+With 30,000 precedents and 250,000 contradictory pairs, listing the contradictions takes 4 to 9
+seconds, and `propose` or `settle` takes up to about twice as long. A report also needs about 40 bytes
+for each citation, and one entry's bounds may cite thousands of precedents.
+
 ## Storing and restoring
 The package saves nothing. To keep a casebook, store what `precedents()` and `overruled()` return,
 and pass both to `Casebook.restore` next time. Store them together, so that they're from the same
@@ -247,6 +251,19 @@ For any factors, grades and precedents, even contradictory ones:
   very same casebook. So it answers and refuses every later call as the original would have.
 - `contradictions` finds every contradictory pair, once, and no other. If there are none, every case
   is allowed some grade.
+- A settlement is accepted exactly if its id is free, it leaves no contradiction, and each precedent
+  that it names is in force and contradicts one that stays. Just those go to the end of `overruled`,
+  in the order first named and under the settlement's id, and the others keep their grades and order.
+  Its id is then taken, unless its list was empty. A refusal gives a true reason, and changes nothing.
+- A proposal is refused exactly if a protected id isn't in force, or two protected precedents
+  contradict each other, and the reason given is true.
+- A proposal has no protected precedent, no smaller set would do, and `settle` accepts it under any
+  free id. Against any other set that would do and is as small, a lenient proposal leaves every case's
+  lowest and highest grades at least as high, and a strict one at least as low. The precedents' ages
+  don't change the set. These rest on two checks that run on every call, which are described below.
+- A report has an entry for each precedent that's set aside, oldest first, and no others. Each has the
+  grade that it got, says truly whether that was too low or too high, and has the bounds and citations
+  that its case has under just the precedents that stay.
 - Removing any or all of the precedents marked redundant changes no case's lowest or highest grade.
   The citations may change. A precedent that's just like an older one is always marked.
 - A comparison has the right verdict (stronger, weaker, equal or incomparable). It lists just the
@@ -265,16 +282,21 @@ For any factors, grades and precedents, even contradictory ones:
 - `partly_ranked` checks four things at run time, and panics if one is false: that there are at most
   2^30 levels and steps, that it has numbered each level, that `graph` finds a circle where there is
   one, and that the circle is made of levels.
+- `propose` gets a matching from `graph`'s `max_flow`, which isn't proved. So it checks on every call
+  that the matching is a valid one and a largest one, and panics if it isn't, or if there are more
+  than about 2^30 precedents and pairs. A proposal that it returns is right whatever `max_flow` does.
 
 ## What's only tested
-- That cases, precedents and answers come back from JSON unchanged.
+- That cases, precedents, reports and other answers come back from JSON unchanged.
 - That unused levels and tags, steps that chains repeat, and a long record of overrulings cost
   little time, and that restoring is about as fast as recording.
-- The wording of bounds, explanations and failures.
+- That `propose`'s checks always pass, and that proposing and settling keep up with `contradictions`.
+  [slow/settling.sh](slow/settling.sh) times them at full size.
+- The wording of bounds, explanations, reports and failures.
 - That each precedent that isn't marked redundant is needed for some bound once the marked
   ones are gone.
-- Which reason a bad setup or case is given, including which circle is named, and outside `decide`
-  and `restore`, which reason a bad id is given.
+- Which reason a bad setup or case is given, including which circle is named, and outside `decide`,
+  `restore`, `propose` and `settle`, which reason a bad id is given.
 - The order in `overruled` of precedents that one decision overruled together.
 
 The tests also compare the package with a plain model of the spec, on generated histories.
