@@ -25,6 +25,9 @@ pub proof fn leaning_decides_the_bounds(
   }
 
   proposed = ids_of(proposal)
+
+  // The other set is no larger, so it must be the leaning that decides.
+  prove book.is_as_good(proposal, other, leaning)
   prove keeps_preferred(proposed, other, book.holdings, leaning)
   if leaning is :lenient {
     lenience_raises_bounds(
@@ -280,20 +283,6 @@ proof fn what_would_do_is_a_remedy(
   claim is_remedy(ids, book.holdings, protected.keys())
 }
 
-proof fn preference_goes_by_members(
-  ids: [Text],
-  same: [Text],
-  other: [Text],
-  holdings: Holdings,
-  leaning: Leaning,
-) {
-  require every id: Text { ids.has(id) == same.has(id) }
-
-  claim if keeps_preferred(ids, other, holdings, leaning) {
-    keeps_preferred(same, other, holdings, leaning)
-  }
-}
-
 proof fn report_has_each_once(book: Casebook, entries: [SetAside], ids: Set<Text>, rest: Casebook) {
   require book.is_report(entries, ids.keys(), rest)
 
@@ -324,7 +313,5 @@ proof fn report_is_smallest(
   } by {
     report_has_each_once(book, entries, ids, rest)
     what_would_do_is_a_remedy(book, other, protecting, protected)
-    preference_goes_by_members(ids.keys(), ids_of(entries), other, book.holdings, leaning)
-    prove is_no_worse(ids, other, book.holdings, leaning)
   }
 }

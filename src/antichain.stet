@@ -33,6 +33,7 @@ fn lowered_leaders(order: Order, cover: Cover) -> List<Size> {
   var unchecked = cover.chains.map(nodes => nodes[0])
 
   while unchecked.pop() is some(low) {
+    // No largest antichain has a node that a leader has moved past.
     invariant only_skips_useless(depths, order, cover)
     invariant every node in unchecked { node < order.size and has_led(node, depths, cover) }
 
