@@ -194,6 +194,12 @@ proof fn rest_goes_by_members(book: Casebook, rest: Casebook, ids: [Text], same:
   claim rest.is_rest_of(book, same) and book.can_settle(ids) == book.can_settle(same)
 
   filter_same(book.holdings.keys(), id => not ids.has(id), id => not same.has(id))
+
+  // Each part of `can_settle` only asks which ids are in the list.
+  prove book.is_cured_by(ids) == book.is_cured_by(same)
+    and (every id: Text { book.is_at_fault(id, ids) == book.is_at_fault(id, same) })
+    and (every id in same { ids.has(id) })
+    and every id in ids { same.has(id) }
 }
 
 proof fn report_carries_over(
