@@ -1,7 +1,11 @@
 # Notes
 
 ## Open questions
-None.
+- Should a sitting be refused if two of its own decisions contradict each other? The ticket only
+  checks each against the bounds at the opening. After Ann (need 2, deny) and Bob (5, half), both
+  Dee (3, half) and Eve (4, deny) are within those, but Eve is stronger than Dee and fares worse.
+  Entering both would break rules 1 and 4, so for now the sitting is refused, and the refusal names
+  every such pair.
 
 ## Rules that must always hold
 1. A case that's at least as strong as a precedent on every factor is never allowed a lower grade,
@@ -9,7 +13,7 @@ None.
 2. No grade is ruled out without a precedent, and the precedents that set each bound are cited.
 3. Improving a case on one factor never lowers either bound.
 4. A decision outside the bounds is refused, unless the precedents that it contradicts are overruled
-   with it. So no decision adds a contradiction.
+   with it. So no decision adds a contradiction, by itself or in a sitting.
 5. A refusal changes nothing, and a precedent is only overruled by a decision or a settlement that
    names it.
 6. Every contradiction between precedents is found, and nothing else is called one.
@@ -25,6 +29,8 @@ None.
     away, under a free id, is always accepted.
 14. Of the smallest sets, a lenient proposal leaves every case's bounds at least as high as any other
     would, and a strict one at least as low. The precedents' ages make no difference to the set.
+15. A sitting is entered whole or not at all, and overrules nothing.
+16. Reordering a sitting's list never changes whether it's accepted.
 
 ## Other rules
 - A case gives every factor, and is refused if it leaves one out. "Unknown" can be a level of a
@@ -63,3 +69,9 @@ None.
 - A settlement isn't a precedent, so it can't be removed, overruled or protected. It revives nothing.
 - Proposing or settling takes at most a few times as long as listing the contradictions, with 30,000
   precedents and 250,000 contradictory pairs.
+- A sitting is checked for faulty entries, then against the bounds at its opening, and then for
+  decisions that contradict each other. A refusal only reports the first of those checks that fails.
+- A sitting's faulty entry is refused in the same words as elsewhere: a taken id as by `decide`, and
+  a repeated id or a misfit as by `restore`, which calls the entry a "precedent".
+- A sitting's contradictory pairs are in the list's order, by the stronger and then by the weaker.
+- A sitting may be of any length, and its refusal names every decision or pair, with no limit.
