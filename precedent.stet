@@ -3,7 +3,7 @@
 
 pub module
 
-part definitions, laws, settling, settling_laws
+part definitions, laws, settling, settling_laws, sitting
 
 // The claims only cover calls that return, so no index or sum may be left to fail at run time.
 must only panic explicitly
@@ -45,6 +45,8 @@ pub type InvalidEntry = errors.InvalidEntry
 pub type InvalidProtection = errors.InvalidProtection
 pub type Refusal = errors.Refusal
 pub type SettlementRefusal = errors.SettlementRefusal
+pub type OutOfBounds = errors.OutOfBounds
+pub type SittingRefusal = errors.SittingRefusal
 
 // The factors and grades of one kind of request, and the precedents for it.
 pub type Casebook {
@@ -299,8 +301,10 @@ pub fn Casebook.contradicted_by(self, case: Case, grade: Str) -> List<Text> fail
 
   claim if succeeds { follows_order_of(@holdings, result) }
 
-  strength = @rubric.strength_of(case)
-  rank = @rubric.rank_of(grade)
+  @contradicted_at(@rubric.strength_of(case), @rubric.rank_of(grade))
+}
+
+fn Casebook.contradicted_at(self, strength: Strength, rank: Size) -> List<Text> {
   var ids = List<Text>()
   for id, holding in @holdings {
     if holding.forbids(strength, rank) { ids.push(id) }

@@ -1,5 +1,6 @@
 // Why a call is rejected. Each failure prints as a sentence that can be shown to a reviewer.
 
+import json { Json }
 import ./contradictions { Contradiction }
 
 // The factors or the grades don't describe an order.
@@ -61,7 +62,7 @@ InvalidId is Shown {
   }
 }
 
-// A stored precedent, in force or overruled, can't be restored.
+// A stored precedent, in force or overruled, can't be restored, or a sitting's decision is faulty.
 pub type InvalidEntry =
   // The id comes twice, in one list or across both.
   | repeated_id(id: Text)
@@ -119,5 +120,30 @@ SettlementRefusal is Shown {
     }
   }
 }
+
+// A sitting's decision, and the precedents that it contradicts, oldest first.
+pub data OutOfBounds is Json { id: Text, contradicts: List<Text> }
+
+OutOfBounds is Shown {
+  fn text(self) -> Text { "'{@id}' contradicts {quoted(@contradicts)}" }
+}
+
+// Precedent doesn't allow a sitting.
+pub type SittingRefusal =
+  // These decisions are outside the bounds as they stood when it opened.
+  | outside_bounds(decisions: List<OutOfBounds>)
+  // All of its decisions are within those bounds, but these pairs of them contradict each other.
+  | contradicts_itself(pairs: List<Contradiction>)
+
+SittingRefusal is Shown {
+  fn text(self) -> Text {
+    match self {
+      :outside_bounds(decisions) => "the sitting goes outside the bounds: {listed(decisions)}"
+      :contradicts_itself(pairs) => "the sitting contradicts itself: {listed(pairs)}"
+    }
+  }
+}
+
+fn listed<T: Shown>(faults: [T]) -> Text { faults.map(fault => "{fault}").join("; ") }
 
 fn quoted(names: [Text]) -> Text { names.map(name => "'{name}'").join(", ") }

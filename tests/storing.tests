@@ -1,8 +1,8 @@
 import bytes { Bytes }
 import json { Json }
 import precedent {
-  Bound, Bounds, Case, Casebook, Comparison, Contradiction, Difference, Factor, Misgrade, Overruled,
-  Precedent, SetAside, Standing, Value,
+  Bound, Bounds, Case, Casebook, Comparison, Contradiction, Difference, Factor, Misgrade,
+  OutOfBounds, Overruled, Precedent, SetAside, Standing, Value,
 }
 import ./grants { grants, request }
 
@@ -114,6 +114,10 @@ test "a report, or part of one, is JSON by itself" (
   misgrade: Misgrade,
 ) {
   expect survives_json(report) and survives_json(entry) and survives_json(misgrade)
+}
+
+test "the decisions that a sitting's refusal names are JSON" (decisions: List<OutOfBounds>) {
+  expect survives_json(decisions)
 }
 
 Stored is Bytes
