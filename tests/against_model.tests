@@ -1,8 +1,10 @@
 // Compares the package with the model, on generated histories that may contradict themselves.
 
 import precedent {
-  Case, Casebook, Contradiction, Factor, Leaning, Overruled, Precedent, Refusal, SetAside, Standing,
+  Case, Casebook, Contradiction, Factor, Leaning, OutOfBounds, Overruled, Precedent, Refusal,
+  SetAside, Standing,
 }
+import random
 import ./grants { ids_in_force }
 import ./model { Decision, Docket, Rank, Request, all_requests }
 
@@ -115,11 +117,15 @@ test "decisions are refused, and precedents overruled, as in the model" (
 // With so few, steps often use the same one.
 type Name = ann | bob | cat | dee | eve
 
+// Few longer ones would be accepted.
+type ShortSitting = List<(Name, Request, Rank)> where it.size <= 3
+
 // A decision here overrules whatever it contradicts, and a settlement adopts a proposal, newest
 // first.
 type Step =
   | record(Name, Request, Rank)
   | decide(Name, Request, Rank)
+  | sit(ShortSitting)
   | settle(Name, Leaning)
   | remove(Name)
   | restart
@@ -142,6 +148,11 @@ fn take_step(edit book: Casebook, edit docket: Docket, step: Step) {
       book.decide(name.name, case_of(request), grades[rank], overruling: contradicted)
       docket.decide(Decision { id: name.name, request, rank })
     }
+    :sit(entries) => {
+      sitting = entries.map(((name, request, rank)) => Decision { id: name.name, request, rank })
+      expect is_accepted(edit book, sitting) == docket.can_enter(sitting)
+      if docket.can_enter(sitting) { docket.in_force.extend(sitting) }
+    }
     :settle(name, leaning) => {
       named = ids_of(book.propose(leaning: leaning)).reversed()
       _ = book.settle(name.name, named)
@@ -158,6 +169,11 @@ fn take_step(edit book: Casebook, edit docket: Docket, step: Step) {
 
 fn precedent_of(decision: Decision) -> Precedent {
   Precedent { id: decision.id, case: case_of(decision.request), grade: grades[decision.rank] }
+}
+
+fn is_accepted(edit book: Casebook, sitting: [Decision]) -> Bool {
+  book.enter_sitting(sitting.map(precedent_of)) catch _ { return false }
+  true
 }
 
 fn expect_same_state(book: Casebook, docket: Docket) {
@@ -296,6 +312,71 @@ test "every list is accepted or refused as in the model, and for a true reason" 
     expect model.can_settle(past, named)
     expect ids_in_force(book) == model.ids(model.without(past, named))
     expect_report(report, past, named)
+  }
+}
+
+// The decisions as they were drawn, then just those that are within the bounds, and then just those
+// that don't contradict an earlier one either. So each outcome is common.
+fn sittings(past: [Decision], drawn: History) -> List<List<Decision>> {
+  all = decisions(drawn).map(each => Decision { ..each, id: each.id.replace("past", "new") })
+  within = all.filter(each => model.is_within_bounds(past, each))
+  var agreeing = List<Decision>()
+  for each in within {
+    if model.is_within_bounds(agreeing, each) { agreeing.push(each) }
+  }
+
+  [all, within, agreeing]
+}
+
+test "a sitting is entered or refused as in the model" (history: ShortHistory, drawn: History) {
+  past = decisions(history)
+  for sitting in sittings(past, drawn) {
+    outside = sitting
+      .filter(each => not model.is_within_bounds(past, each))
+      .map(each => OutOfBounds {
+        id: each.id,
+        contradicts: model.contradicted(past, each.request, each.rank),
+      })
+
+    pairs =
+      model.unfair_pairs(sitting).map(((stronger, weaker)) => Contradiction { stronger, weaker })
+
+    var book = book_of(past), docket = Docket { in_force: past }
+    if not outside.is_empty() {
+      expect book.enter_sitting(sitting.map(precedent_of)) fails :outside_bounds(outside)
+    } else if not pairs.is_empty() {
+      expect book.enter_sitting(sitting.map(precedent_of)) fails :contradicts_itself(pairs)
+    } else {
+      book.enter_sitting(sitting.map(precedent_of))
+      docket.in_force.extend(sitting)
+    }
+
+    expect_same_state(book, docket)
+    expect book.contradictions() == book_of(past).contradictions()
+  }
+}
+
+test "in any order, a sitting is accepted just if its decisions would be one by one" (
+  history: ShortHistory,
+  drawn: History,
+  seed: u64,
+) {
+  past = decisions(history)
+  var rng = random.new(seed)
+  for sitting in sittings(past, drawn) {
+    var one_by_one = book_of(past), is_each_accepted = true
+    for each in sitting.map(precedent_of) {
+      one_by_one.decide(each.id, each.case, each.grade) catch Refusal(_) {
+        is_each_accepted = false
+      }
+    }
+
+    var shuffled = copy sitting
+    rng.shuffle(edit shuffled)
+    for order in [sitting, shuffled] {
+      var book = book_of(past)
+      expect is_accepted(edit book, order) == is_each_accepted
+    }
   }
 }
 

@@ -67,6 +67,19 @@ pub fn is_consistent(past: [Decision]) -> Bool {
   past.all(each => contradicted(past, each.request, each.rank).is_empty())
 }
 
+// Each pair in which the first decision is too harsh beside the second.
+pub fn unfair_pairs(decisions: [Decision]) -> List<(Text, Text)> {
+  decisions.flat_map(harsh => {
+    decisions
+      .filter(each => is_too_harsh(harsh.request, harsh.rank, each))
+      .map(each => (copy harsh.id, copy each.id))
+  })
+}
+
+pub fn is_within_bounds(past: [Decision], decision: Decision) -> Bool {
+  lowest(past, decision.request).0 <= decision.rank <= highest(past, decision.request).0
+}
+
 pub fn without(past: [Decision], named: [Text]) -> List<Decision> {
   past.filter(each => not named.has(each.id))
 }
@@ -130,4 +143,12 @@ pub fn Docket.settle(edit self, id: Str, named: [Text]) {
     for loser in @in_force.filter(each => each.id == name) { @overruled.push((loser, id)) }
     @in_force.retain(each => each.id != name)
   }
+}
+
+pub fn Docket.can_enter(self, sitting: [Decision]) -> Bool {
+  is_consistent(sitting) and sitting.all(decision => {
+    not @is_taken(decision.id)
+      and ids(sitting).count(id => id == decision.id) == 1
+      and is_within_bounds(@in_force, decision)
+  })
 }
