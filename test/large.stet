@@ -1,7 +1,7 @@
 // Runs every call on a large casebook, checks the answers against each other, and prints the times.
 // An argument sets the number of precedents.
 
-import precedent { Case, Casebook, Factor }
+import precedent { Case, Casebook, Factor, Precedent, SittingRefusal }
 import random { Rng }
 
 const grades: List<Text> = ["E", "D", "C", "B", "A"]
@@ -43,6 +43,29 @@ fn timed<E>(job: Str, is_right: fn() -> Bool fails E) fails E {
   Console.print("{job}: {(Clock.monotonic() - start).ms()} ms")
 }
 
+fn time_sitting(before: Casebook, size: Int) {
+  var rng = random.new(2), book = copy before
+  decisions = List.filled_by(size, at => {
+    (case, grade) = graded_case(edit rng)
+    Precedent { id: "sitting {at}", case, grade }
+  })
+
+  inflated = decisions.map(each => Precedent { ..each, grade: "A" })
+  outside = inflated.filter(each => not book.bounds(each.case).allowed.has(each.grade))
+  timed("a sitting of {size}, refused", () => {
+    book.enter_sitting(inflated) catch SittingRefusal.outside_bounds(named) {
+      return named.map(each => each.id) == outside.map(each => each.id)
+    }
+
+    false
+  })
+
+  timed("a sitting of {size}, accepted", () => {
+    book.enter_sitting(decisions)
+    book.precedents() == before.precedents() + decisions
+  })
+}
+
 fn main() {
   size = if Env.args() is [arg] { arg.to_int() else panic("the size isn't a number") } else { 5000 }
   var rng = random.new(1)
@@ -68,6 +91,8 @@ fn main() {
     book.overruled().is_empty()
   })
 
+  time_sitting(book, 40)
+  time_sitting(book, size)
   timed("contradictions", () => book.contradictions().is_empty())
 
   probes = List.filled_by(100, _ => graded_case(edit rng).0)
