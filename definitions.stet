@@ -215,3 +215,61 @@ spec fn Casebook.is_entry(self, entry: SetAside, staying: Casebook) -> Bool {
     and (entry.misgrade is :too_low) == (holding.rank < entry.bounds.lowest.rank)
     and (entry.misgrade is :too_high) == (holding.rank > entry.bounds.highest.rank)
 }
+
+// Whether each id is free and comes once, and each case and grade fits the rubric.
+spec fn Casebook.can_record_all(self, decisions: [Precedent]) -> Bool {
+  has_no_repeats(decisions.map(each => each.id))
+    and every each in decisions { @can_record(each.id, each.case, each.grade) }
+}
+
+spec fn Casebook.is_within_bounds(self, decision: Precedent) -> Bool {
+  every id, _ in @holdings { not @is_contradicted(id, decision.case, decision.grade) }
+}
+
+// Whether one decision gives a lower grade than another, though it's at least as strong.
+spec fn fares_worse(decision: Precedent, other: Precedent, rubric: Rubric) -> Bool {
+  rank = rubric.grades.position(decision.grade) else return false
+  other_rank = rubric.grades.position(other.grade) else return false
+  rubric.is_as_strong(decision.case, other.case) and rank < other_rank
+}
+
+spec fn Casebook.can_enter(self, decisions: [Precedent]) -> Bool {
+  @can_record_all(decisions) and every each in decisions {
+    @is_within_bounds(each) and every other in decisions { not fares_worse(each, other, @rubric) }
+  }
+}
+
+// Whether these are the decisions' holdings, in the same order.
+spec fn Casebook.are_holdings_of(self, sitting: Holdings, decisions: [Precedent]) -> Bool {
+  sitting.size == decisions.size
+    and (every at, each in decisions { identical(sitting.value_at(at).precedent, each) })
+    and every id, holding in sitting {
+      holding.precedent.id == id
+        and @rubric.accepts(holding.precedent.case)
+        and @rubric.has_strength(holding.precedent.case, holding.strength)
+        and @rubric.grades.position(holding.precedent.grade) == holding.rank
+        and identical(holding.strength, @rubric.strength_of(holding.precedent.case))
+    }
+}
+
+// Whether there's a true entry for each decision that's outside the bounds, in order, and no other.
+spec fn Casebook.names_all_outside(self, entries: [OutOfBounds], decisions: [Precedent]) -> Bool {
+  outside = decisions.filter(each => not @is_within_bounds(each))
+  entries.size == outside.size and every at, entry in entries { @is_entry_for(entry, outside[at]) }
+}
+
+spec fn Casebook.is_entry_for(self, entry: OutOfBounds, decision: Precedent) -> Bool {
+  opaque
+  entry.id == decision.id and follows_order_of(@holdings, entry.contradicts) and every id: Text {
+    entry.contradicts.has(id) == @is_contradicted(id, decision.case, decision.grade)
+  }
+}
+
+// Whether the pair names two of these decisions, and the first fares worse than the second.
+spec fn is_pair_of(pair: Contradiction, decisions: [Precedent], rubric: Rubric) -> Bool {
+  any stronger in decisions {
+    stronger.id == pair.stronger and any weaker in decisions {
+      weaker.id == pair.weaker and fares_worse(stronger, weaker, rubric)
+    }
+  }
+}

@@ -3,7 +3,7 @@
 
 pub module
 
-part definitions, laws, settling, settling_laws, sitting
+part definitions, laws, settling, settling_laws, sitting, sitting_laws
 
 // The claims only cover calls that return, so no index or sum may be left to fail at run time.
 must only panic explicitly
@@ -11,10 +11,10 @@ must only panic explicitly
 import ./src/bounds { lower_bound, upper_bound }
 import ./src/case
 import ./src/comparison { compare_with, describes }
-import ./src/contradictions { are_in_order, find_contradictions, first_contradiction }
+import ./src/contradictions { are_in_order, find_contradictions, first_contradiction, is_among }
 import ./src/errors
 import ./src/factor
-import ./src/holding { Holding, Holdings, take_out }
+import ./src/holding { Holding, Holdings, append, is_joined, take_out }
 import ./src/lists { comes_before, follows_order_of, has_no_repeats }
 import ./src/proposal {
   are_at_fault, clash, fewest_to_set_aside, is_no_worse, is_preferred, is_remedy, keeps_preferred,
@@ -305,6 +305,12 @@ pub fn Casebook.contradicted_by(self, case: Case, grade: Str) -> List<Text> fail
 }
 
 fn Casebook.contradicted_at(self, strength: Strength, rank: Size) -> List<Text> {
+  claim every id: Text {
+    result.has(id) == (@holdings.get(id) is some(holding) and holding.forbids(strength, rank))
+  }
+
+  claim follows_order_of(@holdings, result)
+
   var ids = List<Text>()
   for id, holding in @holdings {
     if holding.forbids(strength, rank) { ids.push(id) }

@@ -7,20 +7,79 @@ part of precedent
 // sitting overrules nothing, so use `decide` for a decision that has to.
 pub fn Casebook.enter_sitting(edit self, decisions: [Precedent])
     fails InvalidId | InvalidEntry | SittingRefusal {
+  claim succeeds == (old self).can_enter(decisions)
+  claim if succeeds {
+    identical(@precedents(), (old self).precedents() + decisions)
+  } else {
+    identical(self, old self)
+  }
+
+  claim identical(@archive, old @archive)
+
+  // No sitting adds a contradiction.
+  claim every stronger, _ in @holdings {
+    every weaker, _ in @holdings {
+      if @fared_worse(stronger, weaker) { (old self).fared_worse(stronger, weaker) }
+    }
+  }
+
+  // An entry is only blamed if it's at fault, and bounds only count if none is.
+  claim if fails :taken(id) {
+    @is_taken(id) and any each in decisions { each.id == id }
+  }
+
+  claim never (fails :not_in_force(_))
+  claim if fails :repeated_id(id) { decisions.count(each => each.id == id) > 1 }
+  claim if fails :does_not_fit(id, _) {
+    any each in decisions { each.id == id and not fits(each, @rubric) }
+  }
+
+  claim if fails SittingRefusal(_) { @can_record_all(decisions) }
+
+  // A refusal names every decision that's outside the bounds, or else every contradictory pair.
+  claim if fails :outside_bounds(entries) {
+    not entries.is_empty() and @names_all_outside(entries, decisions)
+  }
+
+  claim if fails :contradicts_itself(named) {
+    not named.is_empty()
+      and (every each in decisions { @is_within_bounds(each) })
+      and every pair: Contradiction { named.has(pair) == is_pair_of(pair, decisions, @rubric) }
+  }
+
   sitting = @new_holdings(decisions)
   outside = @out_of_bounds(sitting)
+  proof entries_show_who_is_outside(self, outside, decisions)
   if not outside.is_empty() { fail :outside_bounds(outside) }
 
   // Two decisions can each be within the bounds, and yet contradict each other.
   pairs = find_contradictions(sitting)
+  proof pairs_go_by_decisions(self, sitting, decisions, pairs)
   if not pairs.is_empty() { fail :contradicts_itself(pairs) }
 
-  for id, holding in sitting { @holdings[id] = holding }
+  append(edit @holdings, sitting)
+  proof sitting_comes_last(old self, sitting, decisions, self)
+  proof sitting_does_no_harm(old self, sitting, decisions, self)
 }
 
 fn Casebook.new_holdings(self, decisions: [Precedent]) -> Holdings fails InvalidId | InvalidEntry {
+  claim succeeds == @can_record_all(decisions)
+  claim if succeeds { @are_holdings_of(result, decisions) }
+  claim if fails :taken(id) {
+    @is_taken(id) and any each in decisions { each.id == id }
+  }
+
+  claim never (fails :not_in_force(_))
+  claim if fails :repeated_id(id) { decisions.count(each => each.id == id) > 1 }
+  claim if fails :does_not_fit(id, _) {
+    any each in decisions { each.id == id and not fits(each, @rubric) }
+  }
+
   var sitting = Holdings()
-  for decision in decisions {
+  for at, decision in decisions {
+    invariant @are_holdings_of(sitting, decisions[..at])
+    invariant @can_record_all(decisions[..at])
+
     id = decision.id
     @check_free(id)
     if sitting.has(id) { fail :repeated_id(id) }
@@ -31,9 +90,24 @@ fn Casebook.new_holdings(self, decisions: [Precedent]) -> Holdings fails Invalid
 }
 
 fn Casebook.out_of_bounds(self, sitting: Holdings) -> List<OutOfBounds> {
+  spec decisions = sitting.values().map(holding => holding.precedent)
+
+  proved require @are_holdings_of(sitting, decisions)
+  claim @names_all_outside(result, decisions)
+
   var outside = List<OutOfBounds>()
-  for id, holding in sitting {
+  for at in 0..sitting.size {
+    invariant @names_all_outside(outside, decisions[..at])
+
+    id = sitting.key_at(at)
+    holding = sitting.value_at(at)
     contradicts = @contradicted_at(holding.strength, holding.rank)
+    prove every other: Text {
+      contradicts.has(other)
+        == @is_contradicted(other, holding.precedent.case, holding.precedent.grade)
+    }
+
+    proof one_more_is_checked(self, outside, decisions, at, OutOfBounds { id, contradicts })
     if not contradicts.is_empty() { outside.push(OutOfBounds { id, contradicts }) }
   }
 

@@ -36,3 +36,30 @@ pub fn take_out(edit holdings: Holdings, ids: Set<Text>) {
 
   holdings.retain((id, _) => not ids.has(id))
 }
+
+// Adds precedents with new ids as the newest, in their order.
+pub fn append(edit holdings: Holdings, newer: Holdings) {
+  proved require every id, _ in newer { not holdings.has(id) }
+  claim is_joined(holdings, old holdings, newer)
+
+  for at in 0..newer.size {
+    invariant holdings.keys() == (old holdings).keys() + newer.keys()[..at]
+    invariant identical(holdings.values(), (old holdings).values() + newer.values()[..at])
+    invariant every id: Text {
+      if newer.position(id) is some(i) and i < at {
+        identical(holdings.get(id), newer.get(id))
+      } else {
+        identical(holdings.get(id), (old holdings).get(id))
+      }
+    }
+
+    holdings[newer.key_at(at)] = newer.value_at(at)
+  }
+}
+
+// Whether these are the older holdings, and then the newer.
+pub spec fn is_joined(holdings: Holdings, older: Holdings, newer: Holdings) -> Bool {
+  identical(holdings.values(), older.values() + newer.values()) and every id: Text {
+    identical(holdings.get(id), if newer.has(id) { newer.get(id) } else { older.get(id) })
+  }
+}
