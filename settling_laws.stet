@@ -78,7 +78,7 @@ pub proof fn ages_make_no_difference(
       and shuffled.propose(protecting, leaning) returns theirs {
     // Each proposal would do for the other casebook, so each is preferred to the other.
     cure_carries_over(book, shuffled, ids_of(ours))
-    cure_carries_over(shuffled, book, ids_of(theirs))
+    cure_carries_over(shuffled, book, ids_of(theirs))  // The argument is symmetric.
     prove shuffled.would_do(ids_of(ours), protecting) and book.would_do(ids_of(theirs), protecting)
     preference_carries_over(shuffled, book, ids_of(theirs), ids_of(ours), leaning)
     prove every id in ids_of(ours) { ids_of(theirs).has(id) } by {
@@ -87,6 +87,7 @@ pub proof fn ages_make_no_difference(
 
     // The same holds the other way around.
     prove every id in ids_of(theirs) { ids_of(ours).has(id) } by {
+      // It's the same lemma, with the two proposals swapped.
       preference_is_one_way(book, ids_of(theirs), ids_of(ours), leaning, id)
     }
   }

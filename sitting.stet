@@ -97,6 +97,7 @@ fn Casebook.out_of_bounds(self, sitting: Holdings) -> List<OutOfBounds> {
 
   var outside = List<OutOfBounds>()
   for at in 0..sitting.size {
+    // Each decision so far has an entry exactly if it's outside the bounds.
     invariant @names_all_outside(outside, decisions[..at])
 
     id = sitting.key_at(at)

@@ -32,7 +32,6 @@ proof fn one_more_is_checked(
   }
 
   prove entry.contradicts.is_empty() == book.is_within_bounds(decisions[at])
-  prove identical(decisions[..at + 1], decisions[..at] + [decisions[at]])
 }
 
 proof fn entries_show_who_is_outside(

@@ -43,8 +43,6 @@ pub fn append(edit holdings: Holdings, newer: Holdings) {
   claim is_joined(holdings, old holdings, newer)
 
   for at in 0..newer.size {
-    invariant holdings.keys() == (old holdings).keys() + newer.keys()[..at]
-    invariant identical(holdings.values(), (old holdings).values() + newer.values()[..at])
     invariant every id: Text {
       if newer.position(id) is some(i) and i < at {
         identical(holdings.get(id), newer.get(id))
