@@ -63,6 +63,7 @@ precedent.
 | `bounds(case)` | Returns the lowest and highest grades allowed, and the precedents that set them. |
 | `explain(case)`, `compare(case, id)` | Say how the case differs from every precedent, or from one. |
 | `decide(id, case, grade, overruling: ids)` | Adds a decision. It's refused unless `overruling`, which is empty by default, names exactly the precedents that it contradicts. |
+| `enter_sitting(decisions)` | Adds a whole list of decisions, or none of them. It overrules nothing. |
 | `contradicted_by(case, grade)` | Lists what that decision would have to overrule. |
 | `contradictions()`, `is_consistent()` | Find pairs in which a case that's at least as strong got a lower grade. |
 | `propose(protecting: ids, leaning: :lenient)` | Reports on a smallest set of precedents whose going leaves no contradiction. Both arguments are optional. |
@@ -73,7 +74,8 @@ precedent.
 
 A precedent is only redundant while those that imply it stand. If you remove it and they're later
 overruled, it's no longer there to bind, so settle contradictions before you remove any.
-`record_past` and `remove` never refuse for the sake of consistency, so give reviewers only `decide`.
+`record_past` and `remove` never refuse for the sake of consistency, so give reviewers only `decide`
+and `enter_sitting`.
 
 An id that `overruled()` mentions, on either side, stays taken for good, even if the decision that
 did the overruling is removed. Any other removed id is free again.
@@ -82,6 +84,60 @@ did the overruling is removed. Any other removed id is free again.
 factors takes a second or two for 10,000, and about 25 seconds for 50,000. `bounds` and `decide` take
 a millisecond or two with 50,000. Levels and tags that no case uses make little difference to those
 times. `contradictions` also needs about 80 bytes for each pair that it finds.
+
+## Entering a whole sitting
+`enter_sitting` takes a `List<Precedent>`, which can be read from JSON, and enters it whole or not at
+all. Each decision is checked against the bounds as they stand when the sitting opens:
+
+```stet
+import local/precedent { Case, Casebook, Factor, Precedent, SittingRefusal }
+
+fn need(amount: Int) -> Case { Case.new().number("need", amount) }
+
+fn decision(id: Str, amount: Int, grade: Str) -> Precedent {
+  Precedent { id, case: need(amount), grade }
+}
+
+fn main() {
+  var book = Casebook.new([Factor.higher_is_better("need")], ["deny", "half", "full"])
+  book.record_past("Ann", need(2), "deny")
+  book.record_past("Bob", need(5), "half")
+  book.record_past("Cat", need(8), "full")
+
+  first = [decision("Fay", 9, "half"), decision("Eve", 6, "half"), decision("Dee", 1, "half")]
+  book.enter_sitting(first) catch SittingRefusal(refusal) { Console.print("{refusal}") }
+
+  // Either of these would be allowed by itself.
+  second = [decision("Dee", 3, "half"), decision("Eve", 4, "deny")]
+  book.enter_sitting(second) catch SittingRefusal(refusal) { Console.print("{refusal}") }
+
+  book.enter_sitting([decision("Dee", 6, "half"), decision("Fay", 9, "full")])
+  Console.print("{book.bounds(need(7))}")
+}
+```
+
+It prints:
+
+```text
+the sitting goes outside the bounds: 'Fay' contradicts 'Cat'; 'Dee' contradicts 'Ann'
+the sitting contradicts itself: Eve is at least as strong as Dee, but got a lower grade
+at least half (by Bob, Dee), at most full
+```
+
+An accepted sitting's decisions become the newest precedents, in the list's order, and nothing
+records that they came together. The order never changes whether it's accepted. A sitting overrules
+nothing, so make a decision that has to overrule by itself, with `decide`.
+
+| Check | Failure | Why |
+|-|-|-|
+| First | `InvalidId`, `:taken(id)` | That entry's id is taken, by the same rule as a new case's. |
+| First | `InvalidEntry`, `:repeated_id(id)` or `:does_not_fit(id, reason)` | That id comes twice, or its case or grade doesn't fit the setup. |
+| Second | `SittingRefusal`, `:outside_bounds(decisions)` | These are all that are outside the bounds, in the list's order. Each is an `OutOfBounds`, with its `id` and the precedents that it `contradicts`, oldest first. |
+| Third | `SittingRefusal`, `:contradicts_itself(pairs)` | These are all the pairs of its decisions that contradict each other. |
+
+Each decision is compared with every precedent, and with the sitting's other decisions. With 30,000
+precedents, a sitting of 40 takes under a tenth of a second, and one of 30,000 about 25 seconds. A
+refusal needs about 40 bytes for each citation, and 80 for each pair.
 
 ## Settling a contradictory history
 If past cases contradict each other, some new cases are allowed no grade at all. `propose` says which
@@ -239,6 +295,13 @@ For any factors, grades and precedents, even contradictory ones:
 - A refusal changes nothing. It names all the precedents that are left to overrule, or one that the
   decision would overrule and doesn't contradict. `decide` only blames an id, or the case and its
   grade, if they're at fault.
+- A sitting is accepted exactly if its ids are free and all different, its cases and grades fit, each
+  decision is within the bounds at its opening, and no two contradict each other. Reordering the list
+  never changes that. Its decisions then become the newest precedents, in the list's order, and
+  nothing else changes. No sitting adds a contradiction, and one that's refused changes nothing.
+- A sitting with a faulty entry is refused for one that is at fault. Otherwise a refusal names just
+  the decisions that are outside the bounds, in the list's order, each with just the precedents that
+  it contradicts, oldest first. If there are none, it names just the pairs that contradict each other.
 - An id is taken exactly if its precedent is in force, or `overruled` mentions it on either side. No
   call gives a new case such an id, or changes or drops an entry of `overruled`.
 - `precedents` and `overruled` give back every precedent as it was recorded, and none is in both.
@@ -296,7 +359,8 @@ For any factors, grades and precedents, even contradictory ones:
 - That each precedent that isn't marked redundant is needed for some bound once the marked
   ones are gone.
 - Which reason a bad setup or case is given, including which circle is named, and outside `decide`,
-  `restore`, `propose` and `settle`, which reason a bad id is given.
+  `enter_sitting`, `restore`, `propose` and `settle`, which reason a bad id is given.
 - The order in `overruled` of precedents that one decision overruled together.
+- The order of the pairs in a sitting's refusal, and that each comes once.
 
 The tests also compare the package with a plain model of the spec, on generated histories.
