@@ -137,7 +137,7 @@ nothing, so make a decision that has to overrule by itself, with `decide`.
 
 Each decision is compared with every precedent, and with the sitting's other decisions. With 30,000
 precedents, a sitting of 40 takes under a tenth of a second, and one of 30,000 about 25 seconds. A
-refusal needs about 40 bytes for each citation, and 80 for each pair.
+refusal needs about 60 bytes for each citation, and 80 for each pair.
 
 ## Settling a contradictory history
 If past cases contradict each other, some new cases are allowed no grade at all. `propose` says which
