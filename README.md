@@ -2,9 +2,9 @@
 
 A Stet package for reviewers who want to treat like cases alike, without writing a formula. Past
 decisions are the rules: a case that's at least as strong as an earlier one, on every factor, must
-fare at least as well, and one that's no stronger must fare no better. Factors are never traded
-against each other, so if a case is stronger on one and weaker on another, that precedent doesn't
-bind it.
+fare at least as well, and one that's equal or weaker on every factor must fare no better. Factors
+are never traded against each other. So a precedent doesn't bind a case that's stronger on one factor
+and weaker on another, or that can't be compared with it on some factor.
 
 ## Using it
 In your project, run `stet add PATH/TO/THIS/FOLDER local/precedent`. Then:
@@ -278,76 +278,96 @@ Passing `precedents()` to `record_past` in a new casebook also restores every bo
 casebook has no record of overrulings, and lets the ids in it be used again.
 
 ## What's proved
-For any factors, grades and precedents, even contradictory ones:
+These hold for any factors, grades and precedents, even contradictory ones. They're about the data
+in each answer or refusal. The sentences that those print are only tested.
+
+Factors and bounds:
 - Each factor accepts just the values of its kind, with the levels or tags that it was given, and
-  compares them as the table above says. For `partly_ranked`, one level is at least as good as
-  another exactly if they're the same, or steps along the chains lead up to it. A case has the
-  values that it was given.
+  compares them as the table of factors says. For `partly_ranked`, one level is at least as good as
+  another exactly if they're the same, or steps along the chains lead up to it.
+- A case has the values that it was given. It fits the setup exactly if it has an accepted value for
+  each factor, and no other values.
 - A setup is refused exactly if it has no grades, repeats a grade, a factor's name or a `ranked`
   level, or has a ranking that's empty or goes in a circle.
-- The lowest grade allowed is the best that went to a precedent no stronger than the case, and the
-  highest is the worst that went to one at least as strong. A bound that rules out any grade cites
-  exactly the precedents that set it.
+- A case's lowest grade is the best that went to a precedent that's equal or weaker on every factor.
+  Its highest is the worst that went to one that's equal or stronger on every factor. A bound that
+  rules out any grade cites exactly the precedents that set it, oldest first.
 - Improving a case, on one factor or several, never lowers either bound.
-- A well-formed decision is accepted exactly if it overrules the precedents that it contradicts and
-  no others, and it contradicts none exactly if it's within the bounds. No decision adds a
-  contradiction, and the other precedents are left alone.
-- A refusal changes nothing. It names all the precedents that are left to overrule, or one that the
-  decision would overrule and doesn't contradict. `decide` only blames an id, or the case and its
-  grade, if they're at fault.
+- A comparison has the right verdict (stronger, weaker, equal or incomparable). It lists just the
+  factors that differ, in their order, each with its own verdict and both values.
+- `explain` covers each precedent in force once. Those that differ on the fewest factors come first,
+  and among those the oldest.
+
+Decisions and sittings:
+- A decision is accepted exactly if its id is free, its case and grade fit, and it overrules just the
+  precedents that it contradicts. It contradicts none exactly if it's within the bounds. The other
+  precedents are left alone.
+- A refused decision is given a true reason: a bad id, a case or a grade that doesn't fit, all the
+  precedents that are left to overrule, or one that it would overrule and doesn't contradict.
 - A sitting is accepted exactly if its ids are free and all different, its cases and grades fit, each
-  decision is within the bounds at its opening, and no two contradict each other. Reordering the list
-  never changes that. Its decisions then become the newest precedents, in the list's order, and
-  nothing else changes. No sitting adds a contradiction, and one that's refused changes nothing.
+  decision is within the bounds at its opening, and no two contradict each other. Its decisions then
+  become the newest precedents, in the list's order, and nothing else changes.
+- Reordering a sitting's list never changes whether it's accepted.
 - A sitting with a faulty entry is refused for one that is at fault. Otherwise a refusal names just
   the decisions that are outside the bounds, in the list's order, each with just the precedents that
   it contradicts, oldest first. If there are none, it names just the pairs that contradict each other.
+- No decision or sitting adds a contradiction, and one that's refused changes nothing.
+
+The record, and restoring it:
 - An id is taken exactly if its precedent is in force, or `overruled` mentions it on either side. No
   call gives a new case such an id, or changes or drops an entry of `overruled`.
-- `precedents` and `overruled` give back every precedent as it was recorded, and none is in both.
-  Recording `precedents()` in a new casebook with the same factors and grades always succeeds, and
+- `precedents` and `overruled` give back each precedent that hasn't been removed, as it was recorded,
+  and none is in both.
+- `precedents`, `contradicted_by`, `contradictions` and `redundant` list the oldest first.
+- Recording `precedents()` in a new casebook with the same factors and grades always succeeds, and
   gives every case the same lowest and highest grades and the same citations.
 - `restore` succeeds exactly if the setup is good, every case and grade in both lists fits it, and no
   precedent's id comes twice. Both lists then come back as they were given, in order. It only blames
-  the setup if that's bad, and an entry that it names does repeat an id, or doesn't fit, as it says.
+  the setup, or an entry, if that's at fault.
 - Restoring a casebook's two lists, with the same factors and grades, always succeeds and gives the
   very same casebook. So it answers and refuses every later call as the original would have.
+
+Contradictory and redundant precedents:
 - `contradictions` finds every contradictory pair, once, and no other. If there are none, every case
   is allowed some grade.
 - A settlement is accepted exactly if its id is free, it leaves no contradiction, and each precedent
-  that it names is in force and contradicts one that stays. Just those go to the end of `overruled`,
-  in the order first named and under the settlement's id, and the others keep their grades and order.
-  Its id is then taken, unless its list was empty. A refusal gives a true reason, and changes nothing.
+  that it names is in force and contradicts one that stays. A refusal gives a true reason, and changes
+  nothing.
+- An accepted settlement moves just the named precedents to the end of `overruled`, under its id and
+  in the order first named. The others keep their grades and order. Its id is then taken, unless its
+  list was empty.
 - A proposal is refused exactly if a protected id isn't in force, or two protected precedents
   contradict each other, and the reason given is true.
-- A proposal has no protected precedent, no smaller set would do, and `settle` accepts it under any
-  free id. Against any other set that would do and is as small, a lenient proposal leaves every case's
-  lowest and highest grades at least as high, and a strict one at least as low. The precedents' ages
-  don't change the set. These rest on two checks that run on every call, which are described below.
+- A proposal is a smallest set that has no protected precedent, and whose going leaves no
+  contradiction. `settle` accepts it under any free id. The precedents' ages don't change the set.
+  This and the next rule rest on two checks that run on every call, which are described below.
+- Of those smallest sets, a lenient proposal leaves every case's lowest and highest grades at least as
+  high as any other would, and a strict one at least as low.
 - A report has an entry for each precedent that's set aside, oldest first, and no others. Each has the
   grade that it got, says truly whether that was too low or too high, and has the bounds and citations
   that its case has under just the precedents that stay.
 - Removing any or all of the precedents marked redundant changes no case's lowest or highest grade.
-  The citations may change. A precedent that's just like an older one is always marked.
-- A comparison has the right verdict (stronger, weaker, equal or incomparable). It lists just the
-  factors that differ, in their order, each with its own verdict and both values.
-- `explain` covers each precedent in force once. Those that differ on the fewest factors come first,
-  and among those the oldest. Citations, `precedents`, `contradicted_by`, `contradictions` and
-  `redundant` are oldest first.
-- No index or sum in the package can go out of range.
+  It may change the citations, and what `propose` would set aside. A precedent that's just like an
+  older one is always marked.
+
+A proposal, or a list of redundant precedents, is only proved right for the casebook as it stood when
+you asked. If that has changed, ask again, since `remove` doesn't check that they're still redundant.
+
+It's also proved that no index or sum in the package can go out of range.
 
 ## Where the proofs stop
 - They're about calls that return, and say nothing of time or memory. They rely on the claims of
   Stet's standard library, `bitset` and `graph`. That a restored casebook is the very same one leaves
   out the layout of its hash tables, which no code can see.
 - They end at the values that the package returns. Keeping those intact is up to whatever stores
-  them.
+  them, and so is passing `restore` the same factors and grades. It can't tell if a factor's direction
+  or the order of the grades has changed.
 - `partly_ranked` checks four things at run time, and panics if one is false: that there are at most
   2^30 levels and steps, that it has numbered each level, that `graph` finds a circle where there is
   one, and that the circle is made of levels.
-- `propose` gets a matching from `graph`'s `max_flow`, which isn't proved. So it checks on every call
-  that the matching is a valid one and a largest one, and panics if it isn't, or if there are more
-  than about 2^30 precedents and pairs. A proposal that it returns is right whatever `max_flow` does.
+- `propose` uses `graph`'s `max_flow`, which isn't proved. So it checks on every call that what it
+  gets is valid and can't be bettered. It panics if either check fails, or if there are more than
+  about 2^30 precedents and pairs. A proposal that it returns is right whatever `max_flow` does.
 
 ## What's only tested
 - That cases, precedents, reports and other answers come back from JSON unchanged.
@@ -358,8 +378,9 @@ For any factors, grades and precedents, even contradictory ones:
 - The wording of bounds, explanations, reports and failures.
 - That each precedent that isn't marked redundant is needed for some bound once the marked
   ones are gone.
-- Which reason a bad setup or case is given, including which circle is named, and outside `decide`,
-  `enter_sitting`, `restore`, `propose` and `settle`, which reason a bad id is given.
+- What a refusal says is wrong with a setup, a case or a grade, such as which factor or circle it
+  names.
+- Which reason `record_past`, `compare` and `remove` give for a bad id.
 - The order in `overruled` of precedents that one decision overruled together.
 - The order of the pairs in a sitting's refusal, and that each comes once.
 
