@@ -58,3 +58,61 @@ otherwise, the one factor is `need`.
 NOTES.md's rule 1 says that a case "that's no stronger on any factor" is never allowed a higher grade.
 Read plainly, that takes in levels that can't be compared. But after a photo is denied, a letter is
 rightly allowed full. The rule should say "equal or weaker on every factor".
+
+## 2027-01-08, at 13e6ab9
+A second review of the same code, of what the first left out. I found no wrong answer, panic or lost
+data, and one more bug in time. The first review's bug is still open.
+
+### What I tried
+- 3,000 generated setups, against a model of my own, with up to 700 levels or tags, tangled and
+  circular chains, repeated tags and odd Unicode names, all stored as JSON and read back. Every bound,
+  all 298,000 sentences of `explain` and `compare`, each reason for a misfit and each named circle
+  agreed. Removing the redundant precedents changed no bound that I tried, and left none to spare.
+- `stet release` of the package, and of a separate program that adds it and runs README.md's example
+  of storing.
+- Rankings of 350,000 codes, of a 200 by 200 grid, of a million pairs, and a circle of 20,000 levels.
+  Storing and restoring a million cases. Proposing on 100,000 precedents whose contradictions form
+  one long zigzag, and protecting 15,000 of 60,000.
+- Declaring more levels or tags than the cases use, and comparing the times.
+
+### Bug: tags that no case uses can make audits and bounds 8 to 20 times slower
+The factors are `more_tags_are_better("papers", …)` and then `higher_is_better("need")`, and there are
+five grades. Record 50,000 past cases. Case i has a need of i % 100, the grade whose rank is need / 20,
+and the same 30 tags, "t100", "t200" and so on to "t3000". Change only the tags that are declared:
+
+| Declared | `is_consistent` | `bounds` |
+|-|-|-|
+| Just those 30 | 26 s | 1.7 ms |
+| "t1" to "t3000", with those 30 first | 26 s | 1.6 ms |
+| "t1" to "t3000", in order | **194 s** | **12 ms** |
+
+All three should take about the same time. README.md promises about 25 seconds and a millisecond or
+two, and that "levels and tags that no case uses make little difference to those times".
+
+The cases needn't have the same tags, as long as they share most of them, as with a checklist. With
+10,000 cases, and 100 tags declared for each one that's used:
+
+| Each case has | `is_consistent`, just the used tags declared | All declared, in order |
+|-|-|-|
+| Each of 10 tags, with a chance of 80% | 0.8 s | **3.1 s** |
+| Each of 30 tags, with a chance of 95% | 0.8 s | **5.6 s** |
+| The same 60 tags | 0.8 s | **17 s** |
+
+In runs like these, `contradictions` and `redundant` slowed too. Cases that share few tags, and unused
+levels, took less than twice as long.
+
+### For the owner to decide
+Each of these may be deliberate, and could hurt a user. The grades are deny, half and full.
+- **An overruled case stops a tag from being retired.** Record Ann with the tag "fax", and overrule
+  her. `restore` without that tag is refused for Ann, though she binds nothing. The caller has to keep
+  the tag, or alter the record of overrulings.
+- **Tidying lets a decided request be decided again.** From Ann (need 2, deny), Bob (5, half) and Cat
+  (8, full), enter Eve (9, full). After `remove(redundant())`, a sitting of Eve (1, deny) is accepted,
+  and nothing shows that she was granted before.
+- **Tidying can erase the decision that overruled a precedent.** With Ann (1, full) and Bob (6, deny),
+  decide Cat (5, deny), overruling Ann. Cat is marked redundant at once. After it's removed, the record
+  says that Cat overruled Ann, but Cat's facts and grade are in neither list.
+- **Removing precedents one at a time is slow.** Removing 49,528 redundant ones of 50,000 took 38 s
+  with a call for each, and 21 ms in one call. README.md doesn't say so.
+- **Unused levels cost memory.** 50,000 cases, at any depth of a hierarchy in which the general is
+  better, took 31 MB with the 100 codes in use declared, and 209 MB with all 70,000.
