@@ -1,15 +1,11 @@
 # Notes
 
 ## Open questions
-- Should a sitting be refused if two of its own decisions contradict each other? The ticket only
-  checks each against the bounds at the opening. After Ann (need 2, deny) and Bob (5, half), both
-  Dee (3, half) and Eve (4, deny) are within those, but Eve is stronger than Dee and fares worse.
-  Entering both would break rules 1 and 4, so for now the sitting is refused, and the refusal names
-  every such pair.
+None.
 
 ## Rules that must always hold
 1. A case that's at least as strong as a precedent on every factor is never allowed a lower grade,
-   and one that's no stronger on any factor is never allowed a higher one.
+   and one that's equal or weaker on every factor is never allowed a higher one.
 2. No grade is ruled out without a precedent, and the precedents that set each bound are cited.
 3. Improving a case on one factor never lowers either bound.
 4. A decision outside the bounds is refused, unless the precedents that it contradicts are overruled
@@ -29,7 +25,8 @@
     away, under a free id, is always accepted.
 14. Of the smallest sets, a lenient proposal leaves every case's bounds at least as high as any other
     would, and a strict one at least as low. The precedents' ages make no difference to the set.
-15. A sitting is entered whole or not at all, and overrules nothing.
+15. A sitting is entered whole or not at all, and overrules nothing. It's refused if two of its own
+    decisions contradict each other.
 16. Reordering a sitting's list never changes whether it's accepted.
 
 ## Other rules

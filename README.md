@@ -78,7 +78,9 @@ overruled, it's no longer there to bind, so settle contradictions before you rem
 and `enter_sitting`.
 
 An id that `overruled()` mentions, on either side, stays taken for good, even if the decision that
-did the overruling is removed. Any other removed id is free again.
+did the overruling is removed. Any other removed id is free again. Removal forgets a decision's facts
+and grade, even if it overruled others, so the record then has only its id. Each removal goes through
+the whole casebook, so remove many precedents in one call.
 
 `contradictions`, `is_consistent` and `redundant` compare every pair of precedents, which with five
 factors takes a second or two for 10,000, and about 25 seconds for 50,000. `bounds` and `decide` take
@@ -268,7 +270,8 @@ recording that many cases.
 
 It refuses a bad setup as `Casebook.new` does. It refuses a faulty entry of either list with an
 `InvalidEntry`, which is `:does_not_fit(id, reason)` for a case or a grade that doesn't fit the
-setup, and `:repeated_id(id)` for a precedent's id that comes twice, in one list or across both.
+setup, and `:repeated_id(id)` for a precedent's id that comes twice, in one list or across both. So a
+level or a tag must stay declared while an overruled case has it, though that case binds nothing.
 
 `restore` takes each `overruled_by` as given, since the lists can't show whether it's true. Earlier
 versions let a removed decision's id be used again. Their lists still load, and there `overruled_by`
