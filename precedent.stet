@@ -478,8 +478,18 @@ pub fn Casebook.redundant(self) -> List<Text> {
   find_redundant(@holdings, @rubric.best_rank())
 }
 
-// Forgets precedents that are redundant, or were recorded by mistake. Unlike overruling, it leaves
-// no record. It frees their ids, except for those of decisions that overruled others.
+// Removes precedents as redundant.
+pub fn Casebook.remove_redundant(edit self, ids: [Text]) fails InvalidId {
+  // Whatever the list, no case's bounds change.
+  claim every case: Case {
+    if @rubric.accepts(case) { have_same_grades(@bounds(case), (old self).bounds(case)) }
+  }
+
+  @remove(ids)
+}
+
+// Forgets precedents that were recorded by mistake, even if that changes bounds. Unlike overruling,
+// it leaves no record. It frees their ids, except for those of decisions that overruled others.
 pub fn Casebook.remove(edit self, ids: [Text]) fails InvalidId {
   claim succeeds == every id in ids { (old @holdings).has(id) }
   claim if succeeds { @is_without(old self, ids) } else { identical(self, old self) }

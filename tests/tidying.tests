@@ -13,7 +13,7 @@ test "tidying from a list that's out of date loses no bound" {
   expect approved == ["Bob", "Dee"]
   book.decide("Cat", need(5), "deny", overruling: ["Ann"])
 
-  book.remove(approved)
+  book.remove_redundant(approved)
   expect "{book.bounds(need(9))}" == "at least full (by Bob), at most full"
   expect ids_in_force(book) == ["Bob", "Dee", "Cat"]
 }
