@@ -13,7 +13,8 @@ None.
 5. A refusal changes nothing, and a precedent is only overruled by a decision or a settlement that
    names it.
 6. Every contradiction between precedents is found, and nothing else is called one.
-7. Removing the precedents marked redundant, all together, changes no case's bounds.
+7. Removing the precedents marked redundant, all together, changes no case's bounds. Removing
+   precedents as redundant never changes a case's lowest or highest grade, whatever the list.
 8. A factor accepts just the values that its user declared, and orders them just as declared.
 9. Recording `precedents()` in a new casebook with the same factors and grades restores every bound.
 10. No new case or settlement ever gets an id that the record of overrulings mentions.

@@ -68,9 +68,16 @@ precedent.
 | `contradictions()`, `is_consistent()` | Find pairs in which a case that's at least as strong got a lower grade. |
 | `propose(protecting: ids, leaning: :lenient)` | Reports on a smallest set of precedents whose going leaves no contradiction. Both arguments are optional. |
 | `settle(id, ids)` | Sets those precedents aside in one step, and keeps a record of it. |
-| `redundant()`, `remove(ids)` | Find the precedents that the others imply, and forget precedents. |
+| `redundant()`, `remove_redundant(ids)` | Find the precedents that the others imply, and forget some or all of them. No case's lowest or highest grade changes. |
+| `remove(ids)` | Forgets precedents that were recorded by mistake, even if that changes bounds. |
 | `precedents()`, `overruled()` | List the precedents in force, and those that were overruled and by what. |
 | `Casebook.restore(factors, grades, precedents, overruled)` | Makes a casebook from those two lists. |
+
+To tidy a casebook, use `remove_redundant`, and keep `remove` for mistakes. `remove_redundant` checks
+that each precedent is marked redundant at that moment, so it's safe with a list that's out of date.
+An id that's named twice counts once. One that isn't in force is refused first, with `InvalidId`'s
+`:not_in_force(id)`. Otherwise `RemovalRefusal`'s `:not_redundant(ids)` names all that aren't marked,
+oldest first. A refusal changes nothing. The call takes about as long as `redundant`.
 
 A precedent is only redundant while those that imply it stand. If you remove it and they're later
 overruled, it's no longer there to bind, so settle contradictions before you remove any.
@@ -352,9 +359,13 @@ Contradictory and redundant precedents:
 - Removing any or all of the precedents marked redundant changes no case's lowest or highest grade.
   It may change the citations, and what `propose` would set aside. A precedent that's just like an
   older one is always marked.
+- `remove_redundant` changes no case's lowest or highest grade, whatever list it's given. It's
+  accepted exactly if each id is marked redundant, and then takes out just those precedents. A refusal
+  changes nothing. It names an id that isn't in force if there is one, and otherwise just those that
+  aren't marked, oldest first.
 
 A proposal, or a list of redundant precedents, is only proved right for the casebook as it stood when
-you asked. If that has changed, ask again, since `remove` doesn't check that they're still redundant.
+you asked. `settle` and `remove_redundant` check their lists again, but `remove` doesn't.
 
 It's also proved that no index or sum in the package can go out of range.
 

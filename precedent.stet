@@ -44,6 +44,7 @@ pub type InvalidId = errors.InvalidId
 pub type InvalidEntry = errors.InvalidEntry
 pub type InvalidProtection = errors.InvalidProtection
 pub type Refusal = errors.Refusal
+pub type RemovalRefusal = errors.RemovalRefusal
 pub type SettlementRefusal = errors.SettlementRefusal
 pub type OutOfBounds = errors.OutOfBounds
 pub type SittingRefusal = errors.SittingRefusal
@@ -478,11 +479,33 @@ pub fn Casebook.redundant(self) -> List<Text> {
   find_redundant(@holdings, @rubric.best_rank())
 }
 
-// Removes precedents as redundant.
-pub fn Casebook.remove_redundant(edit self, ids: [Text]) fails InvalidId {
+// Removes precedents as `remove` does, but only if each is marked redundant at this moment. So it's
+// safe to pass a list that may be out of date.
+pub fn Casebook.remove_redundant(edit self, ids: [Text]) fails InvalidId | RemovalRefusal {
+  claim succeeds == every id in ids { (old self).redundant().has(id) }
+  claim if succeeds { @is_without(old self, ids) } else { identical(self, old self) }
+  claim if succeeds { @holdings.keys() == (old self).ids_without(ids) }
+
   // Whatever the list, no case's bounds change.
   claim every case: Case {
     if @rubric.accepts(case) { have_same_grades(@bounds(case), (old self).bounds(case)) }
+  }
+
+  // An id that isn't in force is refused first. Otherwise a refusal names all that aren't marked.
+  claim if fails InvalidId(reason) {
+    reason is :not_in_force(id) and ids.has(id) and not @holdings.has(id)
+  }
+
+  claim if fails :not_redundant(named) {
+    (every id in ids { @holdings.has(id) })
+      and follows_order_of(@holdings, named)
+      and every id: Text { named.has(id) == (ids.has(id) and not @redundant().has(id)) }
+  }
+
+  @check_in_force(ids)
+  unmarked = Set.of(ids).difference(Set.of(@redundant()))
+  if not unmarked.is_empty() {
+    fail :not_redundant(@holdings.keys().filter(id => unmarked.has(id)))
   }
 
   @remove(ids)

@@ -93,6 +93,18 @@ Refusal is Shown {
   }
 }
 
+// These precedents, oldest first, can't be removed as redundant, since they aren't marked now.
+pub type RemovalRefusal = not_redundant(ids: List<Text>)
+
+RemovalRefusal is Shown {
+  fn text(self) -> Text {
+    match self {
+      :not_redundant([id]) => "the removal names '{id}', which isn't marked redundant"
+      :not_redundant(ids) => "the removal names {quoted(ids)}, which aren't marked redundant"
+    }
+  }
+}
+
 // A proposal can't keep all of the protected precedents, since these two contradict each other.
 pub type InvalidProtection = protects_contradiction(pair: Contradiction)
 

@@ -38,6 +38,12 @@ expect InvalidEntry.does_not_fit("a", :unknown_grade("Z")).text()
 expect Refusal.needless_overruling("a").text()
   == "the decision can't overrule 'a', which it doesn't contradict"
 
+expect RemovalRefusal.not_redundant(["a"]).text()
+  == "the removal names 'a', which isn't marked redundant"
+
+expect RemovalRefusal.not_redundant(["a", "b"]).text()
+  == "the removal names 'a', 'b', which aren't marked redundant"
+
 expect SettlementRefusal.leaves_contradiction(Contradiction { stronger: "a", weaker: "b" }).text()
   == "the settlement leaves a contradiction: a is at least as strong as b, but got a lower grade"
 

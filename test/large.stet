@@ -97,6 +97,13 @@ fn main() {
 
   probes = List.filled_by(100, _ => graded_case(edit rng).0)
   allowed = probes.map(case => book.bounds(case).allowed)
+  var tidied = copy book
+  marked = book.redundant()
+  timed("remove_redundant", () => {
+    tidied.remove_redundant(marked)
+    probes.map(case => tidied.bounds(case).allowed) == allowed
+  })
+
   timed("redundant and remove", () => {
     book.remove(book.redundant())
     probes.map(case => book.bounds(case).allowed) == allowed

@@ -229,6 +229,25 @@ test "the redundant precedents can all go, and then every other is needed" (hist
   }
 }
 
+test "any list is removed as redundant just if it's marked, and no bound changes" (
+  history: ShortHistory,
+  ages: FewAges,
+) {
+  past = decisions(history)
+  named = ages.filter(at => at < past.size).map(at => copy past[at].id)
+  var book = book_of(past)
+  unmarked = model.ids(past).filter(id => named.has(id) and not book.redundant().has(id))
+  if unmarked.is_empty() {
+    book.remove_redundant(named)
+    kept = model.without(past, named)
+    expect_same_state(book, Docket { in_force: kept })
+    expect model.all_bounds(kept) == model.all_bounds(past)
+  } else {
+    expect book.remove_redundant(named) fails :not_redundant(unmarked)
+    expect_same_state(book, Docket { in_force: past })
+  }
+}
+
 fn ids_of(report: [SetAside]) -> List<Text> { report.map(entry => copy entry.id) }
 
 fn expect_report(report: [SetAside], past: [Decision], named: [Text]) {
