@@ -1,0 +1,75 @@
+// Checks that the order of a history makes little difference to what proposing and settling cost.
+// An argument sets the size of each of its three groups.
+
+import precedent { Case, Casebook, Factor, Precedent, SetAside }
+import ./support/usage { are_close, peak_megabytes, take_as_long }
+
+const grades: List<Text> = ["deny", "half", "full"]
+
+fn past(id: Str, facts: Case, need: Int, merit: Int, grade: Str) -> Precedent {
+  Precedent { id, case: facts.number("need", need).number("merit", merit), grade }
+}
+
+// These would set the lowest bound of each H, if no F set a higher one.
+fn low_cases(size: Int, facts: Case) -> List<Precedent> {
+  List.filled_by(size, at => past("L{at}", facts, -30_000, -30_000, "half"))
+}
+
+// Each H contradicts the 25 nearest Fs.
+fn band(size: Int, facts: Case) -> List<Precedent> {
+  var history = List<Precedent>()
+  for at in 0..size {
+    history.push(past("F{at}", facts, at, -at, "full"))
+    history.push(past("H{at}", facts, at + 24, -at, "half"))
+  }
+
+  history
+}
+
+fn check_report(report: [SetAside], size: Int) {
+  if report.size != size { panic("the report has the wrong size") }
+  for at, entry in report {
+    cited = List.filled_by(min(25, size - at), step => "F{at + step}")
+    if entry.id != "H{at}" or entry.misgrade != :too_low or entry.bounds.lowest.binding != cited {
+      panic("the report has a wrong entry")
+    }
+  }
+}
+
+fn settle_band(take book: Casebook, size: Int) {
+  check_report(book.settle("Audit", List.filled_by(size, at => "H{at}")), size)
+}
+
+// Every case has the same `facts` for the other factors.
+fn low_cases_can_come_first(size: Int, others: [Factor], facts: Case) -> Bool {
+  factors = [Factor.higher_is_better("need"), Factor.higher_is_better("merit")] + others
+  first = Casebook.restore(factors, grades, low_cases(size, facts) + band(size, facts), [])
+  last = Casebook.restore(factors, grades, band(size, facts) + low_cases(size, facts), [])
+
+  check_report(last.propose(), size)
+  settle_band(last, size)
+  peak_if_last = peak_megabytes()
+  verdicts = [
+    take_as_long(
+      "proposing",
+      () => check_report(first.propose(), size),
+      () => check_report(last.propose(), size),
+    ),
+    take_as_long("settling", () => settle_band(first, size), () => settle_band(last, size)),
+    are_close("peak memory", peak_megabytes(), peak_if_last, "MB"),
+  ]
+
+  not verdicts.has(false)
+}
+
+fn main() -> u8 {
+  size = if Env.args() is [arg] { arg.to_int() else panic("the size isn't a number") } else { 1500 }
+  papers = Factor.more_tags_are_better("papers", List.filled_by(20_000, at => "t{at}"))
+  shared = Case.new().tags("papers", List.filled_by(60, at => "t{100 * (at + 1)}"))
+  verdicts = [
+    low_cases_can_come_first(size, [], Case.new()),
+    low_cases_can_come_first(size, [papers], shared),
+  ]
+
+  if verdicts.has(false) { 1 } else { 0 }
+}

@@ -1,0 +1,35 @@
+// What this process has cost so far. Unlike the clock, that hardly depends on what else is running.
+
+import unix { Process }
+
+pub fn peak_megabytes() -> Int {
+  :ok(_, _, bytes) = Process.resource_usage() else panic("the usage can be read")
+  bytes / 1_000_000
+}
+
+fn processor_ms() -> Int {
+  :ok(user, system, _) = Process.resource_usage() else panic("the usage can be read")
+  (user + system) / 1000
+}
+
+// Whether neither job takes over twice as long as the other, by the best of three turns each.
+pub fn take_as_long<E>(title: Str, job: fn() fails E, other: fn() fails E) -> Bool fails E {
+  var first = Int.max_value(), second = Int.max_value()
+  for _ in 0..3 {
+    start = processor_ms()
+    job()
+    middle = processor_ms()
+    other()
+    first = min(first, middle - start)
+    second = min(second, processor_ms() - middle)
+  }
+
+  are_close(title, first, second, "ms")
+}
+
+pub fn are_close(title: Str, cost: Int, other: Int, unit: Str) -> Bool {
+  is_close = max(cost, other) <= 2 * min(cost, other)
+  verdict = if is_close { "" } else { ", TOO FAR APART" }
+  Console.print("{title}: {cost} {unit} against {other} {unit}{verdict}")
+  is_close
+}
