@@ -5,6 +5,7 @@ import precedent { Case, Casebook, Factor, Precedent, SetAside }
 import ./support/usage { are_close, peak_megabytes, take_as_long }
 
 const grades: List<Text> = ["deny", "half", "full"]
+const finer_grades: List<Text> = ["deny", "half", "most", "full", "extra"]
 
 fn past(id: Str, facts: Case, need: Int, merit: Int, grade: Str) -> Precedent {
   Precedent { id, case: facts.number("need", need).number("merit", merit), grade }
@@ -36,9 +37,7 @@ fn check_report(report: [SetAside], size: Int) {
   }
 }
 
-fn settle_band(take book: Casebook, size: Int) {
-  check_report(book.settle("Audit", List.filled_by(size, at => "H{at}")), size)
-}
+fn settled(take book: Casebook, ids: [Text]) -> List<SetAside> { book.settle("Audit", ids) }
 
 // Every case has the same `facts` for the other factors.
 fn low_cases_can_come_first(size: Int, others: [Factor], facts: Case) -> Bool {
@@ -46,8 +45,9 @@ fn low_cases_can_come_first(size: Int, others: [Factor], facts: Case) -> Bool {
   first = Casebook.restore(factors, grades, low_cases(size, facts) + band(size, facts), [])
   last = Casebook.restore(factors, grades, band(size, facts) + low_cases(size, facts), [])
 
+  ids = List.filled_by(size, at => "H{at}")
   check_report(last.propose(), size)
-  settle_band(last, size)
+  check_report(settled(last, ids), size)
   peak_if_last = peak_megabytes()
   verdicts = [
     take_as_long(
@@ -55,9 +55,38 @@ fn low_cases_can_come_first(size: Int, others: [Factor], facts: Case) -> Bool {
       () => check_report(first.propose(), size),
       () => check_report(last.propose(), size),
     ),
-    take_as_long("settling", () => settle_band(first, size), () => settle_band(last, size)),
+    take_as_long(
+      "settling",
+      () => check_report(settled(first, ids), size),
+      () => check_report(settled(last, ids), size),
+    ),
     are_close("peak memory", peak_megabytes(), peak_if_last, "MB"),
   ]
+
+  not verdicts.has(false)
+}
+
+// Puts a crowd of bystanders before the band, and then after it. The factors between `need` and
+// `merit` are always tied, so a comparison can cost far more one way around than the other.
+fn crowd_can_come_first(need: Int, merit: Int, grade: Str) -> Bool {
+  var factors: List<Factor> = [Factor.higher_is_better("need")], facts = Case.new()
+  for at in 0..20 {
+    factors.push(Factor.yes_is_better("check {at}"))
+    facts = facts.flag("check {at}", true)
+  }
+
+  factors.push(Factor.higher_is_better("merit"))
+  crowd = List.filled_by(2000, at => past("bystander {at}", facts, need, merit, grade))
+  first = Casebook.restore(factors, finer_grades, crowd + band(300, facts), [])
+  last = Casebook.restore(factors, finer_grades, band(300, facts) + crowd, [])
+  verdicts = ["F", "H"].map(side => {
+    ids = List.filled_by(300, at => "{side}{at}")
+    take_as_long(
+      "setting aside {side}, with a crowd at ({need}, {merit}) that got {grade}",
+      () => { _ = settled(first, ids) },
+      () => { _ = settled(last, ids) },
+    )
+  })
 
   not verdicts.has(false)
 }
@@ -66,10 +95,18 @@ fn main() -> u8 {
   size = if Env.args() is [arg] { arg.to_int() else panic("the size isn't a number") } else { 1500 }
   papers = Factor.more_tags_are_better("papers", List.filled_by(20_000, at => "t{at}"))
   shared = Case.new().tags("papers", List.filled_by(60, at => "t{100 * (at + 1)}"))
-  verdicts = [
+  var verdicts: List<Bool> = [
     low_cases_can_come_first(size, [], Case.new()),
     low_cases_can_come_first(size, [papers], shared),
+    crowd_can_come_first(-999, -999, "half"),
+    crowd_can_come_first(999, 999, "full"),
   ]
+
+  // A crowd that can't be compared with the band may have any grade.
+  for grade in finer_grades {
+    verdicts.push(crowd_can_come_first(-999, 999, grade))
+    verdicts.push(crowd_can_come_first(999, -999, grade))
+  }
 
   if verdicts.has(false) { 1 } else { 0 }
 }

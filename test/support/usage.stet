@@ -7,24 +7,24 @@ pub fn peak_megabytes() -> Int {
   bytes / 1_000_000
 }
 
-fn processor_ms() -> Int {
+fn processor_micros() -> Int {
   :ok(user, system, _) = Process.resource_usage() else panic("the usage can be read")
-  (user + system) / 1000
+  user + system
 }
 
 // Whether neither job takes over twice as long as the other, by the best of three turns each.
 pub fn take_as_long<E>(title: Str, job: fn() fails E, other: fn() fails E) -> Bool fails E {
   var first = Int.max_value(), second = Int.max_value()
   for _ in 0..3 {
-    start = processor_ms()
+    start = processor_micros()
     job()
-    middle = processor_ms()
+    middle = processor_micros()
     other()
     first = min(first, middle - start)
-    second = min(second, processor_ms() - middle)
+    second = min(second, processor_micros() - middle)
   }
 
-  are_close(title, first, second, "ms")
+  are_close(title, first, second, "us")
 }
 
 pub fn are_close(title: Str, cost: Int, other: Int, unit: Str) -> Bool {
