@@ -29,6 +29,7 @@ None.
 15. A sitting is entered whole or not at all, and overrules nothing. It's refused if two of its own
     decisions contradict each other.
 16. Reordering a sitting's list never changes whether it's accepted.
+17. The order of the history never makes proposing or settling cost many times more.
 
 ## Other rules
 - A case gives every factor, and is refused if it leaves one out. "Unknown" can be a level of a

@@ -198,6 +198,31 @@ spec fn Casebook.is_rest_of(self, whole: Casebook, ids: [Text]) -> Bool {
     }
 }
 
+// Whether the precedents in force are those of another casebook's lineup, in order of age.
+spec fn Casebook.is_picked_from(self, whole: Casebook, lineup: [Size]) -> Bool {
+  identical(@rubric, whole.rubric)
+    and follows_order_of(whole.holdings, @holdings.keys())
+    and every id: Text {
+      if is_lined_up(id, lineup, whole.holdings) {
+        identical(@holdings.get(id), whole.holdings.get(id))
+      } else {
+        not @holdings.has(id)
+      }
+    }
+}
+
+// A casebook of just the other precedents in force, with no record of overrulings.
+spec fn Casebook.without(self, ids: Set<Text>) -> Casebook {
+  opaque
+
+  claim result.is_rest_of(self, ids.keys())
+
+  var holdings = @holdings
+  take_out(edit holdings, ids)
+  filter_same(@holdings.keys(), id => not ids.has(id), id => not ids.keys().has(id))
+  Casebook { rubric: @rubric, holdings, archive: Map(), overrulers: Set() }
+}
+
 spec fn ids_of(entries: [SetAside]) -> [Text] { entries.map(entry => entry.id) }
 
 // Whether there's a true entry for each of these precedents, oldest first, and no other.

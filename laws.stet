@@ -141,6 +141,12 @@ proof fn precedents_settle_bounds(book: Casebook, other: Casebook, case: Case) {
   stand_ins_keep_floor(other, book, case, theirs.lowest, ours.lowest)
   stand_ins_keep_ceiling(book, other, case, ours.highest, theirs.highest)
   stand_ins_keep_ceiling(other, book, case, theirs.highest, ours.highest)
+  prove ours.lowest.rank == theirs.lowest.rank and ours.highest.rank == theirs.highest.rank
+  prove every id: Text { book.holdings.has(id) == other.holdings.has(id) }
+  prove every id, holding in book.holdings {
+    other.holdings[id].rank == holding.rank
+      and identical(other.holdings[id].precedent.case, holding.precedent.case)
+  }
 }
 
 proof fn whole_stands_in(book: Casebook, whole: Casebook) {

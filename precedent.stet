@@ -11,10 +11,13 @@ must only panic explicitly
 import ./src/bounds { lower_bound, upper_bound }
 import ./src/case
 import ./src/comparison { compare_with, describes }
-import ./src/contradictions { are_in_order, find_contradictions, first_contradiction, is_among }
+import ./src/contradictions {
+  are_in_order, fared_unfairly, find_contradictions, first_contradiction, is_among,
+}
 import ./src/errors
 import ./src/factor
 import ./src/holding { Holding, Holdings, append, is_joined, take_out }
+import ./src/lineup { Lineups, is_lined_up, is_lineup, leaves_out, line_up, line_up_all }
 import ./src/lists { comes_before, follows_order_of, has_no_repeats }
 import ./src/proposal {
   are_at_fault, clash, fewest_to_set_aside, is_no_worse, is_preferred, is_remedy, keeps_preferred,
@@ -237,16 +240,26 @@ pub fn Casebook.bounds(self, case: Case) -> Bounds fails InvalidCase {
     every at, grade in result.allowed { @rubric.grades.position(grade) == result.lowest.rank + at }
   }
 
-  @bounds_at(@rubric.strength_of(case))
+  all = line_up_all(@holdings)
+  prove @is_picked_from(self, all)
+  @bounds_at(@rubric.strength_of(case), all, all)
 }
 
-fn Casebook.bounds_at(self, strength: Strength) -> Bounds {
-  claim every case: Case {
-    if @rubric.has_strength(case, strength) { @are_bounds(result, case) }
+// Returns the bounds under just some of the precedents, which are lined up once for each bound.
+fn Casebook.bounds_at(self, strength: Strength, floors: [Size], ceilings: [Size]) -> Bounds {
+  proved require is_lineup(floors, @holdings), is_lineup(ceilings, @holdings)
+  claim every picked: Casebook {
+    every case: Case {
+      if picked.is_picked_from(self, floors)
+          and picked.is_picked_from(self, ceilings)
+          and @rubric.has_strength(case, strength) {
+        picked.are_bounds(result, case)
+      }
+    }
   }
 
-  (low, below) = lower_bound(@holdings, strength)
-  (high, above) = upper_bound(@holdings, strength, @rubric.best_rank())
+  (low, below) = lower_bound(@holdings, floors, strength)
+  (high, above) = upper_bound(@holdings, ceilings, strength, @rubric.best_rank())
   grades = @rubric.grades.keys()
   Bounds {
     lowest: Bound { grade: grades[low], rank: low, binding: below },
@@ -458,7 +471,7 @@ pub fn Casebook.is_consistent(self) -> Bool {
     every other, _ in @holdings { not @fared_worse(id, other) }
   }
 
-  first_contradiction(@holdings) is none
+  not @holdings.any((_, holding) => @holdings.any((_, other) => fared_unfairly(holding, other)))
 }
 
 // Returns the ids of precedents that the others imply, oldest first. Removing any or all of them

@@ -45,8 +45,8 @@ pub fn Casebook.propose(
   protected = Set.of(protecting)
   ids = fewest_to_set_aside(@holdings, protected, leaning)
   proof remedy_can_settle(self, ids, protected.keys())
-  staying = @without(ids)
-  entries = @report_on(ids, staying)
+  spec staying = @without(ids)
+  entries = @report_on(ids, line_up(@holdings, ids), proof_only(staying))
   proof rest_goes_by_members(self, staying, ids.keys(), ids_of(entries))
   proof report_is_smallest(self, protecting, protected, leaning, ids, entries, staying)
   entries
@@ -112,20 +112,25 @@ pub fn Casebook.settle(edit self, id: Str, setting_aside: [Text]) -> List<SetAsi
   @check_free(id)
   @check_in_force(setting_aside)
   named = Set.of(setting_aside)
-  staying = @without(named)
+  lineups = line_up(@holdings, named)
+  spec staying = @without(named)
   proof rest_goes_by_members(self, staying, named.keys(), setting_aside)
-  @check_settlement(setting_aside, staying)
+  @check_settlement(setting_aside, lineups)
 
-  entries = @report_on(named, staying)
+  entries = @report_on(named, lineups, proof_only(staying))
   @overrule(named, id)
+  prove if setting_aside.first() is some(first) {
+    named.has(first) and @has_overruled(old self, first, id)
+  }
+
   proof rest_goes_by_members(old self, self, named.keys(), setting_aside)
   proof report_carries_over(old self, entries, named.keys(), staying, setting_aside, self)
   proof settlement_does_no_harm(old self, setting_aside, self)
   entries
 }
 
-fn Casebook.check_settlement(self, ids: [Text], staying: Casebook) fails SettlementRefusal {
-  proved require staying.is_rest_of(self, ids), every id in ids { @holdings.has(id) }
+fn Casebook.check_settlement(self, ids: [Text], staying: Lineups) fails SettlementRefusal {
+  proved require staying.leave_out(ids, @holdings), every id in ids { @holdings.has(id) }
   claim succeeds == @can_settle(ids)
   claim if fails :needless_setting_aside(id) { ids.has(id) and not @is_at_fault(id, ids) }
   claim if fails :leaves_contradiction(pair) {
@@ -134,40 +139,40 @@ fn Casebook.check_settlement(self, ids: [Text], staying: Casebook) fails Settlem
       and not ids.has(pair.weaker)
   }
 
-  if first_contradiction(staying.holdings) is some(pair) { fail :leaves_contradiction(pair) }
+  if first_contradiction(@holdings, staying.oldest_first) is some(pair) {
+    fail :leaves_contradiction(pair)
+  }
 
   // Otherwise a mistyped id could quietly strike out an innocent precedent.
   named = Set.of(ids)
   for id in named {
     invariant every done in ids { _rest.has(done) or @is_at_fault(done, ids) }
 
-    if not staying.contradicts(@holdings[id]) { fail :needless_setting_aside(id) }
+    if not @contradicts(@holdings[id], staying) { fail :needless_setting_aside(id) }
   }
 }
 
-fn Casebook.contradicts(self, holding: Holding) -> Bool {
-  claim result == any _, other in @holdings { clash(holding, other) }
+// Like a report, this starts from the best and the worst grades, so it never costs more than one.
+fn Casebook.contradicts(self, holding: Holding, staying: Lineups) -> Bool {
+  proved require is_lineup(staying.best_first, @holdings), is_lineup(staying.worst_first, @holdings)
 
-  @holdings.any((_, other) => other.forbids(holding.strength, holding.rank))
+  staying.best_first.any(at => fared_unfairly(holding, @holdings.value_at(at)))
+    or staying.worst_first.any(at => fared_unfairly(@holdings.value_at(at), holding))
 }
 
-// Returns a casebook of just the other precedents in force. It has no record of overrulings, which
-// may be long, and has no bearing on bounds.
-fn Casebook.without(self, ids: Set<Text>) -> Casebook {
-  claim result.is_rest_of(self, ids.keys())
-
-  Casebook {
-    rubric: @rubric,
-    holdings: @holdings.filter((id, _) => not ids.has(id)),
-    archive: Map(),
-    overrulers: Set(),
-  }
-}
-
-fn Casebook.report_on(self, ids: Set<Text>, staying: Casebook) -> List<SetAside> {
-  proved require staying.is_rest_of(self, ids.keys()), @can_settle(ids.keys())
+// Goes through those that stay by grade, so it makes the same comparisons in any order of history.
+fn Casebook.report_on(
+  self,
+  ids: Set<Text>,
+  lineups: Lineups,
+  staying: ProofOnly<Casebook>,
+) -> List<SetAside> {
+  proved require staying.is_rest_of(self, ids.keys())
+  proved require lineups.leave_out(ids.keys(), @holdings), @can_settle(ids.keys())
   claim @is_report(result, ids.keys(), staying)
 
+  proof lineup_picks_rest(self, ids.keys(), staying, lineups.best_first)
+  proof lineup_picks_rest(self, ids.keys(), staying, lineups.worst_first)
   var entries = List<SetAside>()
   for id, holding in @holdings {
     invariant follows_order_of(@holdings, ids_of(entries))
@@ -178,7 +183,8 @@ fn Casebook.report_on(self, ids: Set<Text>, staying: Casebook) -> List<SetAside>
     invariant every entry in entries { @is_entry(entry, staying) }
 
     if not ids.has(id) { continue }
-    allowed = staying.bounds_at(holding.strength)
+    allowed = @bounds_at(holding.strength, lineups.best_first, lineups.worst_first)
+    prove staying.are_bounds(allowed, holding.precedent.case)
     proof grade_is_out_of_bounds(self, ids.keys(), staying, id, allowed)
     misgrade: Misgrade = if holding.rank < allowed.lowest.rank { :too_low } else { :too_high }
     entries.push(SetAside { id, grade: holding.precedent.grade, misgrade, bounds: allowed })

@@ -203,6 +203,12 @@ proof fn rest_goes_by_members(book: Casebook, rest: Casebook, ids: [Text], same:
     and every id in ids { same.has(id) }
 }
 
+proof fn lineup_picks_rest(book: Casebook, ids: [Text], rest: Casebook, lineup: [Size]) {
+  require rest.is_rest_of(book, ids), leaves_out(lineup, ids, book.holdings)
+
+  claim rest.is_picked_from(book, lineup)
+}
+
 proof fn report_carries_over(
   book: Casebook,
   entries: [SetAside],

@@ -2,6 +2,7 @@
 
 import json { Json }
 import ./holding { Holdings }
+import ./lineup { is_lined_up, is_lineup }
 import ./lists { follows_order_of }
 import ./strength { Strength }
 
@@ -37,10 +38,12 @@ Bound is Shown {
   }
 }
 
-// Returns the best rank among the precedents that are no stronger than a case, and cites them.
-pub fn lower_bound(holdings: Holdings, strength: Strength) -> (Size, List<Text>) {
-  claim every _, holding in holdings {
-    if strength.dominates(holding.strength) { holding.rank <= result.0 }
+// Returns the best rank among a lineup's precedents that are equal to a case or weaker, and cites
+// them. It makes the fewest comparisons if the best grades come first.
+pub fn lower_bound(holdings: Holdings, lineup: [Size], strength: Strength) -> (Size, List<Text>) {
+  proved require is_lineup(lineup, holdings)
+  claim every at in lineup {
+    if strength.dominates(holdings.value_at(at).strength) { holdings.value_at(at).rank <= result.0 }
   }
 
   claim result.1.is_empty() == (result.0 == 0)
@@ -48,28 +51,53 @@ pub fn lower_bound(holdings: Holdings, strength: Strength) -> (Size, List<Text>)
   claim every id: Text {
     result.1.has(id)
       == (result.0 > 0
+        and is_lined_up(id, lineup, holdings)
         and holdings.get(id) is some(holding)
         and holding.rank == result.0
         and strength.dominates(holding.strength))
   }
 
-  var rank: Size = 0, binding = List<Text>()
-  for id, holding in holdings {
+  var rank: Size = 0, binding = List<Size>()
+  binding.reserve(lineup.size)
+  for done, at in lineup {
+    invariant is_ascending(binding) and binding.is_empty() == (rank == 0)
+    invariant every each in lineup[..done] {
+      if strength.dominates(holdings.value_at(each).strength) {
+        holdings.value_at(each).rank <= rank
+      }
+    }
+
+    invariant every each: Size {
+      binding.has(each)
+        == (rank > 0
+          and lineup[..done].has(each)
+          and holdings.value_at(each).rank == rank
+          and strength.dominates(holdings.value_at(each).strength))
+    }
+
+    holding = holdings.value_at(at)
     if holding.rank == 0 or holding.rank < rank { continue }
     if not strength.is_at_least(holding.strength) { continue }
     if holding.rank > rank { binding.clear() }
     rank = holding.rank
-    binding.push(id)
+    binding.push(at)
   }
 
-  (rank, binding)
+  (rank, cite(holdings, binding))
 }
 
-// Returns the worst rank among the precedents that are at least as strong as a case, and cites
-// them. If there are none, that's the rank of the best grade.
-pub fn upper_bound(holdings: Holdings, strength: Strength, best: Size) -> (Size, List<Text>) {
-  claim every _, holding in holdings {
-    if holding.strength.dominates(strength) { holding.rank >= result.0 }
+// Returns the worst rank among a lineup's precedents that are at least as strong as a case, and
+// cites them. If there are none, that's the rank of the best grade. It makes the fewest comparisons
+// if the worst grades come first.
+pub fn upper_bound(
+  holdings: Holdings,
+  lineup: [Size],
+  strength: Strength,
+  best: Size,
+) -> (Size, List<Text>) {
+  proved require is_lineup(lineup, holdings)
+  claim every at in lineup {
+    if holdings.value_at(at).strength.dominates(strength) { holdings.value_at(at).rank >= result.0 }
   }
 
   claim result.0 <= best and result.1.is_empty() == (result.0 == best)
@@ -77,19 +105,53 @@ pub fn upper_bound(holdings: Holdings, strength: Strength, best: Size) -> (Size,
   claim every id: Text {
     result.1.has(id)
       == (result.0 < best
+        and is_lined_up(id, lineup, holdings)
         and holdings.get(id) is some(holding)
         and holding.rank == result.0
         and holding.strength.dominates(strength))
   }
 
-  var rank = best, binding = List<Text>()
-  for id, holding in holdings {
+  var rank = best, binding = List<Size>()
+  binding.reserve(lineup.size)
+  for done, at in lineup {
+    invariant is_ascending(binding) and binding.is_empty() == (rank == best)
+    invariant every each in lineup[..done] {
+      if holdings.value_at(each).strength.dominates(strength) {
+        holdings.value_at(each).rank >= rank
+      }
+    }
+
+    invariant every each: Size {
+      binding.has(each)
+        == (rank < best
+          and lineup[..done].has(each)
+          and holdings.value_at(each).rank == rank
+          and holdings.value_at(each).strength.dominates(strength))
+    }
+
+    holding = holdings.value_at(at)
     if holding.rank == best or holding.rank > rank { continue }
     if not holding.strength.is_at_least(strength) { continue }
     if holding.rank < rank { binding.clear() }
     rank = holding.rank
-    binding.push(id)
+    binding.push(at)
   }
 
-  (rank, binding)
+  (rank, cite(holdings, binding))
+}
+
+// Ids are only copied once a bound is final. Thousands of precedents may have set a looser one on
+// the way, and an answer mustn't keep the room that they took.
+fn cite(holdings: Holdings, positions: [Size]) -> List<Text> {
+  proved require every at in positions { at < holdings.size }
+  claim if is_ascending(positions) { follows_order_of(holdings, result) }
+  claim every id: Text { result.has(id) == is_lined_up(id, positions, holdings) }
+
+  positions.map(at => copy holdings.key_at(at))
+}
+
+spec fn is_ascending(positions: [Size]) -> Bool {
+  every later in 0..positions.size {
+    every earlier in 0..later { positions[earlier] < positions[later] }
+  }
 }

@@ -2,6 +2,7 @@
 
 import json { Json }
 import ./holding { Holding, Holdings }
+import ./lineup { is_lined_up, is_lineup }
 import ./lists { comes_before }
 
 // The ids of two precedents. `stronger` is at least as strong as `weaker` on every factor, and
@@ -14,7 +15,7 @@ Contradiction is Shown {
   }
 }
 
-fn fared_unfairly(holding: Holding, other: Holding) -> Bool {
+pub fn fared_unfairly(holding: Holding, other: Holding) -> Bool {
   holding.rank < other.rank and holding.strength.is_at_least(other.strength)
 }
 
@@ -47,18 +48,29 @@ pub fn find_contradictions(holdings: Holdings) -> List<Contradiction> {
   found
 }
 
-pub fn first_contradiction(holdings: Holdings) -> Contradiction? {
+pub fn first_contradiction(holdings: Holdings, lineup: [Size]) -> Contradiction? {
+  proved require is_lineup(lineup, holdings)
   claim if result is some(pair) {
     is_among(pair, holdings)
+      and is_lined_up(pair.stronger, lineup, holdings)
+      and is_lined_up(pair.weaker, lineup, holdings)
   } else {
-    every _, stronger in holdings {
-      every _, weaker in holdings { not is_unfair(stronger, weaker) }
+    every stronger in lineup {
+      every weaker in lineup {
+        not is_unfair(holdings.value_at(stronger), holdings.value_at(weaker))
+      }
     }
   }
 
-  for stronger, holding in holdings {
-    for weaker, other in holdings {
-      if fared_unfairly(holding, other) { return Contradiction { stronger, weaker } }
+  for stronger in lineup {
+    holding = holdings.value_at(stronger)
+    for weaker in lineup {
+      if fared_unfairly(holding, holdings.value_at(weaker)) {
+        return Contradiction {
+          stronger: holdings.key_at(stronger),
+          weaker: holdings.key_at(weaker),
+        }
+      }
     }
   }
 

@@ -12,10 +12,12 @@ fn processor_micros() -> Int {
   user + system
 }
 
-// Whether neither job takes over twice as long as the other, by the best of three turns each.
+// Whether neither job takes over twice as long as the other, by their best turns. A busy machine
+// can slow either, so they take more turns while they seem to be far apart.
 pub fn take_as_long<E>(title: Str, job: fn() fails E, other: fn() fails E) -> Bool fails E {
   var first = Int.max_value(), second = Int.max_value()
-  for _ in 0..3 {
+  for turn in 0..6 {
+    if turn >= 2 and is_within_twice(first, second) { break }
     start = processor_micros()
     job()
     middle = processor_micros()
@@ -28,8 +30,10 @@ pub fn take_as_long<E>(title: Str, job: fn() fails E, other: fn() fails E) -> Bo
 }
 
 pub fn are_close(title: Str, cost: Int, other: Int, unit: Str) -> Bool {
-  is_close = max(cost, other) <= 2 * min(cost, other)
+  is_close = is_within_twice(cost, other)
   verdict = if is_close { "" } else { ", TOO FAR APART" }
   Console.print("{title}: {cost} {unit} against {other} {unit}{verdict}")
   is_close
 }
+
+fn is_within_twice(a: Int, b: Int) -> Bool { max(a, b) <= 2 * min(a, b) }
