@@ -1,6 +1,6 @@
-// A call's memory should depend on its answer, and not on what it looked at along the way.
+// Memory shouldn't depend on the order of the history, or on levels and tags that no case uses.
 
-import precedent { Casebook, Leaning, Precedent }
+import precedent { Case, Casebook, Factor, Leaning, Precedent }
 import sim
 import ./needs { factors, grades, need }
 
@@ -48,4 +48,32 @@ test "bounds, proposals and settlements take about the same memory in any order 
       expect cost <= 2 * costs[at] and costs[at] <= 2 * cost
     }
   }
+}
+
+fn codes(count: Int) -> List<Text> { List.filled_by(count, at => "c{at + 1}") }
+
+fn code(level: Str) -> Case { Case.new().level("code", level) }
+
+fn all_under_any(count: Int) -> Factor {
+  Factor.partly_ranked("code", codes(count).map(name => List.filled(1, name) + ["any"]))
+}
+
+test "50,000 precedents take about the same memory with 100 codes declared, or 70,000" {
+  set_time_limit(120s)
+  costs = [100, 70_000].map(count => {
+    var book = Casebook.new([all_under_any(count)], grades)
+    cost = sim.bytes_allocated(() => {
+      for at in 0..50_000 {
+        book.record_past("{at}", code(if at % 2 == 0 { "c1" } else { "any" }), "half")
+      }
+    })
+
+    bounds = book.bounds(code("c2"))
+    expect bounds.lowest.grade == "deny" and bounds.lowest.binding.is_empty()
+    expect bounds.highest.grade == "half"
+    expect bounds.highest.binding == List.filled_by(25_000, at => "{2 * at + 1}")
+    cost
+  })
+
+  expect costs[1] <= 2 * costs[0]
 }
