@@ -1,6 +1,6 @@
 // Memory shouldn't depend on the order of the history, or on levels and tags that no case uses.
 
-import precedent { Case, Casebook, Factor, Leaning, Precedent }
+import precedent { Case, Casebook, Factor, Leaning, Precedent, Value }
 import sim
 import ./needs { factors, grades, need }
 
@@ -76,4 +76,68 @@ test "50,000 precedents take about the same memory with 100 codes declared, or 7
   })
 
   expect costs[1] <= 2 * costs[0]
+}
+
+type Kind = ranked | partly_ranked | more_tags | fewer_tags
+
+// Cases only use these, which are ranked in this order.
+type Used = a | b | c | d
+type Steps = List<(Used, Used)> where it.size <= 6
+
+// Where the unused names are declared, beside one that's used.
+type Place = below | above | unrelated
+
+fn factor_of(kind: Kind, steps: Steps, unused: [Text], place: Place, beside: Used) -> Factor {
+  used = Used.all.map(each => copy each.name)
+  at = Int(beside) + if place == :below { 0 } else { 1 }
+  names = used[..at] + unused + used[at..]
+  match kind {
+    :ranked => Factor.ranked("code", names)
+    :more_tags => Factor.more_tags_are_better("code", names)
+    :fewer_tags => Factor.fewer_tags_are_better("code", names)
+    :partly_ranked => {
+      var chains = names.map(name => List.filled(1, name))
+      for (low, high) in steps {
+        if Int(low) < Int(high) { chains.push([low.name, high.name]) }
+      }
+
+      for name in unused {
+        if place == :below { chains.push([name, beside.name]) }
+        if place == :above { chains.push([beside.name, name]) }
+      }
+
+      Factor.partly_ranked("code", chains)
+    }
+  }
+}
+
+// The bytes that it takes to add a precedent in each way, and to ask about it.
+fn cost_beyond_setup(factor: Factor, value: Value) -> Int {
+  var book = Casebook.new([factor], grades)
+  case = Case.new().with_value("code", value)
+  sim.bytes_allocated(() => {
+    book.record_past("Ann", case, "half")
+    book.decide("Bob", case, "half")
+    book.enter_sitting([Precedent { id: "Cat", case, grade: "half" }])
+    _ = book.bounds(case)
+    _ = book.propose()
+    _ = book.settle("Audit", [])
+  })
+}
+
+test "unused levels and tags add almost nothing to what a precedent allocates" (
+  kind: Kind,
+  steps: Steps,
+  place: Place,
+  beside: Used,
+  used: Used,
+) {
+  value: Value = match kind {
+    :ranked | :partly_ranked => :level(used.name)
+    :more_tags | :fewer_tags => :tags([used.name])
+  }
+
+  short = cost_beyond_setup(factor_of(kind, steps, [], place, beside), value)
+  long = cost_beyond_setup(factor_of(kind, steps, codes(3000), place, beside), value)
+  expect long <= short + short / 20
 }
