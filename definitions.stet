@@ -220,7 +220,7 @@ spec fn Casebook.without(self, ids: Set<Text>) -> Casebook {
   var holdings = @holdings
   take_out(edit holdings, ids)
   filter_same(@holdings.keys(), id => not ids.has(id), id => not ids.keys().has(id))
-  Casebook { rubric: @rubric, holdings, archive: Map(), overrulers: Set() }
+  Casebook { rubric: @rubric, vocabulary: @vocabulary, holdings, archive: Map(), overrulers: Set() }
 }
 
 spec fn ids_of(entries: [SetAside]) -> [Text] { entries.map(entry => entry.id) }
@@ -273,7 +273,7 @@ spec fn Casebook.are_holdings_of(self, sitting: Holdings, decisions: [Precedent]
         and @rubric.accepts(holding.precedent.case)
         and @rubric.has_strength(holding.precedent.case, holding.strength)
         and @rubric.grades.position(holding.precedent.grade) == holding.rank
-        and identical(holding.strength, @rubric.strength_of(holding.precedent.case))
+        and identical(holding.strength, @rubric.strength_of(holding.precedent.case, @vocabulary))
     }
 }
 

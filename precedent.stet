@@ -16,7 +16,7 @@ import ./src/contradictions {
 }
 import ./src/errors
 import ./src/factor
-import ./src/holding { Holding, Holdings, append, is_joined, take_out }
+import ./src/holding { Holding, Holdings, adopt_all, append, is_joined, take_out }
 import ./src/lineup { Lineups, is_lined_up, is_lineup, leaves_out, line_up, line_up_all }
 import ./src/lists { comes_before, follows_order_of, has_no_repeats }
 import ./src/proposal {
@@ -26,6 +26,7 @@ import ./src/redundancy { are_twins, find_redundant, is_implied }
 import ./src/report
 import ./src/rubric { Rubric, is_valid_setup }
 import ./src/strength { Strength }
+import ./src/vocabulary { Vocabulary }
 
 pub type Factor = factor.Factor
 pub type Value = case.Value
@@ -55,11 +56,13 @@ pub type SittingRefusal = errors.SittingRefusal
 // The factors and grades of one kind of request, and the precedents for it.
 pub type Casebook {
   rubric: Rubric,
+  vocabulary: Vocabulary,
   holdings: Holdings,
   archive: Map<Text, Overruled>,
   // Each `overruled_by` in the archive, so that checking an id needn't search it.
   overrulers: Set<Text>,
 }
+  claim @rubric.has_vocabulary(@vocabulary)
   // Each precedent is applied with the facts and the grade that it was recorded with.
   claim every id, holding in @holdings {
     holding.precedent.id == id
@@ -69,7 +72,7 @@ pub type Casebook {
   }
   // A strength depends only on its case, so `restore` works out the very same one.
   claim every _, holding in @holdings {
-    identical(holding.strength, @rubric.strength_of(holding.precedent.case))
+    identical(holding.strength, @rubric.strength_of(holding.precedent.case, @vocabulary))
   }
   // An overruled precedent never comes back into force.
   claim every id, entry in @archive { entry.precedent.id == id and not @holdings.has(id) }
@@ -99,8 +102,10 @@ pub fn Casebook.new(factors: [Factor], grades: [Text]) -> Casebook fails Invalid
       and result.rubric.is_made_of(factors, grades)
   }
 
+  setup = Rubric.new(factors, grades)
   Casebook {
-    rubric: Rubric.new(factors, grades),
+    vocabulary: setup.empty_vocabulary(),
+    rubric: setup,
     holdings: Map(),
     archive: Map(),
     overrulers: Set(),
@@ -144,7 +149,7 @@ pub fn Casebook.restore(
       identical(book.holdings.value_at(i).precedent, precedents[i])
     }
 
-    book.holdings[precedent.id] = book.restored_holding(precedent)
+    book.holdings[precedent.id] = book.adopt(book.restored_holding(precedent))
   }
 
   for at, entry in overruled {
@@ -174,7 +179,7 @@ pub fn Casebook.restore(
 fn Casebook.restored_holding(self, precedent: Precedent) -> Holding fails InvalidEntry {
   id = precedent.id
   if @holdings.has(id) or @archive.has(id) { fail :repeated_id(id) }
-  @holding_of(precedent) catch reason { fail :does_not_fit(id, reason) }
+  Holding.of(precedent, @rubric, @vocabulary) catch reason { fail :does_not_fit(id, reason) }
 }
 
 // Records a case that was decided in the past, even if it contradicts others. For a new decision,
@@ -187,25 +192,24 @@ pub fn Casebook.record_past(edit self, id: Str, case: Case, grade: Str)
   claim if succeeds { @holdings.keys() == (old @holdings).keys() + [id] }
   claim identical(@archive, old @archive)
 
-  @holdings[id] = @new_holding(id, case, grade)
+  @holdings[id] = @adopt(@new_holding(id, case, grade))
 }
 
 fn Casebook.new_holding(self, id: Str, case: Case, grade: Str) -> Holding
     fails InvalidCase | InvalidId {
   @check_free(id)
-  @holding_of(Precedent { id, case, grade })
+  Holding.of(Precedent { id, case, grade }, @rubric, @vocabulary)
 }
 
 fn Casebook.check_free(self, id: Str) fails InvalidId {
   if @holdings.has(id) or @archive.has(id) or @overrulers.has(id) { fail :taken(id) }
 }
 
-fn Casebook.holding_of(self, take precedent: Precedent) -> Holding fails InvalidCase {
-  Holding {
-    strength: @rubric.strength_of(precedent.case),
-    rank: @rubric.rank_of(precedent.grade),
-    precedent,
-  }
+// Readies a holding to come into force. This changes the vocabulary, so it has to follow every
+// check.
+fn Casebook.adopt(edit self, take holding: Holding) -> Holding {
+  holding.join(@rubric, edit @vocabulary)
+  holding
 }
 
 // Returns the precedents in force, oldest first.
@@ -242,7 +246,7 @@ pub fn Casebook.bounds(self, case: Case) -> Bounds fails InvalidCase {
 
   all = line_up_all(@holdings)
   prove @is_picked_from(self, all)
-  @bounds_at(@rubric.strength_of(case), all, all)
+  @bounds_at(@rubric.strength_of(case, @vocabulary), all, all)
 }
 
 // Returns the bounds under just some of the precedents, which are lined up once for each bound.
@@ -274,7 +278,7 @@ pub fn Casebook.compare(self, case: Case, id: Str) -> Comparison fails InvalidCa
   claim if succeeds { describes(result, @rubric, case, @holdings[id]) }
 
   holding = @holdings.get(id) else fail InvalidId.not_in_force(id)
-  compare_with(@rubric, case, @rubric.strength_of(case), holding)
+  compare_with(@rubric, case, @rubric.strength_of(case, @vocabulary), holding)
 }
 
 // Says how a case differs from each precedent in force. Those that differ on the fewest factors
@@ -299,7 +303,7 @@ pub fn Casebook.explain(self, case: Case) -> List<Comparison> fails InvalidCase 
     }
   }
 
-  strength = @rubric.strength_of(case)
+  strength = @rubric.strength_of(case, @vocabulary)
   var comparisons = @holdings.map((_, holding) => compare_with(@rubric, case, strength, holding))
   comparisons.sort_by_int(each => each.differences.size)
   comparisons
@@ -315,7 +319,7 @@ pub fn Casebook.contradicted_by(self, case: Case, grade: Str) -> List<Text> fail
 
   claim if succeeds { follows_order_of(@holdings, result) }
 
-  @contradicted_at(@rubric.strength_of(case), @rubric.rank_of(grade))
+  @contradicted_at(@rubric.strength_of(case, @vocabulary), @rubric.rank_of(grade))
 }
 
 fn Casebook.contradicted_at(self, strength: Strength, rank: Size) -> List<Text> {
@@ -388,7 +392,7 @@ pub fn Casebook.decide(edit self, id: Str, case: Case, grade: Str, overruling: [
   check_overruling(Set.of(@contradicted_by(case, grade)), overruled)
 
   @overrule(overruled, id)
-  @holdings[id] = decision
+  @holdings[id] = @adopt(decision)
 }
 
 // Moves precedents to the archive.

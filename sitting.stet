@@ -47,8 +47,8 @@ pub fn Casebook.enter_sitting(edit self, decisions: [Precedent])
       and every pair: Contradiction { named.has(pair) == is_pair_of(pair, decisions, @rubric) }
   }
 
-  sitting = @new_holdings(decisions)
-  outside = @out_of_bounds(sitting)
+  var sitting = @new_holdings(decisions)
+  outside = @out_of_bounds(decisions)
   proof entries_show_who_is_outside(self, outside, decisions)
   if not outside.is_empty() { fail :outside_bounds(outside) }
 
@@ -57,11 +57,14 @@ pub fn Casebook.enter_sitting(edit self, decisions: [Precedent])
   proof pairs_go_by_decisions(self, sitting, decisions, pairs)
   if not pairs.is_empty() { fail :contradicts_itself(pairs) }
 
+  adopt_all(edit sitting, @rubric, edit @vocabulary)
   append(edit @holdings, sitting)
   proof sitting_comes_last(old self, sitting, decisions, self)
   proof sitting_does_no_harm(old self, sitting, decisions, self)
 }
 
+// These have a vocabulary of their own, since a refusal has to leave the casebook's alone. So their
+// strengths can only be compared with each other.
 fn Casebook.new_holdings(self, decisions: [Precedent]) -> Holdings fails InvalidId | InvalidEntry {
   claim succeeds == @can_record_all(decisions)
   claim if succeeds { @are_holdings_of(result, decisions) }
@@ -75,7 +78,7 @@ fn Casebook.new_holdings(self, decisions: [Precedent]) -> Holdings fails Invalid
     any each in decisions { each.id == id and not fits(each, @rubric) }
   }
 
-  var sitting = Holdings()
+  var sitting = Holdings(), terms = @rubric.empty_vocabulary()
   for at, decision in decisions {
     invariant @are_holdings_of(sitting, decisions[..at])
     invariant @can_record_all(decisions[..at])
@@ -83,31 +86,28 @@ fn Casebook.new_holdings(self, decisions: [Precedent]) -> Holdings fails Invalid
     id = decision.id
     @check_free(id)
     if sitting.has(id) { fail :repeated_id(id) }
-    sitting[id] = @holding_of(decision) catch reason { fail :does_not_fit(id, reason) }
+    var holding = Holding.of(decision, @rubric, terms) catch reason {
+      fail :does_not_fit(id, reason)
+    }
+
+    holding.join(@rubric, edit terms)
+    sitting[id] = holding
   }
 
   sitting
 }
 
-fn Casebook.out_of_bounds(self, sitting: Holdings) -> List<OutOfBounds> {
-  spec decisions = sitting.values().map(holding => holding.precedent)
-
-  proved require @are_holdings_of(sitting, decisions)
+fn Casebook.out_of_bounds(self, decisions: [Precedent]) -> List<OutOfBounds> {
+  proved require every each in decisions { fits(each, @rubric) }
   claim @names_all_outside(result, decisions)
 
   var outside = List<OutOfBounds>()
-  for at in 0..sitting.size {
+  for at, decision in decisions {
     // Each decision so far has an entry exactly if it's outside the bounds.
     invariant @names_all_outside(outside, decisions[..at])
 
-    id = sitting.key_at(at)
-    holding = sitting.value_at(at)
-    contradicts = @contradicted_at(holding.strength, holding.rank)
-    prove every other: Text {
-      contradicts.has(other)
-        == @is_contradicted(other, holding.precedent.case, holding.precedent.grade)
-    }
-
+    id = decision.id
+    contradicts = @contradicted_by(decision.case, decision.grade) catch _ { never }
     proof one_more_is_checked(self, outside, decisions, at, OutOfBounds { id, contradicts })
     if not contradicts.is_empty() { outside.push(OutOfBounds { id, contradicts }) }
   }

@@ -6,6 +6,7 @@ import ./errors { InvalidCase, InvalidSetup }
 import ./lists { has_no_repeats }
 import ./positions { Positions, is_subset }
 import ./strength { Merit }
+import ./vocabulary { Terms }
 
 // One respect in which a case can be stronger or weaker than another.
 pub type Factor { pub readonly name: Text, scale: Scale }
@@ -148,7 +149,9 @@ pub fn Factor.fewer_tags_are_better(name: Str, tags: [Text]) -> Factor {
 }
 
 // Checks a value, and turns it into a merit.
-internal fn Factor.merit_of(self, value: Value) -> Merit fails InvalidCase {
+internal fn Factor.merit_of(self, value: Value, terms: Terms = Terms {}) -> Merit
+    fails InvalidCase {
+  proved require @has_terms(terms)
   claim succeeds == @accepts(value)
   claim if succeeds { @has_merit(value, result) }
 
@@ -170,7 +173,8 @@ internal fn Factor.merit_of(self, value: Value) -> Merit fails InvalidCase {
     :partly_ranked(at_or_below) => {
       :level(level) = value else fail :wrong_kind(@name, "a level")
       position = at_or_below.position(level) else fail :unknown_level(@name, level)
-      :level(position, at_or_below.value_at(position))
+      if terms.levels.get(position) is some(shared) { return :level(position, shared) }
+      :level(position, Frozen.of(at_or_below.value_at(position)))
     }
     :tags(favors, known) => {
       :tags(tags) = value else fail :wrong_kind(@name, "tags")
@@ -178,6 +182,11 @@ internal fn Factor.merit_of(self, value: Value) -> Merit fails InvalidCase {
       if favors == :more { :advantages(present) } else { :drawbacks(present) }
     }
   }
+}
+
+// Adds a new precedent's value to the terms.
+internal fn Factor.adopt(self, merit: Merit, edit terms: Terms) {
+  if merit is :level(position, at_or_below) { terms.levels[position] = at_or_below }
 }
 
 fn tag_positions(factor: Str, known: Set<Text>, tags: [Text]) -> Positions fails InvalidCase {
@@ -220,14 +229,24 @@ pub spec fn Factor.is_no_worse(self, value: Value, other: Value) -> Bool {
   }
 }
 
+// Whether each set that the terms share is this factor's.
+internal spec fn Factor.has_terms(self, terms: Terms) -> Bool {
+  every position, set in terms.levels {
+    @scale is :partly_ranked(at_or_below)
+      and position < at_or_below.size
+      and identical(at_or_below.value_at(position), set.value)
+  }
+}
+
 internal spec fn Factor.has_merit(self, value: Value, merit: Merit) -> Bool {
   match (@scale, value, merit) {
     (:number(:more), :number(number), :score(score)) => score == number
     (:number(:less), :number(number), :score(score)) => score == -1 - number
     (:flag(favors), :flag(flag), :score(score)) => score == if flag == favors { 1 } else { 0 }
     (:ranked(levels), :level(level), :score(score)) => levels.position(level) == score
-    (:partly_ranked(at_or_below), :level(level), :level(position, set)) =>
-      at_or_below.position(level) == position and identical(at_or_below.value_at(position), set)
+    (:partly_ranked(at_or_below), :level(level), :level(position, set)) => at_or_below.position(
+      level
+    ) == position and identical(at_or_below.value_at(position), set.value)
     (:tags(:more, known), :tags(tags), :advantages(set)) =>
       @accepts(value) and marks_tags(set, known, tags)
     (:tags(:less, known), :tags(tags), :drawbacks(set)) =>

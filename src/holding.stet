@@ -2,7 +2,10 @@
 
 import json { Json }
 import ./case { Case }
+import ./errors { InvalidCase }
+import ./rubric { Rubric }
 import ./strength { Strength }
+import ./vocabulary { Vocabulary }
 
 // A case that has been decided, and the grade that it got.
 pub data Precedent is Json { id: Text, case: Case, grade: Text }
@@ -16,6 +19,21 @@ pub type Holdings = Map<Text, Holding>
 
 // A precedent that no longer binds, and the id of the decision or the settlement that overruled it.
 pub data Overruled is Json { precedent: Precedent, overruled_by: Text }
+
+// Checks a precedent against the rubric, and works out what it holds.
+pub fn Holding.of(take precedent: Precedent, rubric: Rubric, vocabulary: Vocabulary) -> Holding
+    fails InvalidCase {
+  Holding {
+    strength: rubric.strength_of(precedent.case, vocabulary),
+    rank: rubric.rank_of(precedent.grade),
+    precedent,
+  }
+}
+
+// Adds the holding's values to the vocabulary that it was made with.
+pub fn Holding.join(edit self, rubric: Rubric, edit vocabulary: Vocabulary) {
+  rubric.adopt(@strength, edit vocabulary)
+}
 
 // Whether giving this rank to a case of this strength would go against the holding.
 pub fn Holding.forbids(self, strength: Strength, rank: Size) -> Bool {
@@ -35,6 +53,14 @@ pub fn take_out(edit holdings: Holdings, ids: Set<Text>) {
   }
 
   holdings.retain((id, _) => not ids.has(id))
+}
+
+// Adds the precedents' values to a vocabulary, and works out their strengths again in its terms.
+pub fn adopt_all(edit holdings: Holdings, rubric: Rubric, edit vocabulary: Vocabulary) {
+  for _, edit holding in holdings {
+    holding.strength = rubric.strength_of(holding.precedent.case, vocabulary) catch _ { never }
+    holding.join(rubric, edit vocabulary)
+  }
 }
 
 // Adds precedents with new ids as the newest, in their order.

@@ -6,6 +6,7 @@ import ./errors { InvalidCase, InvalidSetup }
 import ./factor { Factor, merits_keep_order }
 import ./lists { has_no_repeats }
 import ./strength { Merit, Strength }
+import ./vocabulary { Terms, Vocabulary }
 
 // The grades go from worst to best. A grade's position among them is called its rank.
 pub type Rubric { pub readonly factors: Map<Text, Factor>, pub readonly grades: Set<Text> }
@@ -34,7 +35,14 @@ pub fn Rubric.rank_of(self, grade: Str) -> Size fails InvalidCase {
 
 pub fn Rubric.best_rank(self) -> Size { @grades.size - 1 }
 
-pub fn Rubric.strength_of(self, case: Case) -> Strength fails InvalidCase {
+pub fn Rubric.empty_vocabulary(self) -> Vocabulary {
+  claim @has_vocabulary(result)
+
+  List.filled(@factors.size, Terms {})
+}
+
+pub fn Rubric.strength_of(self, case: Case, vocabulary: Vocabulary) -> Strength fails InvalidCase {
+  proved require @has_vocabulary(vocabulary)
   claim succeeds == @accepts(case)
   claim if succeeds { @has_strength(case, result) }
 
@@ -47,10 +55,17 @@ pub fn Rubric.strength_of(self, case: Case) -> Strength fails InvalidCase {
   for at in 0..@factors.size {
     name = @factors.key_at(at)
     value = case.values.get(name) else fail :missing_factor(name)
-    merits.push(@factors.value_at(at).merit_of(value))
+    merits.push(@factors.value_at(at).merit_of(value, vocabulary[at]))
   }
 
   Strength { merits }
+}
+
+// Adds a new precedent's values to the vocabulary.
+pub fn Rubric.adopt(self, strength: Strength, edit vocabulary: Vocabulary) {
+  for at in 0..@factors.size {
+    @factors.value_at(at).adopt(strength.merits[at], edit vocabulary[at])
+  }
 }
 
 // Whether there's a grade, and no grade or factor's name is repeated.
@@ -82,6 +97,12 @@ pub spec fn Rubric.is_as_strong(self, case: Case, other: Case) -> Bool {
       and other.values.get(name) is some(b)
       and factor.is_no_worse(a, b)
   }
+}
+
+pub spec fn Rubric.has_vocabulary(self, vocabulary: Vocabulary) -> Bool {
+  opaque
+  vocabulary.size == @factors.size
+    and every at in 0..@factors.size { @factors.value_at(at).has_terms(vocabulary[at]) }
 }
 
 pub spec fn Rubric.has_strength(self, case: Case, strength: Strength) -> Bool {

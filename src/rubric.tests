@@ -5,6 +5,8 @@ fn rubric() -> Rubric {
   )
 }
 
+fn strength_of(case: Case) -> Strength { rubric().strength_of(case, rubric().empty_vocabulary()) }
+
 test "there is at least one grade, and no grade or factor is repeated" {
   expect Rubric.new([], []) fails :no_grades
   expect Rubric.new([], ["no", "yes", "no"]) fails :repeated_grade("no")
@@ -20,11 +22,11 @@ test "grades are ranked as they were listed" {
 test "a case's values can come in any order, and the last for a factor counts" {
   plain = Case.new().number("cost", 5).flag("urgent", true)
   revised = Case.new().flag("urgent", true).number("cost", 9).number("cost", 5)
-  expect rubric().strength_of(plain) == rubric().strength_of(revised)
+  expect strength_of(plain) == strength_of(revised)
 }
 
 test "a case has to have exactly the rubric's factors" {
   case = Case.new().number("cost", 5)
-  expect rubric().strength_of(case) fails :missing_factor("urgent")
-  expect rubric().strength_of(case.flag("urgnet", true)) fails :unknown_factor("urgnet")
+  expect strength_of(case) fails :missing_factor("urgent")
+  expect strength_of(case.flag("urgnet", true)) fails :unknown_factor("urgnet")
 }

@@ -5,8 +5,9 @@ import ./positions { Positions, is_subset }
 
 pub type Merit =
   | score(Int)
-  // A level of a partial order, and the levels that it's at least as good as.
-  | level(position: Size, at_or_below: Positions)
+  // A level of a partial order, and the levels that it's at least as good as. There may be
+  // thousands of those, so all the precedents at that level share one set.
+  | level(position: Size, at_or_below: Frozen<Positions>)
   // Sets of advantages are ordered by inclusion, and sets of drawbacks the other way around.
   | advantages(Positions)
   | drawbacks(Positions)

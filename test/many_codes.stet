@@ -3,9 +3,10 @@
 // don't slow a setup. Times are only compared with each other, so the machine's speed doesn't
 // matter.
 
-import precedent { Case, Casebook, Factor, Value }
+import precedent { Case, Casebook, Factor, Precedent, Value }
 import random { Rng }
 import ./support/timing { keeps_up, time_of }
+import ./support/usage { are_close, peak_megabytes }
 
 const code_count = 70_000
 const grades: List<Text> = ["E", "D", "C", "B", "A"]
@@ -83,9 +84,20 @@ fn repeated_steps_are_cheap(codes: [Int]) -> Bool {
   keeps_up("setup, repeated steps", setup_time(in_full), setup_time(once))
 }
 
+// A sitting's decisions are all held at once, before their level is known to the casebook.
+fn sitting_is_small(codes: [Int]) -> Bool {
+  var book = Casebook.new([factor_of(:general_is_better, codes)], grades)
+  case = Case.new().level("diagnosis", "any")
+  decisions = List.filled_by(20_000, at => Precedent { id: "new {at}", case, grade: "C" })
+  before = peak_megabytes()
+  book.enter_sitting(decisions)
+  are_close("peak memory, after a sitting", peak_megabytes(), before, "MB")
+}
+
 fn main() -> u8 {
   codes = List.filled_by(code_count, code => code)
-  var verdicts = Shape.all.map(shape => unused_codes_are_cheap(shape, codes))
+  var verdicts: List<Bool> = [sitting_is_small(codes)]
+  verdicts += Shape.all.map(shape => unused_codes_are_cheap(shape, codes))
   verdicts.push(repeated_steps_are_cheap(codes))
   if verdicts.has(false) { 1 } else { 0 }
 }

@@ -78,6 +78,12 @@ test "50,000 precedents take about the same memory with 100 codes declared, or 7
   expect costs[1] <= 2 * costs[0]
 }
 
+const evidence = Factor.partly_ranked("code", [["hearsay", "letter"]])
+
+test "a caller can keep a partial ranking in a constant" {
+  expect Casebook.new([evidence], grades).bounds(code("letter")).allowed == grades
+}
+
 type Kind = ranked | partly_ranked | more_tags | fewer_tags
 
 // Cases only use these, which are ranked in this order.
@@ -111,14 +117,19 @@ fn factor_of(kind: Kind, steps: Steps, unused: [Text], place: Place, beside: Use
   }
 }
 
-// The bytes that it takes to add a precedent in each way, and to ask about it.
+// The bytes that it takes to add precedents in each way, and to ask about them. There are enough
+// that it hardly counts if their level costs memory once.
 fn cost_beyond_setup(factor: Factor, value: Value) -> Int {
   var book = Casebook.new([factor], grades)
   case = Case.new().with_value("code", value)
+  sitting = List.filled_by(20, at => Precedent { id: "sitting {at}", case, grade: "half" })
   sim.bytes_allocated(() => {
-    book.record_past("Ann", case, "half")
-    book.decide("Bob", case, "half")
-    book.enter_sitting([Precedent { id: "Cat", case, grade: "half" }])
+    for at in 0..20 {
+      book.record_past("past {at}", case, "half")
+      book.decide("new {at}", case, "half")
+    }
+
+    book.enter_sitting(sitting)
     _ = book.bounds(case)
     _ = book.propose()
     _ = book.settle("Audit", [])
