@@ -1,0 +1,90 @@
+// Sets of tags, by their numbers. Numbers that are close together are compared 64 at a time, and a
+// gap between them costs nothing.
+
+// Bit k stands for the number `64 * index + k`.
+data Block { index: Size, bits: u64 }
+
+pub type TagSet { blocks: List<Block> }
+  claim every later in 0..@blocks.size {
+    every earlier in 0..later { @blocks[earlier].index < @blocks[later].index }
+  }
+
+pub fn TagSet.of(numbers: [Size]) -> TagSet {
+  claim every n: Int {
+    result.marks(n) == any given in numbers { given == n }
+  }
+
+  var set = TagSet { blocks: [] }
+  for number in numbers { set.add(number) }
+  set
+}
+
+fn TagSet.add(edit self, number: Size) {
+  claim every n: Int { @marks(n) == (n == number or (old self).marks(n)) }
+
+  (index, bit) = (number / 64, u64(1) << (number % 64))
+  at = @find(index)
+  if at < @blocks.size and @blocks[at].index == index {
+    @blocks[at].bits |= bit
+  } else {
+    @blocks.insert(at, Block { index, bits: bit })
+  }
+}
+
+// Returns where the block with this index is, or would go.
+inline fn TagSet.find(self, index: Size) -> Size {
+  claim result <= @blocks.size
+  claim every at, block in @blocks { (at < result) == (block.index < index) }
+
+  // Most sets have no gaps.
+  if index < @blocks.size and @blocks[index].index == index { return index }
+  @blocks.partition_point(block => block.index < index)
+}
+
+inline fn TagSet.bits_at(self, index: Size) -> u64 {
+  claim every n: Int {
+    if n >= 0 and n / 64 == index { has_bit(result, n % 64) == @marks(n) }
+  }
+
+  at = @find(index)
+  if at < @blocks.size and @blocks[at].index == index { @blocks[at].bits } else { 0 }
+}
+
+pub fn TagSet.has(self, number: Size) -> Bool {
+  claim result == @marks(number)
+
+  (@bits_at(number / 64) >> (number % 64)) & 1 == 1
+}
+
+pub fn TagSet.has_all(self, other: TagSet) -> Bool {
+  claim result == @includes(other)
+
+  for done, block in other.blocks {
+    invariant every n: Int {
+      if any each in other.blocks[..done] { each.marks(n) } { @marks(n) }
+    }
+
+    missing = block.bits & ~@bits_at(block.index)
+    if missing != 0 {
+      spec first = 64 * block.index + missing.trailing_zeros()
+      prove block.marks(first) and not @marks(first)
+      prove other.marks(first)
+      return false
+    }
+  }
+
+  true
+}
+
+spec fn Block.marks(self, n: Int) -> Bool { n >= 0 and n / 64 == @index and has_bit(@bits, n % 64) }
+
+pub spec fn TagSet.marks(self, n: Int) -> Bool {
+  opaque
+  any block in @blocks { block.marks(n) }
+}
+
+pub spec fn TagSet.includes(self, other: TagSet) -> Bool {
+  every n: Int {
+    if other.marks(n) { @marks(n) }
+  }
+}

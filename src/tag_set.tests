@@ -1,0 +1,27 @@
+// These are at the edges of blocks, and leave gaps between some.
+const samples: List<Size> = [128, 0, 70_000, 64, 63, 191]
+
+fn subset(choice: Int) -> List<Size> {
+  var chosen = List<Size>()
+  for at, number in samples {
+    if (choice >> at) & 1 == 1 { chosen.push(number) }
+  }
+
+  chosen
+}
+
+test "a set has just the numbers that it was given, however often" {
+  given = subset(each(0..64)).repeat(each(1, 2))
+  set = TagSet.of(given)
+  for sample in samples {
+    for n in max(sample - 1, 0)..=sample + 1 { expect set.has(n) == given.has(n) }
+  }
+}
+
+test "sets are compared by inclusion" {
+  mine = subset(each(0..64))
+  for choice in 0..64 {
+    theirs = subset(choice)
+    expect TagSet.of(mine).has_all(TagSet.of(theirs)) == theirs.all(each => mine.has(each))
+  }
+}
