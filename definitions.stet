@@ -269,11 +269,10 @@ spec fn Casebook.are_holdings_of(self, sitting: Holdings, decisions: [Precedent]
   sitting.size == decisions.size
     and (every at, each in decisions { identical(sitting.value_at(at).precedent, each) })
     and every id, holding in sitting {
-      holding.precedent.id == id
-        and @rubric.accepts(holding.precedent.case)
-        and @rubric.has_strength(holding.precedent.case, holding.strength)
-        and @rubric.grades.position(holding.precedent.grade) == holding.rank
-        and identical(holding.strength, @rubric.strength_of(holding.precedent.case, @vocabulary))
+      holding.precedent.id == id and holding.fits(@rubric) and every _, other in sitting {
+        holding.strength.dominates(other.strength)
+          == @rubric.is_as_strong(holding.precedent.case, other.precedent.case)
+      }
     }
 }
 

@@ -16,7 +16,9 @@ import ./src/contradictions {
 }
 import ./src/errors
 import ./src/factor
-import ./src/holding { Holding, Holdings, adopt_all, append, is_joined, take_out }
+import ./src/holding {
+  Holding, Holdings, adopt_all, agree_on, append, have_same_precedents, is_joined, take_out,
+}
 import ./src/lineup { Lineups, is_lined_up, is_lineup, leaves_out, line_up, line_up_all }
 import ./src/lists { comes_before, follows_order_of, has_no_repeats }
 import ./src/proposal {
@@ -65,14 +67,7 @@ pub type Casebook {
   claim @rubric.has_vocabulary(@vocabulary)
   // Each precedent is applied with the facts and the grade that it was recorded with.
   claim every id, holding in @holdings {
-    holding.precedent.id == id
-      and @rubric.accepts(holding.precedent.case)
-      and @rubric.has_strength(holding.precedent.case, holding.strength)
-      and @rubric.grades.position(holding.precedent.grade) == holding.rank
-  }
-  // A strength depends only on its case, so `restore` works out the very same one.
-  claim every _, holding in @holdings {
-    identical(holding.strength, @rubric.strength_of(holding.precedent.case, @vocabulary))
+    holding.precedent.id == id and holding.has_joined(@rubric, @vocabulary)
   }
   // An overruled precedent never comes back into force.
   claim every id, entry in @archive { entry.precedent.id == id and not @holdings.has(id) }
@@ -208,6 +203,10 @@ fn Casebook.check_free(self, id: Str) fails InvalidId {
 // Readies a holding to come into force. This changes the vocabulary, so it has to follow every
 // check.
 fn Casebook.adopt(edit self, take holding: Holding) -> Holding {
+  proved require holding.is_made_with(@rubric, @vocabulary)
+  claim identical(result.precedent, old holding.precedent)
+    and result.has_joined(@rubric, @vocabulary)
+
   holding.join(@rubric, edit @vocabulary)
   holding
 }
@@ -256,7 +255,7 @@ fn Casebook.bounds_at(self, strength: Strength, floors: [Size], ceilings: [Size]
     every case: Case {
       if picked.is_picked_from(self, floors)
           and picked.is_picked_from(self, ceilings)
-          and @rubric.has_strength(case, strength) {
+          and @rubric.has_strength(case, strength, @vocabulary) {
         picked.are_bounds(result, case)
       }
     }
@@ -278,7 +277,7 @@ pub fn Casebook.compare(self, case: Case, id: Str) -> Comparison fails InvalidCa
   claim if succeeds { describes(result, @rubric, case, @holdings[id]) }
 
   holding = @holdings.get(id) else fail InvalidId.not_in_force(id)
-  compare_with(@rubric, case, @rubric.strength_of(case, @vocabulary), holding)
+  compare_with(@rubric, @vocabulary, case, @rubric.strength_of(case, @vocabulary), holding)
 }
 
 // Says how a case differs from each precedent in force. Those that differ on the fewest factors
@@ -304,7 +303,8 @@ pub fn Casebook.explain(self, case: Case) -> List<Comparison> fails InvalidCase 
   }
 
   strength = @rubric.strength_of(case, @vocabulary)
-  var comparisons = @holdings.map((_, holding) => compare_with(@rubric, case, strength, holding))
+  var comparisons =
+    @holdings.map((_, holding) => compare_with(@rubric, @vocabulary, case, strength, holding))
   comparisons.sort_by_int(each => each.differences.size)
   comparisons
 }
@@ -398,7 +398,7 @@ pub fn Casebook.decide(edit self, id: Str, case: Case, grade: Str, overruling: [
 // Moves precedents to the archive.
 fn Casebook.overrule(edit self, ids: Set<Text>, overruled_by: Str) {
   proved require every id in ids { @holdings.has(id) }
-  claim identical(@rubric, old @rubric)
+  claim identical(@rubric, old @rubric) and identical(@vocabulary, old @vocabulary)
   claim every id: Text {
     if ids.has(id) { @has_overruled(old self, id, overruled_by) } else { @has_kept(old self, id) }
   }

@@ -7,6 +7,7 @@ import ./holding { Holding }
 import ./lists { follows_order_of }
 import ./rubric { Rubric }
 import ./strength { Strength }
+import ./vocabulary { Vocabulary }
 
 // How a case stands against a precedent, on one factor or on all of them. If it's `incomparable`,
 // neither is at least as strong as the other.
@@ -60,16 +61,17 @@ table standing_of(is_at_least: Bool, is_at_most: Bool) -> Standing {
 
 pub fn compare_with(
   rubric: Rubric,
+  vocabulary: Vocabulary,
   case: Case,
   strength: Strength,
   holding: Holding,
 ) -> Comparison {
-  proved require rubric.has_strength(case, strength)
-  proved require rubric.has_strength(holding.precedent.case, holding.strength)
+  proved require rubric.has_strength(case, strength, vocabulary)
+  proved require holding.has_joined(rubric, vocabulary)
   claim describes(result, rubric, case, holding)
 
   precedent = holding.precedent
-  differences = differences_from(rubric, case, strength, holding)
+  differences = differences_from(rubric, vocabulary, case, strength, holding)
   standing =
     standing_of(strength.is_at_least(holding.strength), holding.strength.is_at_least(strength))
   Comparison { id: precedent.id, grade: precedent.grade, standing, differences }
@@ -77,12 +79,13 @@ pub fn compare_with(
 
 fn differences_from(
   rubric: Rubric,
+  vocabulary: Vocabulary,
   case: Case,
   strength: Strength,
   holding: Holding,
 ) -> List<Difference> {
-  proved require rubric.has_strength(case, strength)
-  proved require rubric.has_strength(holding.precedent.case, holding.strength)
+  proved require rubric.has_strength(case, strength, vocabulary)
+  proved require holding.has_joined(rubric, vocabulary)
   claim are_the_differences(result, rubric, case, holding.precedent.case)
 
   past = holding.precedent.case
@@ -105,6 +108,7 @@ fn differences_from(
     other = holding.strength.merits[at]
     proof merits_keep_order(
       rubric.factors.value_at(at),
+      vocabulary[at],
       case.values[factor],
       merit,
       past.values[factor],
@@ -112,6 +116,7 @@ fn differences_from(
     )
     proof merits_keep_order(
       rubric.factors.value_at(at),
+      vocabulary[at],
       past.values[factor],
       other,
       case.values[factor],

@@ -15,7 +15,7 @@ Contradiction is Shown {
   }
 }
 
-pub fn fared_unfairly(holding: Holding, other: Holding) -> Bool {
+pub inline fn fared_unfairly(holding: Holding, other: Holding) -> Bool {
   holding.rank < other.rank and holding.strength.is_at_least(other.strength)
 }
 

@@ -6,6 +6,7 @@ import ./errors { InvalidCase, InvalidSetup }
 import ./lists { has_no_repeats }
 import ./positions { Positions, is_subset }
 import ./strength { Merit }
+import ./tag_set { TagSet }
 import ./vocabulary { Terms }
 
 // One respect in which a case can be stronger or weaker than another.
@@ -149,11 +150,10 @@ pub fn Factor.fewer_tags_are_better(name: Str, tags: [Text]) -> Factor {
 }
 
 // Checks a value, and turns it into a merit.
-internal fn Factor.merit_of(self, value: Value, terms: Terms = Terms {}) -> Merit
-    fails InvalidCase {
+internal fn Factor.merit_of(self, value: Value, terms: Terms) -> Merit fails InvalidCase {
   proved require @has_terms(terms)
   claim succeeds == @accepts(value)
-  claim if succeeds { @has_merit(value, result) }
+  claim if succeeds { @has_merit(value, result, terms) }
 
   match @scale {
     :number(favors) => {
@@ -178,27 +178,44 @@ internal fn Factor.merit_of(self, value: Value, terms: Terms = Terms {}) -> Meri
     }
     :tags(favors, known) => {
       :tags(tags) = value else fail :wrong_kind(@name, "tags")
-      present = tag_positions(@name, known, tags)
+      present = number_tags(@name, known, tags, terms)
       if favors == :more { :advantages(present) } else { :drawbacks(present) }
     }
   }
 }
 
-// Adds a new precedent's value to the terms.
-internal fn Factor.adopt(self, merit: Merit, edit terms: Terms) {
-  if merit is :level(position, at_or_below) { terms.levels[position] = at_or_below }
+// Adds a new precedent's value to the terms, and brings its merit up to date.
+internal fn Factor.adopt(self, value: Value, edit merit: Merit, edit terms: Terms) {
+  proved require @has_terms(terms), @has_merit(value, merit, terms)
+  claim @has_terms(terms) and @has_merit(value, merit, terms) and terms.knows(value)
+  claim terms.keeps_numbers_of(old terms)
+
+  match merit {
+    :score(_) => {}
+    :level(position, at_or_below) => terms.levels[position] = at_or_below
+    :advantages(present) | :drawbacks(present) => {
+      if not present.has(terms.tags.size) { return }
+      :tags(tags) = value else never
+      terms.tags.extend(tags)
+      merit = @merit_of(value, terms) catch _ { never }
+    }
+  }
 }
 
-fn tag_positions(factor: Str, known: Set<Text>, tags: [Text]) -> Positions fails InvalidCase {
+fn number_tags(factor: Str, known: Set<Text>, tags: [Text], terms: Terms) -> TagSet
+    fails InvalidCase {
+  proved require every tag in terms.tags { known.has(tag) }
   claim succeeds == every tag in tags { known.has(tag) }
-  claim if succeeds { marks_tags(result, known, tags) }
+  claim if succeeds { marks_tags(result, tags, terms) }
 
-  var positions = List<Size>()
+  var numbers = List<Size>()
   for tag in tags {
-    positions.push(known.position(tag) else fail :unknown_tag(factor, tag))
+    number = terms.tags.position(tag)
+    if number is none and not known.has(tag) { fail :unknown_tag(factor, tag) }
+    numbers.push(number else terms.tags.size)
   }
 
-  Positions.of(positions)
+  TagSet.of(numbers)
 }
 
 // Whether a case may have this value.
@@ -229,16 +246,17 @@ pub spec fn Factor.is_no_worse(self, value: Value, other: Value) -> Bool {
   }
 }
 
-// Whether each set that the terms share is this factor's.
+// Whether each set and each tag in the terms is this factor's.
 internal spec fn Factor.has_terms(self, terms: Terms) -> Bool {
-  every position, set in terms.levels {
-    @scale is :partly_ranked(at_or_below)
-      and position < at_or_below.size
-      and identical(at_or_below.value_at(position), set.value)
-  }
+  (every tag in terms.tags { @scale is :tags(_, known) and known.has(tag) })
+    and every position, set in terms.levels {
+      @scale is :partly_ranked(at_or_below)
+        and position < at_or_below.size
+        and identical(at_or_below.value_at(position), set.value)
+    }
 }
 
-internal spec fn Factor.has_merit(self, value: Value, merit: Merit) -> Bool {
+internal spec fn Factor.has_merit(self, value: Value, merit: Merit, terms: Terms) -> Bool {
   match (@scale, value, merit) {
     (:number(:more), :number(number), :score(score)) => score == number
     (:number(:less), :number(number), :score(score)) => score == -1 - number
@@ -247,23 +265,43 @@ internal spec fn Factor.has_merit(self, value: Value, merit: Merit) -> Bool {
     (:partly_ranked(at_or_below), :level(level), :level(position, set)) => at_or_below.position(
       level
     ) == position and identical(at_or_below.value_at(position), set.value)
-    (:tags(:more, known), :tags(tags), :advantages(set)) =>
-      @accepts(value) and marks_tags(set, known, tags)
-    (:tags(:less, known), :tags(tags), :drawbacks(set)) =>
-      @accepts(value) and marks_tags(set, known, tags)
+    (:tags(:more, _), :tags(tags), :advantages(set)) =>
+      @accepts(value) and marks_tags(set, tags, terms)
+    (:tags(:less, _), :tags(tags), :drawbacks(set)) =>
+      @accepts(value) and marks_tags(set, tags, terms)
     else => false
   }
 }
 
-// Whether `set` has the positions of just those known tags that are among `tags`.
-spec fn marks_tags(set: Positions, known: Set<Text>, tags: [Text]) -> Bool {
+// Whether `set` has the numbers of just these tags.
+spec fn marks_tags(set: TagSet, tags: [Text], terms: Terms) -> Bool {
   every n: Int {
-    set.has(n) == (0 <= n < known.size and tags.has(known.key_at(n)))
+    set.marks(n) == any tag in tags { terms.number_of(tag) == n }
   }
 }
 
-internal proof fn merits_keep_order(factor: Factor, a: Value, of_a: Merit, b: Value, of_b: Merit) {
-  require factor.has_merit(a, of_a), factor.has_merit(b, of_b)
+internal proof fn merits_keep_order(
+  factor: Factor,
+  terms: Terms,
+  a: Value,
+  of_a: Merit,
+  b: Value,
+  of_b: Merit,
+) {
+  require factor.has_merit(a, of_a, terms), factor.has_merit(b, of_b, terms)
+  require terms.knows(a) or terms.knows(b)
 
   claim of_a.dominates(of_b) == factor.is_no_worse(a, b)
+}
+
+internal proof fn merit_carries_over(
+  factor: Factor,
+  value: Value,
+  merit: Merit,
+  terms: Terms,
+  later: Terms,
+) {
+  require factor.has_merit(value, merit, terms), terms.knows(value), later.keeps_numbers_of(terms)
+
+  claim factor.has_merit(value, merit, later) and later.knows(value)
 }

@@ -1,7 +1,12 @@
+// Compares a new case's value with a precedent's.
+fn Factor.is_at_least(self, value: Value, past: Value) -> Bool {
+  var terms = Terms {}, merit = @merit_of(past, terms)
+  @adopt(past, edit merit, edit terms)
+  @merit_of(value, terms).is_at_least(merit)
+}
+
 fn Factor.prefers(self, better: Value, worse: Value) -> Bool {
-  high = @merit_of(better)
-  low = @merit_of(worse)
-  high.is_at_least(low) and not low.is_at_least(high)
+  @is_at_least(better, worse) and not @is_at_least(worse, better)
 }
 
 test "numbers are ordered in the favorable direction, up to the ends of Int" {
@@ -28,14 +33,20 @@ test "a ranking needs levels, and has each of them once" {
 
 test "a value has to fit its factor" {
   need = Factor.ranked("need", ["low", "high"])
-  expect need.merit_of(:level("High")) fails :unknown_level("need", "High")
-  expect need.merit_of(:number(1)) fails :wrong_kind("need", "a level")
-  expect Factor.lower_is_better("cost").merit_of(:flag(true)) fails :wrong_kind("cost", "a number")
-  expect Factor.no_is_better("late").merit_of(:number(0)) fails :wrong_kind("late", "a flag")
+  expect need.merit_of(:level("High"), Terms {}) fails :unknown_level("need", "High")
+  expect need.merit_of(:number(1), Terms {}) fails :wrong_kind("need", "a level")
+  expect Factor.lower_is_better("cost").merit_of(:flag(true), Terms {}) fails :wrong_kind(
+    "cost",
+    "a number",
+  )
+  expect Factor.no_is_better("late").merit_of(:number(0), Terms {}) fails :wrong_kind(
+    "late",
+    "a flag",
+  )
 }
 
 fn Factor.cannot_compare(self, a: Value, b: Value) -> Bool {
-  not @merit_of(a).is_at_least(@merit_of(b)) and not @merit_of(b).is_at_least(@merit_of(a))
+  not @is_at_least(a, b) and not @is_at_least(b, a)
 }
 
 test "chains join at shared levels, and leave other pairs unordered" {
@@ -49,7 +60,7 @@ test "chains join at shared levels, and leave other pairs unordered" {
   expect evidence.prefers(:level("audit"), :level(each("nothing", "letter", "photo")))
   expect evidence.cannot_compare(:level("letter"), :level("photo"))
   expect evidence.cannot_compare(:level("lost"), :level(each("nothing", "audit")))
-  expect evidence.merit_of(:level("rumor")) fails :unknown_level("evidence", "rumor")
+  expect evidence.merit_of(:level("rumor"), Terms {}) fails :unknown_level("evidence", "rumor")
 }
 
 test "a partial ranking needs levels, and can't go in a circle" {
@@ -105,7 +116,7 @@ fn expect_order(chains: [List<Text>], is_below: Relation) {
   factor = Factor.partly_ranked("x", chains)
   for low in 0..4 {
     for high in 0..4 {
-      is_at_least = factor.merit_of(:level("{high}")).is_at_least(factor.merit_of(:level("{low}")))
+      is_at_least = factor.is_at_least(:level("{high}"), :level("{low}"))
       expect is_at_least == (low == high or is_below[low][high])
     }
   }
@@ -123,9 +134,10 @@ test "tags can count for a case or against it" {
 
 test "the order and repeats of tags don't matter, but their spelling does" {
   skills = Factor.more_tags_are_better("skills", ["law", "art"])
-  expect skills.merit_of(:tags(["art", "law", "art"])) == skills.merit_of(:tags(["law", "art"]))
-  expect skills.merit_of(:tags(["law", "arts"])) fails :unknown_tag("skills", "arts")
-  expect skills.merit_of(:level("law")) fails :wrong_kind("skills", "tags")
+  expect skills.is_at_least(:tags(["art", "law", "art"]), :tags(["law", "art"]))
+  expect skills.is_at_least(:tags(["law", "art"]), :tags(["art", "law", "art"]))
+  expect skills.merit_of(:tags(["law", "arts"]), Terms {}) fails :unknown_tag("skills", "arts")
+  expect skills.merit_of(:level("law"), Terms {}) fails :wrong_kind("skills", "tags")
 }
 
 // There are enough of these to fill more than two words of a BitSet.

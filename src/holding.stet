@@ -23,6 +23,12 @@ pub data Overruled is Json { precedent: Precedent, overruled_by: Text }
 // Checks a precedent against the rubric, and works out what it holds.
 pub fn Holding.of(take precedent: Precedent, rubric: Rubric, vocabulary: Vocabulary) -> Holding
     fails InvalidCase {
+  proved require rubric.has_vocabulary(vocabulary)
+  claim succeeds == (rubric.accepts(old precedent.case) and rubric.grades.has(old precedent.grade))
+  claim if succeeds {
+    identical(result.precedent, old precedent) and result.is_made_with(rubric, vocabulary)
+  }
+
   Holding {
     strength: rubric.strength_of(precedent.case, vocabulary),
     rank: rubric.rank_of(precedent.grade),
@@ -32,7 +38,11 @@ pub fn Holding.of(take precedent: Precedent, rubric: Rubric, vocabulary: Vocabul
 
 // Adds the holding's values to the vocabulary that it was made with.
 pub fn Holding.join(edit self, rubric: Rubric, edit vocabulary: Vocabulary) {
-  rubric.adopt(@strength, edit vocabulary)
+  proved require rubric.has_vocabulary(vocabulary), @is_made_with(rubric, vocabulary)
+  claim rubric.has_vocabulary(vocabulary) and rubric.keeps_strengths(vocabulary, old vocabulary)
+  claim identical(@precedent, old @precedent) and @has_joined(rubric, vocabulary)
+
+  rubric.adopt(@precedent.case, edit @strength, edit vocabulary)
 }
 
 // Whether giving this rank to a case of this strength would go against the holding.
@@ -57,6 +67,12 @@ pub fn take_out(edit holdings: Holdings, ids: Set<Text>) {
 
 // Adds the precedents' values to a vocabulary, and works out their strengths again in its terms.
 pub fn adopt_all(edit holdings: Holdings, rubric: Rubric, edit vocabulary: Vocabulary) {
+  proved require rubric.has_vocabulary(vocabulary),
+    every _, holding in holdings { holding.fits(rubric) }
+  claim rubric.has_vocabulary(vocabulary) and rubric.keeps_strengths(vocabulary, old vocabulary)
+  claim have_same_precedents(holdings, old holdings)
+  claim every _, holding in holdings { holding.has_joined(rubric, vocabulary) }
+
   for _, edit holding in holdings {
     holding.strength = rubric.strength_of(holding.precedent.case, vocabulary) catch _ { never }
     holding.join(rubric, edit vocabulary)
@@ -86,4 +102,29 @@ pub spec fn is_joined(holdings: Holdings, older: Holdings, newer: Holdings) -> B
   identical(holdings.values(), older.values() + newer.values()) and every id: Text {
     identical(holdings.get(id), if newer.has(id) { newer.get(id) } else { older.get(id) })
   }
+}
+
+pub spec fn Holding.fits(self, rubric: Rubric) -> Bool {
+  rubric.accepts(@precedent.case) and rubric.grades.position(@precedent.grade) == @rank
+}
+
+pub spec fn Holding.is_made_with(self, rubric: Rubric, vocabulary: Vocabulary) -> Bool {
+  @fits(rubric) and rubric.has_strength(@precedent.case, @strength, vocabulary)
+}
+
+pub spec fn Holding.has_joined(self, rubric: Rubric, vocabulary: Vocabulary) -> Bool {
+  @is_made_with(rubric, vocabulary) and rubric.is_known(@precedent.case, vocabulary)
+}
+
+// Whether both have the same precedent under this id, or neither has any. Its tags may be numbered
+// differently.
+pub spec fn agree_on(holdings: Holdings, others: Holdings, id: Str) -> Bool {
+  holding = holdings.get(id) else return not others.has(id)
+  others.get(id) is some(other)
+    and identical(holding.precedent, other.precedent)
+    and holding.rank == other.rank
+}
+
+pub spec fn have_same_precedents(holdings: Holdings, others: Holdings) -> Bool {
+  holdings.keys() == others.keys() and every id: Text { agree_on(holdings, others, id) }
 }

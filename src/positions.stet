@@ -1,9 +1,9 @@
-// Sets of levels or tags, by their positions among a factor's.
+// Sets of levels, by their positions among a factor's.
 
 import bitset { BitSet }
 
-// Bits are the fastest to compare, but take room and time for every position up to the last. A case
-// often has just a few of a factor's thousands of codes, so a thin set is listed instead.
+// Bits are the fastest to look up, but take room for every position up to the last. A level is
+// often above just a few of a factor's thousands of codes, so a thin set is listed instead.
 pub type Positions = packed(BitSet) | listed(Ascending)
 
 pub type Ascending { positions: List<Size> }
@@ -31,42 +31,11 @@ pub fn Positions.has(self, position: Int) -> Bool {
   }
 }
 
-pub fn Positions.has_all(self, other: Positions) -> Bool {
-  claim result == is_subset(other, self)
-
-  match other {
-    :packed(theirs) => match self {
-      :packed(mine) => mine.has_all(theirs)
-      :listed(mine) => mine.has_all(theirs)
-    }
-    :listed(theirs) => theirs.positions.all(position => @has(position))
-  }
-}
-
 fn Ascending.has(self, position: Int) -> Bool {
   claim result == any each in @positions { each == position }
 
   at = @positions.partition_point(each => each < position)
   at < @positions.size and @positions[at] == position
-}
-
-fn Ascending.has_all(self, bits: BitSet) -> Bool {
-  claim result == every n: Int {
-    if bits.has(n) { @has(n) }
-  }
-
-  var from = 0
-  while bits.first_from(from) is some(position) {
-    decreases Int.max_value() - from
-    invariant every n: Int {
-      if n < from and bits.has(n) { @has(n) }
-    }
-
-    if not @has(position) { return false }
-    from = position + 1
-  }
-
-  true
 }
 
 pub spec fn is_subset(part: Positions, whole: Positions) -> Bool {

@@ -1,4 +1,4 @@
-// Among the subsets of these, some are packed and some listed, and each kind includes the other.
+// Among the subsets of these, some are packed and some listed.
 const samples: List<Size> = [128, 0, 70_000, 64, 63, 191]
 
 fn subset(choice: Int) -> List<Size> {
@@ -20,13 +20,5 @@ test "a set has just the positions that it was given, however often" {
   set = Positions.of(given)
   for sample in samples {
     for n in sample - 1..=sample + 1 { expect set.has(n) == given.any(each => each == n) }
-  }
-}
-
-test "sets are compared by inclusion, whichever way each is kept" {
-  mine = subset(each(0..64))
-  for choice in 0..64 {
-    theirs = subset(choice)
-    expect Positions.of(mine).has_all(Positions.of(theirs)) == theirs.all(each => mine.has(each))
   }
 }

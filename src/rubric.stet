@@ -3,7 +3,7 @@
 
 import ./case { Case }
 import ./errors { InvalidCase, InvalidSetup }
-import ./factor { Factor, merits_keep_order }
+import ./factor { Factor, merit_carries_over, merits_keep_order }
 import ./lists { has_no_repeats }
 import ./strength { Merit, Strength }
 import ./vocabulary { Terms, Vocabulary }
@@ -44,7 +44,7 @@ pub fn Rubric.empty_vocabulary(self) -> Vocabulary {
 pub fn Rubric.strength_of(self, case: Case, vocabulary: Vocabulary) -> Strength fails InvalidCase {
   proved require @has_vocabulary(vocabulary)
   claim succeeds == @accepts(case)
-  claim if succeeds { @has_strength(case, result) }
+  claim if succeeds { @has_strength(case, result, vocabulary) }
 
   // A value that was ignored would look as if it had been weighed.
   for name, _ in case.values {
@@ -61,11 +61,27 @@ pub fn Rubric.strength_of(self, case: Case, vocabulary: Vocabulary) -> Strength 
   Strength { merits }
 }
 
-// Adds a new precedent's values to the vocabulary.
-pub fn Rubric.adopt(self, strength: Strength, edit vocabulary: Vocabulary) {
+// Adds a new precedent's values to the vocabulary, and brings its strength up to date.
+pub fn Rubric.adopt(self, case: Case, edit strength: Strength, edit vocabulary: Vocabulary) {
+  proved require @has_vocabulary(vocabulary), @has_strength(case, strength, vocabulary)
+  claim @has_vocabulary(vocabulary) and @keeps_strengths(vocabulary, old vocabulary)
+  claim @has_strength(case, strength, vocabulary) and @is_known(case, vocabulary)
+
   for at in 0..@factors.size {
-    @factors.value_at(at).adopt(strength.merits[at], edit vocabulary[at])
+    invariant strength.merits.size == @factors.size and vocabulary.size == @factors.size
+    invariant every i in 0..@factors.size {
+      @factors.value_at(i).has_terms(vocabulary[i])
+        and vocabulary[i].keeps_numbers_of((old vocabulary)[i])
+        and case.values.get(@factors.key_at(i)) is some(value)
+        and @factors.value_at(i).has_merit(value, strength.merits[i], vocabulary[i])
+        and (i >= at or vocabulary[i].knows(value))
+    }
+
+    value = case.values[@factors.key_at(at)]
+    @factors.value_at(at).adopt(value, edit strength.merits[at], edit vocabulary[at])
   }
+
+  proof strengths_carry_over(self, old vocabulary, vocabulary)
 }
 
 // Whether there's a grade, and no grade or factor's name is repeated.
@@ -105,24 +121,59 @@ pub spec fn Rubric.has_vocabulary(self, vocabulary: Vocabulary) -> Bool {
     and every at in 0..@factors.size { @factors.value_at(at).has_terms(vocabulary[at]) }
 }
 
-pub spec fn Rubric.has_strength(self, case: Case, strength: Strength) -> Bool {
+pub spec fn Rubric.has_strength(
+  self,
+  case: Case,
+  strength: Strength,
+  vocabulary: Vocabulary,
+) -> Bool {
   opaque
-  strength.merits.size == @factors.size and every at in 0..@factors.size {
-    case.values.get(@factors.key_at(at)) is some(value)
-      and @factors.value_at(at).has_merit(value, strength.merits[at])
+  strength.merits.size == @factors.size
+    and vocabulary.size == @factors.size
+    and every at in 0..@factors.size {
+      case.values.get(@factors.key_at(at)) is some(value)
+        and @factors.value_at(at).has_merit(value, strength.merits[at], vocabulary[at])
+    }
+}
+
+// Whether each of a case's tags has a number of its own, as a precedent's do.
+pub spec fn Rubric.is_known(self, case: Case, vocabulary: Vocabulary) -> Bool {
+  opaque
+  vocabulary.size == @factors.size and every at in 0..@factors.size {
+    case.values.get(@factors.key_at(at)) is some(value) and vocabulary[at].knows(value)
   }
+}
+
+// Whether any precedent's strength under an earlier vocabulary is still right under a later one.
+pub spec fn Rubric.keeps_strengths(self, later: Vocabulary, earlier: Vocabulary) -> Bool {
+  every case: Case {
+    every strength: Strength {
+      if @has_strength(case, strength, earlier) and @is_known(case, earlier) {
+        @has_strength(case, strength, later) and @is_known(case, later)
+      }
+    }
+  }
+}
+
+proof fn strengths_carry_over(rubric: Rubric, earlier: Vocabulary, later: Vocabulary) {
+  require later.size == earlier.size,
+    every at, terms in later { terms.keeps_numbers_of(earlier[at]) }
+
+  claim rubric.keeps_strengths(later, earlier)
 }
 
 pub proof fn strengths_keep_order(
   rubric: Rubric,
+  vocabulary: Vocabulary,
   a: Case,
   of_a: Strength,
   b: Case,
   of_b: Strength,
 ) {
-  about rubric.has_strength(a, of_a), rubric.has_strength(b, of_b)
+  about rubric.has_strength(a, of_a, vocabulary), rubric.has_strength(b, of_b, vocabulary)
 
-  require rubric.has_strength(a, of_a), rubric.has_strength(b, of_b)
+  require rubric.has_strength(a, of_a, vocabulary), rubric.has_strength(b, of_b, vocabulary)
+  require rubric.is_known(a, vocabulary) or rubric.is_known(b, vocabulary)
 
   claim of_a.dominates(of_b) == rubric.is_as_strong(a, b)
 
@@ -134,6 +185,7 @@ pub proof fn strengths_keep_order(
     name = factors.key_at(at)
     merits_keep_order(
       factors.value_at(at),
+      vocabulary[at],
       a.values[name],
       of_a.merits[at],
       b.values[name],

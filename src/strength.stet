@@ -1,7 +1,8 @@
 // The order on cases. Each factor's value is turned into a merit, which carries its own order,
 // so the rest of the package needn't know about kinds of factor or their directions.
 
-import ./positions { Positions, is_subset }
+import ./positions { Positions }
+import ./tag_set { TagSet }
 
 pub type Merit =
   | score(Int)
@@ -9,13 +10,13 @@ pub type Merit =
   // thousands of those, so all the precedents at that level share one set.
   | level(position: Size, at_or_below: Frozen<Positions>)
   // Sets of advantages are ordered by inclusion, and sets of drawbacks the other way around.
-  | advantages(Positions)
-  | drawbacks(Positions)
+  | advantages(TagSet)
+  | drawbacks(TagSet)
 
 // A case's merit on each factor, in the order of the factors.
 pub data Strength { merits: List<Merit> }
 
-pub fn Merit.is_at_least(self, other: Merit) -> Bool {
+pub inline fn Merit.is_at_least(self, other: Merit) -> Bool {
   claim result == @dominates(other)
 
   match self {
@@ -33,7 +34,12 @@ pub inline fn Strength.is_at_least(self, other: Strength) -> Bool {
 
   if @merits.size != other.merits.size { return false }
   for at, merit in @merits {
-    if not merit.is_at_least(other.merits[at]) { return false }
+    // Scores are the commonest merits, and it's faster to test for them first.
+    if merit is :score(mine) and other.merits[at] is :score(theirs) {
+      if mine < theirs { return false }
+    } else if not merit.is_at_least(other.merits[at]) {
+      return false
+    }
   }
 
   true
@@ -43,8 +49,8 @@ pub spec fn Merit.dominates(self, other: Merit) -> Bool {
   match self {
     :score(mine) => other is :score(theirs) and mine >= theirs
     :level(_, at_or_below) => other is :level(theirs, _) and at_or_below.has(theirs)
-    :advantages(mine) => other is :advantages(theirs) and is_subset(theirs, mine)
-    :drawbacks(mine) => other is :drawbacks(theirs) and is_subset(mine, theirs)
+    :advantages(mine) => other is :advantages(theirs) and mine.includes(theirs)
+    :drawbacks(mine) => other is :drawbacks(theirs) and theirs.includes(mine)
   }
 }
 

@@ -1,5 +1,5 @@
 fn strength(score: Int, advantages: [Size]) -> Strength {
-  Strength { merits: [:score(score), :advantages(Positions.of(advantages))] }
+  Strength { merits: [:score(score), :advantages(TagSet.of(advantages))] }
 }
 
 test "a tie counts as at least as strong" { expect strength(1, [2]).is_at_least(strength(1, [2])) }

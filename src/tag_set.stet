@@ -1,6 +1,8 @@
 // Sets of tags, by their numbers. Numbers that are close together are compared 64 at a time, and a
 // gap between them costs nothing.
 
+import hint
+
 // Bit k stands for the number `64 * index + k`.
 data Block { index: Size, bits: u64 }
 
@@ -24,7 +26,7 @@ fn TagSet.add(edit self, number: Size) {
 
   (index, bit) = (number / 64, u64(1) << (number % 64))
   at = @find(index)
-  if at < @blocks.size and @blocks[at].index == index {
+  if @is_at(at, index) {
     @blocks[at].bits |= bit
   } else {
     @blocks.insert(at, Block { index, bits: bit })
@@ -37,34 +39,40 @@ inline fn TagSet.find(self, index: Size) -> Size {
   claim every at, block in @blocks { (at < result) == (block.index < index) }
 
   // Most sets have no gaps.
-  if index < @blocks.size and @blocks[index].index == index { return index }
+  if @is_at(index, index) { return index }
   @blocks.partition_point(block => block.index < index)
 }
 
-inline fn TagSet.bits_at(self, index: Size) -> u64 {
-  claim every n: Int {
-    if n >= 0 and n / 64 == index { has_bit(result, n % 64) == @marks(n) }
-  }
-
-  at = @find(index)
-  if at < @blocks.size and @blocks[at].index == index { @blocks[at].bits } else { 0 }
+inline fn TagSet.is_at(self, at: Size, index: Size) -> Bool {
+  at < @blocks.size and @blocks[at].index == index
 }
 
 pub fn TagSet.has(self, number: Size) -> Bool {
   claim result == @marks(number)
 
-  (@bits_at(number / 64) >> (number % 64)) & 1 == 1
+  at = @find(number / 64)
+  @is_at(at, number / 64) and (@blocks[at].bits >> (number % 64)) & 1 == 1
 }
 
 pub fn TagSet.has_all(self, other: TagSet) -> Bool {
   claim result == @includes(other)
 
+  hint.no_inline()  // Otherwise it slows the comparison of cases that have no tags.
+
+  // Each of the other's blocks is usually the next of these, so it's seldom searched for.
+  var next: Size = 0
   for done, block in other.blocks {
     invariant every n: Int {
       if any each in other.blocks[..done] { each.marks(n) } { @marks(n) }
     }
 
-    missing = block.bits & ~@bits_at(block.index)
+    if not @is_at(next, block.index) { next = @find(block.index) }
+    var missing = block.bits
+    if @is_at(next, block.index) {
+      missing &= ~@blocks[next].bits
+      next += 1
+    }
+
     if missing != 0 {
       spec first = 64 * block.index + missing.trailing_zeros()
       prove block.marks(first) and not @marks(first)

@@ -1,6 +1,7 @@
-// What a casebook keeps of the levels that its precedents use, so that those that are only declared
-// cost a precedent nothing. It makes no difference to any answer.
+// What a casebook keeps of the levels and tags that its precedents use, so that those that are only
+// declared cost a precedent nothing. It makes no difference to any answer.
 
+import ./case { Value }
 import ./positions { Positions }
 
 // The terms for each factor, in the order of the factors.
@@ -10,4 +11,20 @@ pub data Terms {
   // For each level in use, by its position, the levels that it's at least as good as. The factor
   // can't share its own sets, or it could no longer be in a caller's `const`.
   levels: Map<Size, Frozen<Positions>> = Map(),
+  // A tag's number is its position here, so the numbers in use are close together. Tags that aren't
+  // here all get the next number, which is enough to compare a new case with any precedent.
+  tags: Set<Text> = Set(),
+}
+
+pub spec fn Terms.number_of(self, tag: Str) -> Int { @tags.position(tag) else @tags.size }
+
+// Whether each of a value's tags has a number of its own.
+pub spec fn Terms.knows(self, value: Value) -> Bool {
+  if value is :tags(tags) {
+    every tag in tags { @tags.has(tag) }
+  }
+}
+
+pub spec fn Terms.keeps_numbers_of(self, earlier: Terms) -> Bool {
+  every tag in earlier.tags { @tags.position(tag) == earlier.tags.position(tag) }
 }
