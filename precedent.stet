@@ -17,7 +17,8 @@ import ./src/contradictions {
 import ./src/errors
 import ./src/factor
 import ./src/holding {
-  Holding, Holdings, adopt_all, agree_on, append, have_same_precedents, is_joined, take_out,
+  Holding, Holdings, adopt_all, agree_on, append, has_scattered_tags, have_same_precedents,
+  is_joined, take_out,
 }
 import ./src/lineup { Lineups, is_lined_up, is_lineup, leaves_out, line_up, line_up_all }
 import ./src/lists { comes_before, follows_order_of, has_no_repeats }
@@ -544,6 +545,7 @@ pub fn Casebook.remove(edit self, ids: [Text]) fails InvalidId {
 
   @check_in_force(ids)
   take_out(edit @holdings, Set.of(ids))
+  if has_scattered_tags(@holdings, @vocabulary) { @renew_vocabulary() }
 
   prove every case: Case {
     if @rubric.accepts(case) and every id in ids { (old self).redundant().has(id) } {
@@ -552,4 +554,12 @@ pub fn Casebook.remove(edit self, ids: [Text]) fails InvalidId {
   } by {
     removing_redundant_keeps_bounds(old self, self, ids, case)
   }
+}
+
+// Starts the vocabulary again, from just the precedents in force.
+fn Casebook.renew_vocabulary(edit self) {
+  claim have_same_precedents(@holdings, old @holdings)
+
+  @vocabulary = @rubric.empty_vocabulary()
+  adopt_all(edit @holdings, @rubric, edit @vocabulary)
 }

@@ -5,14 +5,16 @@ import ./case { Case }
 import ./errors { InvalidCase }
 import ./rubric { Rubric }
 import ./strength { Strength }
+import ./tag_set { Census }
 import ./vocabulary { Vocabulary }
 
 // A case that has been decided, and the grade that it got.
 pub data Precedent is Json { id: Text, case: Case, grade: Text }
 
 // What a precedent holds: a case of at least this strength gets at least this rank, and a case of
-// at most this strength gets at most this rank.
-pub data Holding { strength: Strength, rank: Size, precedent: Precedent }
+// at most this strength gets at most this rank. The precedent is boxed because most calls go
+// through every holding, and that's faster if they're small.
+pub data Holding { strength: Strength, rank: Size, precedent: Box<Precedent> }
 
 // The precedents in force, by id, oldest first.
 pub type Holdings = Map<Text, Holding>
@@ -32,7 +34,7 @@ pub fn Holding.of(take precedent: Precedent, rubric: Rubric, vocabulary: Vocabul
   Holding {
     strength: rubric.strength_of(precedent.case, vocabulary),
     rank: rubric.rank_of(precedent.grade),
-    precedent,
+    precedent: Box.of(precedent),
   }
 }
 
@@ -63,6 +65,23 @@ pub fn take_out(edit holdings: Holdings, ids: Set<Text>) {
   }
 
   holdings.retain((id, _) => not ids.has(id))
+}
+
+// Whether so many numbers belong to tags that no precedent has any more that they slow comparisons.
+pub fn has_scattered_tags(holdings: Holdings, vocabulary: Vocabulary) -> Bool {
+  proved require every _, holding in holdings { holding.strength.merits.size == vocabulary.size }
+
+  for at, terms in vocabulary {
+    var census = Census.new(terms.tags.size)
+    for _, holding in holdings {
+      if census.is_crowded() { break }
+      if holding.strength.merits[at] is :advantages(tags) | :drawbacks(tags) { census.add(tags) }
+    }
+
+    if census.is_scattered() { return true }
+  }
+
+  false
 }
 
 // Adds the precedents' values to a vocabulary, and works out their strengths again in its terms.

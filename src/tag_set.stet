@@ -84,6 +84,29 @@ pub fn TagSet.has_all(self, other: TagSet) -> Bool {
   true
 }
 
+// Finds out whether some sets' numbers take over twice the blocks that they need, and one more.
+pub type Census { blocks: List<u64>, count: Int }
+
+// The numbers have to be below `limit`.
+pub fn Census.new(limit: Size) -> Census {
+  Census { blocks: List.filled(limit.ceil_div(64), u64(0)), count: 0 }
+}
+
+pub fn Census.add(edit self, set: TagSet) {
+  for block in set.blocks {
+    edit seen = @blocks.get(block.index) else panic("each tag in use has a number")
+    @count += (block.bits & ~seen).count_ones()
+    seen |= block.bits
+  }
+}
+
+pub fn Census.is_scattered(self) -> Bool { @is_too_many(@blocks.count(bits => bits != 0)) }
+
+// Whether no more sets could make it scattered.
+pub fn Census.is_crowded(self) -> Bool { not @is_too_many(@blocks.size) }
+
+fn Census.is_too_many(self, blocks: Int) -> Bool { blocks > @count / 32 + 1 }
+
 spec fn Block.marks(self, n: Int) -> Bool { n >= 0 and n / 64 == @index and has_bit(@bits, n % 64) }
 
 pub spec fn TagSet.marks(self, n: Int) -> Bool {

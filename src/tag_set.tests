@@ -25,3 +25,10 @@ test "sets are compared by inclusion" {
     expect TagSet.of(mine).has_all(TagSet.of(theirs)) == theirs.all(each => mine.has(each))
   }
 }
+
+test "numbers are scattered if there are gaps among them, but not if they're only high" {
+  (start, step, is_scattered) = each((0, 1, false), (5000, 1, false), (0, 2, false), (0, 3, true))
+  var census = Census.new(6000)
+  for at in 0..320 { census.add(TagSet.of([start, start + step * at])) }
+  expect census.is_scattered() == is_scattered
+}
