@@ -59,29 +59,42 @@ pub fn TagSet.has_all(self, other: TagSet) -> Bool {
 
   hint.no_inline()  // Otherwise it slows the comparison of cases that have no tags.
 
-  // Each of the other's blocks is usually the next of these, so it's seldom searched for.
-  var next: Size = 0
-  for done, block in other.blocks {
-    invariant every n: Int {
-      if any each in other.blocks[..done] { each.marks(n) } { @marks(n) }
-    }
+  // Sets often start with the same blocks, and those needn't be searched for.
+  common = min(@blocks.size, other.blocks.size)
+  var start: Size = 0
+  while start < common and @blocks[start].index == other.blocks[start].index {
+    invariant every i in 0..start { @covers(other.blocks[i]) }
 
+    if not @has_block(start, other.blocks[start]) { return false }
+    start += 1
+  }
+
+  var next = start
+  for done in start..other.blocks.size {
+    invariant every i in 0..done { @covers(other.blocks[i]) }
+
+    block = other.blocks[done]
     if not @is_at(next, block.index) { next = @find(block.index) }
-    var missing = block.bits
-    if @is_at(next, block.index) {
-      missing &= ~@blocks[next].bits
-      next += 1
-    }
-
-    if missing != 0 {
-      spec first = 64 * block.index + missing.trailing_zeros()
-      prove block.marks(first) and not @marks(first)
-      prove other.marks(first)
-      return false
-    }
+    if not @has_block(next, block) { return false }
+    if next < @blocks.size { next += 1 }
   }
 
   true
+}
+
+// Whether this has all of a block's numbers. If it has a block with that index, it's the one at
+// `at`.
+inline fn TagSet.has_block(self, at: Size, block: Block) -> Bool {
+  proved require every i, mine in @blocks {
+    if mine.index == block.index { i == at }
+  }
+
+  claim result == @covers(block)
+
+  missing = if @is_at(at, block.index) { block.bits & ~@blocks[at].bits } else { block.bits }
+  spec first = 64 * block.index + missing.trailing_zeros()
+  prove if missing != 0 { block.marks(first) and not @marks(first) }
+  missing == 0
 }
 
 // Finds out whether some sets' numbers take over twice the blocks that they need, and one more.
@@ -112,6 +125,12 @@ spec fn Block.marks(self, n: Int) -> Bool { n >= 0 and n / 64 == @index and has_
 pub spec fn TagSet.marks(self, n: Int) -> Bool {
   opaque
   any block in @blocks { block.marks(n) }
+}
+
+spec fn TagSet.covers(self, block: Block) -> Bool {
+  every n: Int {
+    if block.marks(n) { @marks(n) }
+  }
 }
 
 pub spec fn TagSet.includes(self, other: TagSet) -> Bool {
