@@ -69,8 +69,15 @@ spec fn Casebook.has_kept(self, earlier: Casebook, id: Str) -> Bool {
 // Whether this is an earlier casebook with just these precedents taken out.
 spec fn Casebook.is_without(self, earlier: Casebook, ids: [Text]) -> Bool {
   identical(@rubric, earlier.rubric) and identical(@archive, earlier.archive) and every id: Text {
-    if ids.has(id) { not @holdings.has(id) } else { @has_kept(earlier, id) }
+    if ids.has(id) { not @holdings.has(id) } else { agree_on(@holdings, earlier.holdings, id) }
   }
+}
+
+// Whether two casebooks differ at most in their vocabularies, and so in how they number tags.
+spec fn Casebook.is_same_as(self, other: Casebook) -> Bool {
+  identical(@rubric, other.rubric)
+    and have_same_precedents(@holdings, other.holdings)
+    and identical(@archive, other.archive)
 }
 
 // The ids of the other precedents in force, oldest first.

@@ -38,13 +38,13 @@ pub proof fn consistency_leaves_a_grade(book: Casebook, case: Case) {
   claim book.bounds(case).allowed.has(book.bounds(case).lowest.grade)
 }
 
-// Restoring with the same factors and grades always works, and gives the very same casebook. So it
-// answers and refuses every later call just as the original would have.
+// Restoring with the same factors and grades always works, and gives the same casebook, apart from
+// its vocabulary.
 pub proof fn restoring_changes_nothing(book: Casebook, factors: [Factor], grades: [Text]) {
   require book.rubric.is_made_of(factors, grades)
 
   claim Casebook.restore(factors, grades, book.precedents(), book.overruled()) returns restored
-    and identical(restored, book)
+    and restored.is_same_as(book)
 
   stored = book.precedents() + book.overruled().map(entry => entry.precedent)
   lists_are_restorable(book, stored)
@@ -84,12 +84,12 @@ proof fn lists_settle_casebook(book: Casebook, other: Casebook) {
   require identical(book.precedents(), other.precedents())
   require identical(book.overruled(), other.overruled())
 
-  claim identical(book, other)
+  claim book.is_same_as(other)
 
   maps_go_by_entries()
   prove every at in 0..book.holdings.size {
     book.holdings.key_at(at) == other.holdings.key_at(at)
-      and identical(book.holdings.value_at(at), other.holdings.value_at(at))
+      and identical(book.holdings.value_at(at).precedent, other.holdings.value_at(at).precedent)
   }
 }
 

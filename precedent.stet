@@ -84,8 +84,8 @@ pub type Casebook {
     every id, entry in old @archive { identical(@archive.get(id), entry) }
   }
   claim every method {
-    every id, holding in @holdings {
-      if (old self).archive_mentions(id) { identical((old @holdings).get(id), holding) }
+    every id, _ in @holdings {
+      if (old self).archive_mentions(id) { agree_on(@holdings, old @holdings, id) }
     }
   }
 
@@ -545,6 +545,7 @@ pub fn Casebook.remove(edit self, ids: [Text]) fails InvalidId {
 
   @check_in_force(ids)
   take_out(edit @holdings, Set.of(ids))
+  prove every _, holding in @holdings { holding.has_joined(@rubric, @vocabulary) }
   if has_scattered_tags(@holdings, @vocabulary) { @renew_vocabulary() }
 
   prove every case: Case {

@@ -67,7 +67,7 @@ pub proof fn ages_make_no_difference(
   leaning: Leaning,
 ) {
   require identical(book.rubric, shuffled.rubric)
-  require every id: Text { identical(book.holdings.get(id), shuffled.holdings.get(id)) }
+  require every id: Text { agree_on(book.holdings, shuffled.holdings, id) }
 
   claim if book.propose(protecting, leaning) returns ours
       and shuffled.propose(protecting, leaning) returns theirs {
@@ -95,7 +95,7 @@ pub proof fn ages_make_no_difference(
 
 proof fn cure_carries_over(book: Casebook, shuffled: Casebook, ids: [Text]) {
   require identical(book.rubric, shuffled.rubric), book.is_cured_by(ids)
-  require every id: Text { identical(book.holdings.get(id), shuffled.holdings.get(id)) }
+  require every id: Text { agree_on(book.holdings, shuffled.holdings, id) }
 
   claim shuffled.is_cured_by(ids)
 }
@@ -107,13 +107,18 @@ proof fn preference_carries_over(
   theirs: [Text],
   leaning: Leaning,
 ) {
-  require every id: Text { identical(book.holdings.get(id), shuffled.holdings.get(id)) }
-  require keeps_preferred(ours, theirs, book.holdings, leaning)
+  require every id: Text { agree_on(book.holdings, shuffled.holdings, id) }
+  require identical(book.rubric, shuffled.rubric),
+    keeps_preferred(ours, theirs, book.holdings, leaning)
 
   claim keeps_preferred(ours, theirs, shuffled.holdings, leaning)
 
-  prove every id, holding in book.holdings { identical(shuffled.holdings.get(id), holding) }
-  prove every id, holding in shuffled.holdings { identical(book.holdings.get(id), holding) }
+  prove every id, _ in book.holdings {
+    every other, _ in book.holdings {
+      is_preferred(book.holdings[id], book.holdings[other], leaning)
+        == is_preferred(shuffled.holdings[id], shuffled.holdings[other], leaning)
+    }
+  }
 }
 
 proof fn preference_is_one_way(

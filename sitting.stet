@@ -78,19 +78,24 @@ fn Casebook.new_holdings(self, decisions: [Precedent]) -> Holdings fails Invalid
     any each in decisions { each.id == id and not fits(each, @rubric) }
   }
 
-  var sitting = Holdings(), terms = @rubric.empty_vocabulary()
+  var sitting = Holdings(), vocabulary = @rubric.empty_vocabulary()
   for at, decision in decisions {
-    invariant @are_holdings_of(sitting, decisions[..at])
+    invariant @rubric.has_vocabulary(vocabulary) and sitting.size == at
+    invariant every i in 0..at { identical(sitting.value_at(i).precedent, decisions[i]) }
+    invariant every key, each in sitting {
+      each.precedent.id == key and each.has_joined(@rubric, vocabulary)
+    }
+
     invariant @can_record_all(decisions[..at])
 
     id = decision.id
     @check_free(id)
     if sitting.has(id) { fail :repeated_id(id) }
-    var holding = Holding.of(decision, @rubric, terms) catch reason {
+    var holding = Holding.of(decision, @rubric, vocabulary) catch reason {
       fail :does_not_fit(id, reason)
     }
 
-    holding.join(@rubric, edit terms)
+    holding.join(@rubric, edit vocabulary)
     sitting[id] = holding
   }
 
@@ -107,6 +112,7 @@ fn Casebook.out_of_bounds(self, decisions: [Precedent]) -> List<OutOfBounds> {
     invariant @names_all_outside(outside, decisions[..at])
 
     id = decision.id
+    prove fits(decision, @rubric)
     contradicts = @contradicted_by(decision.case, decision.grade) catch _ { never }
     proof one_more_is_checked(self, outside, decisions, at, OutOfBounds { id, contradicts })
     if not contradicts.is_empty() { outside.push(OutOfBounds { id, contradicts }) }

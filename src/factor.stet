@@ -292,6 +292,26 @@ internal proof fn merits_keep_order(
   require terms.knows(a) or terms.knows(b)
 
   claim of_a.dominates(of_b) == factor.is_no_worse(a, b)
+
+  if a is :tags(mine)
+      and b is :tags(theirs)
+      and of_a is :advantages(my_set) | :drawbacks(my_set)
+      and of_b is :advantages(their_set) | :drawbacks(their_set) {
+    numbers_keep_inclusion(terms, mine, my_set, theirs, their_set)
+    numbers_keep_inclusion(terms, theirs, their_set, mine, my_set)
+  }
+}
+
+// Tags with no number of their own can't be told apart, so only one side may have any.
+proof fn numbers_keep_inclusion(terms: Terms, a: [Text], of_a: TagSet, b: [Text], of_b: TagSet) {
+  require marks_tags(of_a, a, terms), marks_tags(of_b, b, terms)
+  require (every tag in a { terms.tags.has(tag) }) or every tag in b { terms.tags.has(tag) }
+
+  claim of_a.includes(of_b) == every tag in b { a.has(tag) }
+
+  prove every tag in b {
+    of_b.marks(terms.number_of(tag)) and of_a.marks(terms.number_of(tag)) == a.has(tag)
+  }
 }
 
 internal proof fn merit_carries_over(

@@ -128,7 +128,9 @@ pub spec fn Holding.fits(self, rubric: Rubric) -> Bool {
 }
 
 pub spec fn Holding.is_made_with(self, rubric: Rubric, vocabulary: Vocabulary) -> Bool {
-  @fits(rubric) and rubric.has_strength(@precedent.case, @strength, vocabulary)
+  @fits(rubric)
+    and @strength.merits.size == vocabulary.size
+    and rubric.has_strength(@precedent.case, @strength, vocabulary)
 }
 
 pub spec fn Holding.has_joined(self, rubric: Rubric, vocabulary: Vocabulary) -> Bool {

@@ -99,6 +99,7 @@ inline fn TagSet.has_block(self, at: Size, block: Block) -> Bool {
 
 // Finds out whether some sets' numbers take over twice the blocks that they need, and one more.
 pub type Census { blocks: List<u64>, count: Int }
+  claim @count == @blocks.sum(bits => bits.count_ones())
 
 // The numbers have to be below `limit`.
 pub fn Census.new(limit: Size) -> Census {
