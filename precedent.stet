@@ -3,29 +3,31 @@
 
 pub module
 
-part definitions, laws, settling, settling_laws, sitting, sitting_laws
+part definitions, laws, settling, settling_laws, sitting, sitting_laws, vocabulary_laws
 
 // The claims only cover calls that return, so no index or sum may be left to fail at run time.
 must only panic explicitly
 
 import ./src/bounds { lower_bound, upper_bound }
 import ./src/case
-import ./src/comparison { compare_with, describes }
+import ./src/comparison { compare_with, describes, descriptions_are_same }
 import ./src/contradictions {
-  are_in_order, fared_unfairly, find_contradictions, first_contradiction, is_among,
+  are_in_order, fared_unfairly, find_contradictions, first_contradiction, is_among, pairs_are_same,
 }
 import ./src/errors
 import ./src/factor
 import ./src/holding {
-  Holding, Holdings, adopt_all, agree_on, append, has_scattered_tags, have_same_precedents,
-  is_joined, take_out,
+  Holding, Holdings, adopt_all, agree_on, append, compare_alike, has_scattered_tags,
+  have_same_precedents, is_joined, take_out,
 }
 import ./src/lineup { Lineups, is_lined_up, is_lineup, leaves_out, line_up, line_up_all }
 import ./src/lists { comes_before, follows_order_of, has_no_repeats }
 import ./src/proposal {
   are_at_fault, clash, fewest_to_set_aside, is_no_worse, is_preferred, is_remedy, keeps_preferred,
 }
-import ./src/redundancy { are_twins, find_redundant, is_implied }
+import ./src/redundancy {
+  are_twins, find_redundant, is_implied, marks_are_unique, marks_carry_over,
+}
 import ./src/report
 import ./src/rubric { Rubric, is_valid_setup }
 import ./src/strength { Strength }

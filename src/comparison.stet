@@ -4,7 +4,7 @@ import json { Json }
 import ./case { Case, Value }
 import ./factor { merits_keep_order }
 import ./holding { Holding }
-import ./lists { follows_order_of }
+import ./lists { comes_before, follows_order_of }
 import ./rubric { Rubric }
 import ./strength { Strength }
 import ./vocabulary { Vocabulary }
@@ -184,4 +184,40 @@ spec fn is_tied(rubric: Rubric, name: Str, case: Case, past: Case) -> Bool {
     and past.values.get(name) is some(past_value)
     and factor.is_no_worse(value, past_value)
     and factor.is_no_worse(past_value, value)
+}
+
+pub proof fn descriptions_are_same(
+  a: Comparison,
+  b: Comparison,
+  rubric: Rubric,
+  case: Case,
+  holding: Holding,
+) {
+  require describes(a, rubric, case, holding), describes(b, rubric, case, holding)
+
+  claim identical(a, b)
+
+  past = holding.precedent.case
+  differences_carry_over(a.differences, b.differences, rubric, case, past)
+  differences_carry_over(b.differences, a.differences, rubric, case, past)
+  same_members_sorted(
+    a.differences,
+    b.differences,
+    (x, y) => comes_before(rubric.factors, x.factor, y.factor),
+  )
+}
+
+proof fn differences_carry_over(
+  ours: [Difference],
+  theirs: [Difference],
+  rubric: Rubric,
+  case: Case,
+  past: Case,
+) {
+  require are_the_differences(ours, rubric, case, past),
+    are_the_differences(theirs, rubric, case, past)
+
+  claim every a in ours {
+    any b in theirs { identical(a, b) }
+  }
 }

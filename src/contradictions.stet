@@ -98,3 +98,20 @@ spec fn is_listed_before(first: Contradiction, second: Contradiction, holdings: 
   comes_before(holdings, first.stronger, second.stronger)
     or (first.stronger == second.stronger and comes_before(holdings, first.weaker, second.weaker))
 }
+
+pub proof fn pairs_are_same(
+  ours: [Contradiction],
+  theirs: [Contradiction],
+  holdings: Holdings,
+  others: Holdings,
+) {
+  require holdings.keys() == others.keys(),
+    every pair: Contradiction { ours.has(pair) == theirs.has(pair) }
+  require are_in_order(ours, holdings), are_in_order(theirs, others)
+
+  claim identical(ours, theirs)
+
+  prove every id: Text { holdings.position(id) == others.position(id) }
+
+  same_members_sorted(ours, theirs, (a, b) => is_listed_before(a, b, holdings))
+}

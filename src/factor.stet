@@ -154,6 +154,7 @@ internal fn Factor.merit_of(self, value: Value, terms: Terms) -> Merit fails Inv
   proved require @has_terms(terms)
   claim succeeds == @accepts(value)
   claim if succeeds { @has_merit(value, result, terms) }
+  claim if fails reason { @fault_in(value) == reason }
 
   match @scale {
     :number(favors) => {
@@ -207,6 +208,10 @@ fn number_tags(factor: Str, known: Set<Text>, tags: [Text], terms: Terms) -> Tag
   proved require every tag in terms.tags { known.has(tag) }
   claim succeeds == every tag in tags { known.has(tag) }
   claim if succeeds { marks_tags(result, tags, terms) }
+  claim if fails reason {
+    tags.find_where(tag => not known.has(tag)) is some(at)
+      and reason == :unknown_tag(factor, tags[at])
+  }
 
   var numbers = List<Size>()
   for tag in tags {
@@ -226,6 +231,20 @@ pub spec fn Factor.accepts(self, value: Value) -> Bool {
     :ranked(levels) => value is :level(level) and levels.has(level)
     :partly_ranked(at_or_below) => value is :level(level) and at_or_below.has(level)
     :tags(_, known) => value is :tags(tags) and every tag in tags { known.has(tag) }
+  }
+}
+
+// What's wrong with a value, given that it isn't accepted.
+internal spec fn Factor.fault_in(self, value: Value) -> InvalidCase? {
+  opaque
+  match (@scale, value) {
+    (:number(_), _) => :wrong_kind(@name, "a number")
+    (:flag(_), _) => :wrong_kind(@name, "a flag")
+    (:ranked(_) | :partly_ranked(_), :level(level)) => :unknown_level(@name, level)
+    (:ranked(_) | :partly_ranked(_), _) => :wrong_kind(@name, "a level")
+    (:tags(_, known), :tags(tags)) =>
+      :unknown_tag(@name, tags[try tags.find_where(tag => not known.has(tag))])
+    (:tags(_, _), _) => :wrong_kind(@name, "tags")
   }
 }
 

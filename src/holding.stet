@@ -149,3 +149,15 @@ pub spec fn agree_on(holdings: Holdings, others: Holdings, id: Str) -> Bool {
 pub spec fn have_same_precedents(holdings: Holdings, others: Holdings) -> Bool {
   holdings.keys() == others.keys() and every id: Text { agree_on(holdings, others, id) }
 }
+
+// Whether these have the same precedents, and any two compare the same way in both.
+pub spec fn compare_alike(holdings: Holdings, others: Holdings) -> Bool {
+  have_same_precedents(holdings, others) and every a, high in holdings {
+    every b, low in holdings {
+      others.get(a) is some(other_high)
+        and others.get(b) is some(other_low)
+        and high.strength.dominates(low.strength)
+          == other_high.strength.dominates(other_low.strength)
+    }
+  }
+}

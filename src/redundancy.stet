@@ -3,7 +3,7 @@
 // A precedent is a floor for the cases above it, and a ceiling for those below. It's redundant only
 // if the others do both of those jobs.
 
-import ./holding { Holding, Holdings }
+import ./holding { Holding, Holdings, compare_alike }
 import ./lists { comes_before, follows_order_of }
 
 // Returns the ids of precedents that can all be removed together, and leave none that's redundant.
@@ -148,4 +148,51 @@ spec fn is_covered(holdings: Holdings, at: Int, is_marked: [Bool], best: Int) ->
   }
 
   (holding.rank == 0 or has_floor) and (holding.rank == best or has_ceiling)
+}
+
+// Whether these are just the precedents that the rest imply, and of twins they're the newer.
+spec fn are_marks(ids: [Text], holdings: Holdings, best: Int) -> Bool {
+  every id, holding in holdings {
+    ids.has(id) == is_implied(holdings, id, ids, best) and every older_id, older in holdings {
+      if comes_before(holdings, older_id, id) and are_twins(older, holding) { ids.has(id) }
+    }
+  }
+}
+
+pub proof fn marks_carry_over(holdings: Holdings, others: Holdings, ids: [Text], best: Int) {
+  require compare_alike(holdings, others), are_marks(ids, holdings, best)
+
+  claim are_marks(ids, others, best)
+
+  prove every id: Text { holdings.position(id) == others.position(id) }
+  prove every id: Text {
+    is_implied(holdings, id, ids, best) == is_implied(others, id, ids, best)
+  }
+}
+
+pub proof fn marks_are_unique(
+  holdings: Holdings,
+  ours: [Text],
+  theirs: [Text],
+  best: Int,
+  id: Text,
+) {
+  require is_transitive(holdings),
+    are_marks(ours, holdings, best),
+    are_marks(theirs, holdings, best)
+  require holdings.has(id), ours.has(id), every _, each in holdings { each.rank <= best }
+
+  claim theirs.has(id)
+
+  // Otherwise it's the oldest of its twins, so none of them stands in for it. Whatever does is
+  // either kept by the other list too, or has stand-ins of its own there.
+  if not theirs.has(id) {
+    holding = holdings[id]
+    prove every other_id, other in holdings {
+      if not ours.has(other_id) { not are_twins(other, holding) }
+    }
+
+    prove is_implied(holdings, id, ours, best)
+    prove is_implied(holdings, id, theirs, best)
+  }
 }

@@ -45,6 +45,7 @@ pub fn Rubric.strength_of(self, case: Case, vocabulary: Vocabulary) -> Strength 
   proved require @has_vocabulary(vocabulary)
   claim succeeds == @accepts(case)
   claim if succeeds { @has_strength(case, result, vocabulary) }
+  claim if fails reason { @fault_in(case) == reason }
 
   // A value that was ignored would look as if it had been weighed.
   for name, _ in case.values {
@@ -103,6 +104,26 @@ pub spec fn Rubric.accepts(self, case: Case) -> Bool {
   (every name, _ in case.values { @factors.has(name) }) and every name, factor in @factors {
     case.values.get(name) is some(value) and factor.accepts(value)
   }
+}
+
+// The first thing that's wrong with a case.
+pub spec fn Rubric.fault_in(self, case: Case) -> InvalidCase? {
+  opaque
+  given = case.values.keys()
+  if given.find_where(name => not @factors.has(name)) is some(at) {
+    return :unknown_factor(given[at])
+  }
+
+  names = @factors.keys()
+  first = names[try names.find_where(name => not @accepts_for(name, case))]
+  value = case.values.get(first) else return :missing_factor(first)
+  @factors[first].fault_in(value)
+}
+
+spec fn Rubric.accepts_for(self, name: Str, case: Case) -> Bool {
+  @factors.get(name) is some(factor)
+    and case.values.get(name) is some(value)
+    and factor.accepts(value)
 }
 
 // What "at least as strong" means, in terms of the values that the reviewer gave.
