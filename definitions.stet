@@ -75,9 +75,15 @@ spec fn Casebook.is_without(self, earlier: Casebook, ids: [Text]) -> Bool {
 
 // Whether two casebooks differ at most in their vocabularies, and so in how they number tags.
 spec fn Casebook.is_same_as(self, other: Casebook) -> Bool {
-  identical(@rubric, other.rubric)
-    and have_same_precedents(@holdings, other.holdings)
-    and identical(@archive, other.archive)
+  @has_same_in_force(other) and identical(@archive, other.archive)
+}
+
+spec fn Casebook.has_same_in_force(self, other: Casebook) -> Bool {
+  identical(@rubric, other.rubric) and have_same_precedents(@holdings, other.holdings)
+}
+
+spec fn Casebook.first_not_in_force(self, ids: [Text]) -> Text? {
+  ids[try ids.find_where(id => not @holdings.has(id))]
 }
 
 // The ids of the other precedents in force, oldest first.
@@ -186,6 +192,21 @@ spec fn Casebook.is_at_fault(self, id: Str, going: [Text]) -> Bool {
   any other, _ in @holdings {
     not going.has(other) and (@fared_worse(id, other) or @fared_worse(other, id))
   }
+}
+
+// Whether each contradiction that's listed before this one loses a precedent.
+spec fn Casebook.is_first_left(self, pair: Contradiction, going: [Text]) -> Bool {
+  every other: Contradiction {
+    if @fared_worse(other.stronger, other.weaker) and is_listed_before(other, pair, @holdings) {
+      going.has(other.stronger) or going.has(other.weaker)
+    }
+  }
+}
+
+// Whether each precedent that's named before this one is at fault.
+spec fn Casebook.is_first_needless(self, id: Str, going: [Text]) -> Bool {
+  named = Set.of(going)
+  named.position(id) is some(at) and every i in 0..at { @is_at_fault(named.key_at(i), going) }
 }
 
 spec fn Casebook.can_settle(self, ids: [Text]) -> Bool {
@@ -302,5 +323,36 @@ spec fn is_pair_of(pair: Contradiction, decisions: [Precedent], rubric: Rubric) 
     stronger.id == pair.stronger and any weaker in decisions {
       weaker.id == pair.weaker and fares_worse(stronger, weaker, rubric)
     }
+  }
+}
+
+// Whether one pair comes before another, going by where their ids are in a list.
+spec fn is_earlier_pair(first: Contradiction, second: Contradiction, ids: [Text]) -> Bool {
+  (a, b) = if first.stronger == second.stronger {
+    (first.weaker, second.weaker)
+  } else {
+    (first.stronger, second.stronger)
+  }
+
+  ids.find(a) is some(i) and ids.find(b) is some(j) and i < j
+}
+
+spec type EntryFault = bad_id(InvalidId) | bad_entry(InvalidEntry)
+
+// What's wrong with a sitting's first faulty entry.
+spec fn Casebook.first_fault(self, decisions: [Precedent]) -> EntryFault? {
+  Precedent { id, case, grade } = try decisions.last()
+  earlier = decisions[..decisions.size - 1]
+  if @first_fault(earlier) is some(fault) { return fault }
+  if @is_taken(id) { return :bad_id(:taken(id)) }
+  if any each in earlier { each.id == id } { return :bad_entry(:repeated_id(id)) }
+  if not @rubric.accepts(case) {
+    return :bad_entry(:does_not_fit(id, try @rubric.fault_in(case)))
+  }
+
+  if @rubric.grades.has(grade) {
+    none
+  } else {
+    :bad_entry(:does_not_fit(id, :unknown_grade(grade)))
   }
 }

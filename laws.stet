@@ -39,7 +39,8 @@ pub proof fn consistency_leaves_a_grade(book: Casebook, case: Case) {
 }
 
 // Restoring with the same factors and grades always works, and gives the same casebook, apart from
-// its vocabulary.
+// its vocabulary. By the laws in vocabulary_laws.stet, it then answers and refuses every later call
+// just as the original would have.
 pub proof fn restoring_changes_nothing(book: Casebook, factors: [Factor], grades: [Text]) {
   require book.rubric.is_made_of(factors, grades)
 

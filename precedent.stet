@@ -12,7 +12,8 @@ import ./src/bounds { lower_bound, upper_bound }
 import ./src/case
 import ./src/comparison { compare_with, describes, descriptions_are_same }
 import ./src/contradictions {
-  are_in_order, fared_unfairly, find_contradictions, first_contradiction, is_among, pairs_are_same,
+  are_in_order, fared_unfairly, find_contradictions, first_contradiction, is_among,
+  is_listed_before, pairs_are_same,
 }
 import ./src/errors
 import ./src/factor
@@ -363,7 +364,7 @@ pub fn Casebook.decide(edit self, id: Str, case: Case, grade: Str, overruling: [
   // The decision is the newest precedent, and what it overruled goes at the end of the archive.
   claim if succeeds {
     @holdings.keys() == (old self).ids_without(overruling) + [id]
-      and (old @archive).keys().is_prefix_of(@archive.keys())
+      and @archive.keys() == (old @archive).keys() + Set.of(overruling).keys()
   }
 
   // An id or a case is only blamed if it's at fault, so a well-formed decision gets a Refusal.
@@ -387,6 +388,27 @@ pub fn Casebook.decide(edit self, id: Str, case: Case, grade: Str, overruling: [
     every weaker, _ in @holdings {
       if @fared_worse(stronger, weaker) { (old self).fared_worse(stronger, weaker) }
     }
+  }
+
+  // Which of several reasons it gives doesn't depend on the vocabulary.
+  claim (fails :taken(_)) == (old self).is_taken(id)
+  claim if fails InvalidCase(reason) {
+    if @rubric.accepts(case) {
+      reason == :unknown_grade(grade)
+    } else {
+      @rubric.fault_in(case) == reason
+    }
+  }
+
+  claim if fails :not_in_force(other) {
+    @can_record(id, case, grade) and @first_not_in_force(overruling) == other
+  }
+
+  claim if fails Refusal(reason) {
+    @can_record(id, case, grade)
+      and @first_not_in_force(overruling) is none
+      and check_overruling(Set.of(@contradicted_by(case, grade)), Set.of(overruling)) fails same
+      and same == reason
   }
 
   decision = @new_holding(id, case, grade)

@@ -22,6 +22,21 @@ pub fn Casebook.propose(
       and protecting.has(pair.weaker)
   }
 
+  // A refusal gives the first reason that there is.
+  claim if fails InvalidId(reason) {
+    reason is :not_in_force(id) and @first_not_in_force(protecting) == id
+  }
+
+  claim if fails :protects_contradiction(pair) {
+    @first_not_in_force(protecting) is none and every other: Contradiction {
+      if @fared_worse(other.stronger, other.weaker)
+          and protecting.has(other.stronger)
+          and protecting.has(other.weaker) {
+        not is_listed_before(other, pair, @holdings)
+      }
+    }
+  }
+
   // It has no protected precedent, and `settle` accepts it under any free id.
   claim if succeeds {
     @would_do(ids_of(result), protecting) and @can_settle(ids_of(result))
@@ -109,6 +124,20 @@ pub fn Casebook.settle(edit self, id: Str, setting_aside: [Text]) -> List<SetAsi
     setting_aside.has(other) and not @is_at_fault(other, setting_aside)
   }
 
+  // It gives the first reason that there is.
+  claim if fails :not_in_force(other) {
+    not @is_taken(id) and @first_not_in_force(setting_aside) == other
+  }
+
+  claim if fails SettlementRefusal(_) {
+    not @is_taken(id) and @first_not_in_force(setting_aside) is none
+  }
+
+  claim if fails :leaves_contradiction(pair) { @is_first_left(pair, setting_aside) }
+  claim if fails :needless_setting_aside(needless) {
+    @is_cured_by(setting_aside) and @is_first_needless(needless, setting_aside)
+  }
+
   @check_free(id)
   @check_in_force(setting_aside)
   named = Set.of(setting_aside)
@@ -139,15 +168,21 @@ fn Casebook.check_settlement(self, ids: [Text], staying: Lineups) fails Settleme
       and not ids.has(pair.weaker)
   }
 
+  claim if fails :leaves_contradiction(pair) { @is_first_left(pair, ids) }
+  claim if fails :needless_setting_aside(needless) {
+    @is_cured_by(ids) and @is_first_needless(needless, ids)
+  }
+
   if first_contradiction(@holdings, staying.oldest_first) is some(pair) {
     fail :leaves_contradiction(pair)
   }
 
   // Otherwise a mistyped id could quietly strike out an innocent precedent.
   named = Set.of(ids)
-  for id in named {
-    invariant every done in ids { _rest.has(done) or @is_at_fault(done, ids) }
+  for at in 0..named.size {
+    invariant every i in 0..at { @is_at_fault(named.key_at(i), ids) }
 
+    id = named.key_at(at)
     if not @contradicts(@holdings[id], staying) { fail :needless_setting_aside(id) }
   }
 }

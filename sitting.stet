@@ -28,13 +28,15 @@ pub fn Casebook.enter_sitting(edit self, decisions: [Precedent])
     @is_taken(id) and any each in decisions { each.id == id }
   }
 
+  claim if fails InvalidId(reason) { @first_fault(decisions) == :bad_id(reason) }
+  claim if fails InvalidEntry(reason) { @first_fault(decisions) == :bad_entry(reason) }
   claim never (fails :not_in_force(_))
   claim if fails :repeated_id(id) { decisions.count(each => each.id == id) > 1 }
   claim if fails :does_not_fit(id, _) {
     any each in decisions { each.id == id and not fits(each, @rubric) }
   }
 
-  claim if fails SittingRefusal(_) { @can_record_all(decisions) }
+  claim if fails { (fails SittingRefusal(_)) == @can_record_all(decisions) }
 
   // A refusal names every decision that's outside the bounds, or else every contradictory pair.
   claim if fails :outside_bounds(entries) {
@@ -47,6 +49,10 @@ pub fn Casebook.enter_sitting(edit self, decisions: [Precedent])
       and every pair: Contradiction { named.has(pair) == is_pair_of(pair, decisions, @rubric) }
   }
 
+  claim if fails :contradicts_itself(named) {
+    named.strictly_sorted((a, b) => is_earlier_pair(a, b, decisions.map(each => each.id)))
+  }
+
   var sitting = @new_holdings(decisions)
   outside = @out_of_bounds(decisions)
   proof entries_show_who_is_outside(self, outside, decisions)
@@ -55,6 +61,7 @@ pub fn Casebook.enter_sitting(edit self, decisions: [Precedent])
   // Two decisions can each be within the bounds, and yet contradict each other.
   pairs = find_contradictions(sitting)
   proof pairs_go_by_decisions(self, sitting, decisions, pairs)
+  proof pairs_follow_the_list(self, sitting, decisions, pairs)
   if not pairs.is_empty() { fail :contradicts_itself(pairs) }
 
   adopt_all(edit sitting, @rubric, edit @vocabulary)
@@ -72,6 +79,8 @@ fn Casebook.new_holdings(self, decisions: [Precedent]) -> Holdings fails Invalid
     @is_taken(id) and any each in decisions { each.id == id }
   }
 
+  claim if fails InvalidId(reason) { @first_fault(decisions) == :bad_id(reason) }
+  claim if fails InvalidEntry(reason) { @first_fault(decisions) == :bad_entry(reason) }
   claim never (fails :not_in_force(_))
   claim if fails :repeated_id(id) { decisions.count(each => each.id == id) > 1 }
   claim if fails :does_not_fit(id, _) {
@@ -86,8 +95,9 @@ fn Casebook.new_holdings(self, decisions: [Precedent]) -> Holdings fails Invalid
       each.precedent.id == key and each.has_joined(@rubric, vocabulary)
     }
 
-    invariant @can_record_all(decisions[..at])
+    invariant @can_record_all(decisions[..at]) and @first_fault(decisions[..at]) is none
 
+    proof fault_stays_first(self, decisions, at + 1)
     id = decision.id
     @check_free(id)
     if sitting.has(id) { fail :repeated_id(id) }

@@ -94,3 +94,30 @@ proof fn sitting_does_no_harm(
     }
   }
 }
+
+proof fn pairs_follow_the_list(
+  book: Casebook,
+  sitting: Holdings,
+  decisions: [Precedent],
+  pairs: [Contradiction],
+) {
+  require book.are_holdings_of(sitting, decisions), are_in_order(pairs, sitting)
+
+  claim pairs.strictly_sorted((a, b) => is_earlier_pair(a, b, decisions.map(each => each.id)))
+
+  ids = decisions.map(each => each.id)
+  prove identical(ids, sitting.keys())
+  prove every id: Text { ids.find(id) == sitting.position(id) }
+}
+
+proof fn fault_stays_first(book: Casebook, decisions: [Precedent], count: Int) {
+  require 0 <= count <= decisions.size
+
+  claim if book.first_fault(decisions[..count]) is some(fault) {
+    book.first_fault(decisions) == fault
+  }
+
+  if count < decisions.size {
+    fault_stays_first(book, decisions[..decisions.size - 1], count)
+  }
+}

@@ -22,14 +22,8 @@ pub proof fn bounds_are_same(book: Casebook, other: Casebook, case: Case) {
 
   claim if book.bounds(case) fails ours { other.bounds(case) fails theirs and ours == theirs }
 
-  misfits_are_same(book, other, case)
   if book.bounds(case) returns ours and other.bounds(case) returns theirs {
-    holdings_line_up(book, other)
-    precedents_settle_bounds(book, other, case)
-    ids_are_same(book, other, ours.lowest.binding, theirs.lowest.binding)
-    ids_are_same(book, other, ours.highest.binding, theirs.highest.binding)
-    prove book.are_bounds(ours, case) and other.are_bounds(theirs, case)
-    prove identical(ours.allowed, theirs.allowed)
+    bounds_are_unique(book, other, case, ours, theirs)
   }
 }
 
@@ -44,7 +38,6 @@ pub proof fn comparisons_are_same(book: Casebook, other: Casebook, case: Case, i
     other.compare(case, id) fails theirs and ours == theirs
   }
 
-  misfits_are_same(book, other, case)
   if book.compare(case, id) returns ours and other.compare(case, id) returns theirs {
     descriptions_are_same(ours, theirs, book.rubric, case, book.holdings[id])
   }
@@ -59,7 +52,6 @@ pub proof fn explanations_are_same(book: Casebook, other: Casebook, case: Case) 
 
   claim if book.explain(case) fails ours { other.explain(case) fails theirs and ours == theirs }
 
-  misfits_are_same(book, other, case)
   if book.explain(case) returns ours and other.explain(case) returns theirs {
     holdings_line_up(book, other)
     prove every a in ours {
@@ -85,7 +77,6 @@ pub proof fn contradicted_are_same(book: Casebook, other: Casebook, case: Case, 
     other.contradicted_by(case, grade) fails theirs and ours == theirs
   }
 
-  misfits_are_same(book, other, case)
   if book.contradicted_by(case, grade) returns ours
       and other.contradicted_by(case, grade) returns theirs {
     ids_are_same(book, other, ours, theirs)
@@ -113,6 +104,207 @@ pub proof fn redundant_are_same(book: Casebook, other: Casebook) {
   ids_are_same(book, other, ours, theirs)
 }
 
+pub proof fn proposals_are_same(book: Casebook, other: Casebook, ids: [Text], leaning: Leaning) {
+  require book.is_same_as(other)
+
+  // `propose` isn't proved to return, so these are about the calls that do.
+  claim if book.propose(ids, leaning) returns _ and other.propose(ids, leaning) fails _ { false }
+  claim if book.propose(ids, leaning) returns ours and other.propose(ids, leaning) returns theirs {
+    identical(ours, theirs)
+  }
+
+  claim if book.propose(ids, leaning) fails ours and other.propose(ids, leaning) fails theirs {
+    identical(ours, theirs)
+  }
+
+  holdings_line_up(book, other)
+  bad_ids_are_same(book, other, ids)
+  ages_make_no_difference(book, other, ids, leaning)
+  if book.propose(ids, leaning) fails :protects_contradiction(a)
+      and other.propose(ids, leaning) fails :protects_contradiction(b) {
+    pair_comes_first(book, other, a, b)
+    prove a == b
+  }
+
+  if book.propose(ids, leaning) returns ours and other.propose(ids, leaning) returns theirs {
+    prove every rest: Casebook {
+      every other_rest: Casebook {
+        if rest.is_rest_of(book, ids_of(ours))
+            and book.is_report(ours, ids_of(ours), rest)
+            and other_rest.is_rest_of(other, ids_of(theirs))
+            and other.is_report(theirs, ids_of(theirs), other_rest) {
+          identical(ours, theirs)
+        }
+      }
+    } by {
+      rest_goes_by_members(other, other_rest, ids_of(theirs), ids_of(ours))
+      reports_are_same(book, other, ids_of(ours), ours, theirs, rest, other_rest)
+    }
+  }
+}
+
+// A claim can't make calls that edit, so these functions make them for it. Nothing calls them.
+fn recording_is_same(
+  edit book: Casebook,
+  edit other: Casebook,
+  id: Str,
+  case: Case,
+  grade: Str,
+) -> ProofOnly<Bool> {
+  proved require book.is_same_as(other)
+  claim result and book.is_same_as(other)
+
+  book.record_past(id, case, grade) catch ours {
+    other.record_past(id, case, grade) catch theirs { return proof_only(identical(ours, theirs)) }
+    return proof_only(false)
+  }
+
+  other.record_past(id, case, grade) catch _ { return proof_only(false) }
+  proof_only(true)
+}
+
+fn deciding_is_same(
+  edit book: Casebook,
+  edit other: Casebook,
+  id: Str,
+  case: Case,
+  grade: Str,
+  overruling: [Text],
+) -> ProofOnly<Bool> {
+  proved require book.is_same_as(other)
+  claim result and book.is_same_as(other)
+
+  proof bad_ids_are_same(book, other, overruling)
+  proof contradicted_are_same(book, other, case, grade)
+  book.decide(id, case, grade, overruling) catch ours {
+    other.decide(id, case, grade, overruling) catch theirs {
+      return proof_only(identical(ours, theirs))
+    }
+
+    return proof_only(false)
+  }
+
+  other.decide(id, case, grade, overruling) catch _ { return proof_only(false) }
+  proof archives_are_same(book, other)
+  proof_only(true)
+}
+
+fn sitting_is_same(
+  edit book: Casebook,
+  edit other: Casebook,
+  decisions: [Precedent],
+) -> ProofOnly<Bool> {
+  proved require book.is_same_as(other)
+  claim result and book.is_same_as(other)
+
+  proof holdings_line_up(book, other)
+  proof lists_are_same(book, other)
+  proof faults_are_same(book, other, decisions)
+  prove book.can_record_all(decisions) == other.can_record_all(decisions)
+  prove every each: Precedent { book.is_within_bounds(each) == other.is_within_bounds(each) }
+  book.enter_sitting(decisions) catch ours {
+    other.enter_sitting(decisions) catch theirs {
+      proof if ours is :outside_bounds(a) { entries_show_who_is_outside(book, a, decisions) }
+      proof if theirs is :outside_bounds(b) { entries_show_who_is_outside(other, b, decisions) }
+      prove (ours is SittingRefusal(_)) == (theirs is SittingRefusal(_))
+      prove (ours is :outside_bounds(_)) == (theirs is :outside_bounds(_))
+      proof if ours is :outside_bounds(a) and theirs is :outside_bounds(b) {
+        outsiders_are_same(book, other, decisions, a, b)
+      }
+
+      proof if ours is :contradicts_itself(a) and theirs is :contradicts_itself(b) {
+        same_members_sorted(a, b, (x, y) => is_earlier_pair(x, y, decisions.map(each => each.id)))
+      }
+
+      return proof_only(identical(ours, theirs))
+    }
+
+    return proof_only(false)
+  }
+
+  other.enter_sitting(decisions) catch _ { return proof_only(false) }
+  proof lists_settle_casebook(book, other)
+  proof_only(true)
+}
+
+fn settling_is_same(
+  edit book: Casebook,
+  edit other: Casebook,
+  id: Str,
+  ids: [Text],
+) -> ProofOnly<Bool> {
+  proved require book.is_same_as(other)
+  claim result and book.is_same_as(other)
+
+  proof holdings_line_up(book, other)
+  proof bad_ids_are_same(book, other, ids)
+  prove book.is_cured_by(ids) == other.is_cured_by(ids) and book.is_taken(id) == other.is_taken(id)
+  prove every each: Text { book.is_at_fault(each, ids) == other.is_at_fault(each, ids) }
+  our_report = book.settle(id, ids) catch ours {
+    _ = other.settle(id, ids) catch theirs {
+      proof if ours is :leaves_contradiction(a) and theirs is :leaves_contradiction(b) {
+        pair_comes_first(book, other, a, b)
+        prove a == b
+      }
+
+      prove if ours is :needless_setting_aside(a) and theirs is :needless_setting_aside(b) {
+        a == b
+      }
+
+      prove (ours is InvalidId(_)) == (theirs is InvalidId(_))
+      prove (ours is :leaves_contradiction(_)) == (theirs is :leaves_contradiction(_))
+      return proof_only(identical(ours, theirs))
+    }
+
+    return proof_only(false)
+  }
+
+  their_report = other.settle(id, ids) catch _ { return proof_only(false) }
+  prove every each: Text { identical(book.archive.get(each), other.archive.get(each)) } by {
+    cases ids.has(each)
+  }
+
+  proof archives_are_same(book, other)
+  proof reports_are_same(old book, old other, ids, our_report, their_report, book, other)
+  proof_only(identical(our_report, their_report))
+}
+
+fn removing_is_same(edit book: Casebook, edit other: Casebook, ids: [Text]) -> ProofOnly<Bool> {
+  proved require book.is_same_as(other)
+  claim result and book.is_same_as(other)
+
+  proof bad_ids_are_same(book, other, ids)
+  book.remove(ids) catch ours {
+    other.remove(ids) catch theirs { return proof_only(identical(ours, theirs)) }
+    return proof_only(false)
+  }
+
+  other.remove(ids) catch _ { return proof_only(false) }
+  proof_only(true)
+}
+
+fn tidying_is_same(edit book: Casebook, edit other: Casebook, ids: [Text]) -> ProofOnly<Bool> {
+  proved require book.is_same_as(other)
+  claim result and book.is_same_as(other)
+
+  proof bad_ids_are_same(book, other, ids)
+  proof redundant_are_same(book, other)
+  book.remove_redundant(ids) catch ours {
+    other.remove_redundant(ids) catch theirs {
+      proof if ours is :not_redundant(a) and theirs is :not_redundant(b) {
+        ids_are_same(book, other, a, b)
+      }
+
+      return proof_only(identical(ours, theirs))
+    }
+
+    return proof_only(false)
+  }
+
+  other.remove_redundant(ids) catch _ { return proof_only(false) }
+  proof_only(true)
+}
+
 proof fn mark_carries_over(book: Casebook, other: Casebook, id: Text) {
   require book.is_same_as(other), book.redundant().has(id)
 
@@ -126,9 +318,9 @@ proof fn mark_carries_over(book: Casebook, other: Casebook, id: Text) {
 }
 
 proof fn holdings_line_up(book: Casebook, other: Casebook) {
-  require book.is_same_as(other)
+  require book.has_same_in_force(other)
 
-  claim other.is_same_as(book) and book.holdings.size == other.holdings.size
+  claim other.has_same_in_force(book) and book.holdings.size == other.holdings.size
   claim every id: Text { book.holdings.position(id) == other.holdings.position(id) }
   claim every a: Text {
     every b: Text { book.fared_worse(a, b) == other.fared_worse(a, b) }
@@ -143,7 +335,7 @@ proof fn strengths_line_up(book: Casebook, other: Casebook) {
 }
 
 proof fn ids_are_same(book: Casebook, other: Casebook, ours: [Text], theirs: [Text]) {
-  require book.is_same_as(other), every id: Text { ours.has(id) == theirs.has(id) }
+  require book.has_same_in_force(other), every id: Text { ours.has(id) == theirs.has(id) }
   require follows_order_of(book.holdings, ours), follows_order_of(other.holdings, theirs)
 
   claim identical(ours, theirs)
@@ -152,11 +344,122 @@ proof fn ids_are_same(book: Casebook, other: Casebook, ours: [Text], theirs: [Te
   same_members_sorted(ours, theirs, (a, b) => comes_before(book.holdings, a, b))
 }
 
-proof fn misfits_are_same(book: Casebook, other: Casebook, case: Case) {
+proof fn bad_ids_are_same(book: Casebook, other: Casebook, ids: [Text]) {
   require book.is_same_as(other)
 
-  claim if book.rubric.strength_of(case, book.vocabulary) fails ours
-      and other.rubric.strength_of(case, other.vocabulary) fails theirs {
-    ours == theirs
+  claim book.first_not_in_force(ids) == other.first_not_in_force(ids)
+}
+
+proof fn archives_are_same(book: Casebook, other: Casebook) {
+  require book.archive.keys() == other.archive.keys()
+  require every id: Text { identical(book.archive.get(id), other.archive.get(id)) }
+
+  claim identical(book.archive, other.archive)
+
+  maps_go_by_entries()
+  prove every at in 0..book.archive.size {
+    book.archive.key_at(at) == other.archive.key_at(at)
+      and identical(book.archive.value_at(at), other.archive.value_at(at))
   }
+}
+
+proof fn outsiders_are_same(
+  book: Casebook,
+  other: Casebook,
+  decisions: [Precedent],
+  ours: [OutOfBounds],
+  theirs: [OutOfBounds],
+) {
+  require book.is_same_as(other)
+  require book.names_all_outside(ours, decisions), other.names_all_outside(theirs, decisions)
+
+  claim identical(ours, theirs)
+
+  filter_same(
+    decisions,
+    each => not book.is_within_bounds(each),
+    each => not other.is_within_bounds(each),
+  )
+  prove every at in 0..ours.size { identical(ours[at], theirs[at]) } by {
+    ids_are_same(book, other, ours[at].contradicts, theirs[at].contradicts)
+  }
+}
+
+proof fn reports_are_same(
+  book: Casebook,
+  other: Casebook,
+  ids: [Text],
+  ours: [SetAside],
+  theirs: [SetAside],
+  rest: Casebook,
+  other_rest: Casebook,
+) {
+  require book.is_same_as(other), rest.is_rest_of(book, ids), other_rest.is_rest_of(other, ids)
+  require book.is_report(ours, ids, rest), other.is_report(theirs, ids, other_rest)
+
+  claim identical(ours, theirs)
+
+  ids_are_same(book, other, ids_of(ours), ids_of(theirs))
+  prove have_same_precedents(rest.holdings, other_rest.holdings)
+  prove every at in 0..ours.size { identical(ours[at], theirs[at]) } by {
+    prove ours[at].id == theirs[at].id
+      and book.is_entry(ours[at], rest)
+      and other.is_entry(theirs[at], other_rest)
+    case = book.holdings[ours[at].id].precedent.case
+    bounds_are_unique(rest, other_rest, case, ours[at].bounds, theirs[at].bounds)
+  }
+}
+
+proof fn bounds_are_unique(
+  book: Casebook,
+  other: Casebook,
+  case: Case,
+  ours: Bounds,
+  theirs: Bounds,
+) {
+  require book.has_same_in_force(other), book.are_bounds(ours, case), other.are_bounds(theirs, case)
+
+  claim identical(ours, theirs)
+
+  holdings_line_up(book, other)
+  prove book.is_lower_bound(theirs.lowest, case) and book.is_upper_bound(theirs.highest, case)
+  prove if ours.lowest.binding.first() is some(id) {
+    book.holdings.has(id) and ours.lowest.rank <= theirs.lowest.rank
+  }
+
+  prove if theirs.lowest.binding.first() is some(id) {
+    book.holdings.has(id) and ours.lowest.rank >= theirs.lowest.rank
+  }
+
+  prove if ours.highest.binding.first() is some(id) {
+    book.holdings.has(id) and ours.highest.rank >= theirs.highest.rank
+  }
+
+  prove if theirs.highest.binding.first() is some(id) {
+    book.holdings.has(id) and ours.highest.rank <= theirs.highest.rank
+  }
+
+  ids_are_same(book, other, ours.lowest.binding, theirs.lowest.binding)
+  ids_are_same(book, other, ours.highest.binding, theirs.highest.binding)
+  prove identical(ours.allowed, theirs.allowed)
+}
+
+proof fn faults_are_same(book: Casebook, other: Casebook, decisions: [Precedent]) {
+  require book.is_same_as(other)
+
+  claim book.first_fault(decisions) == other.first_fault(decisions)
+
+  if not decisions.is_empty() {
+    faults_are_same(book, other, decisions[..decisions.size - 1])
+  }
+}
+
+proof fn pair_comes_first(book: Casebook, other: Casebook, a: Contradiction, b: Contradiction) {
+  require book.is_same_as(other),
+    book.fared_worse(a.stronger, a.weaker),
+    other.fared_worse(b.stronger, b.weaker)
+
+  claim a == b or is_listed_before(b, a, book.holdings) or is_listed_before(a, b, other.holdings)
+
+  holdings_line_up(book, other)
 }

@@ -2,7 +2,7 @@
 
 import json { Json }
 import ./holding { Holdings }
-import ./lineup { is_lined_up, is_lineup }
+import ./lineup { is_ascending, is_lined_up, is_lineup }
 import ./lists { follows_order_of }
 import ./strength { Strength }
 
@@ -148,10 +148,4 @@ fn cite(holdings: Holdings, positions: [Size]) -> List<Text> {
   claim every id: Text { result.has(id) == is_lined_up(id, positions, holdings) }
 
   positions.map(at => copy holdings.key_at(at))
-}
-
-spec fn is_ascending(positions: [Size]) -> Bool {
-  every later in 0..positions.size {
-    every earlier in 0..later { positions[earlier] < positions[later] }
-  }
 }

@@ -2,7 +2,7 @@
 
 import json { Json }
 import ./holding { Holding, Holdings }
-import ./lineup { is_lined_up, is_lineup }
+import ./lineup { is_ascending, is_lined_up, is_lineup }
 import ./lists { comes_before }
 
 // The ids of two precedents. `stronger` is at least as strong as `weaker` on every factor, and
@@ -49,7 +49,7 @@ pub fn find_contradictions(holdings: Holdings) -> List<Contradiction> {
 }
 
 pub fn first_contradiction(holdings: Holdings, lineup: [Size]) -> Contradiction? {
-  proved require is_lineup(lineup, holdings)
+  proved require is_lineup(lineup, holdings), is_ascending(lineup)
   claim if result is some(pair) {
     is_among(pair, holdings)
       and is_lined_up(pair.stronger, lineup, holdings)
@@ -62,9 +62,26 @@ pub fn first_contradiction(holdings: Holdings, lineup: [Size]) -> Contradiction?
     }
   }
 
-  for stronger in lineup {
+  claim if result is some(pair) {
+    every other: Contradiction {
+      if is_among(other, holdings) and is_listed_before(other, pair, holdings) {
+        not is_lined_up(other.stronger, lineup, holdings)
+          or not is_lined_up(other.weaker, lineup, holdings)
+      }
+    }
+  }
+
+  for done, stronger in lineup {
+    invariant every i in 0..done {
+      every weaker in lineup {
+        not is_unfair(holdings.value_at(lineup[i]), holdings.value_at(weaker))
+      }
+    }
+
     holding = holdings.value_at(stronger)
-    for weaker in lineup {
+    for tried, weaker in lineup {
+      invariant every i in 0..tried { not is_unfair(holding, holdings.value_at(lineup[i])) }
+
       if fared_unfairly(holding, holdings.value_at(weaker)) {
         return Contradiction {
           stronger: holdings.key_at(stronger),
@@ -94,7 +111,11 @@ pub spec fn are_in_order(pairs: [Contradiction], holdings: Holdings) -> Bool {
   }
 }
 
-spec fn is_listed_before(first: Contradiction, second: Contradiction, holdings: Holdings) -> Bool {
+pub spec fn is_listed_before(
+  first: Contradiction,
+  second: Contradiction,
+  holdings: Holdings,
+) -> Bool {
   comes_before(holdings, first.stronger, second.stronger)
     or (first.stronger == second.stronger and comes_before(holdings, first.weaker, second.weaker))
 }

@@ -49,7 +49,14 @@ pub spec fn leaves_out(lineup: [Size], going: [Text], holdings: Holdings) -> Boo
 }
 
 pub spec fn Lineups.leave_out(self, going: [Text], holdings: Holdings) -> Bool {
-  leaves_out(@oldest_first, going, holdings)
+  is_ascending(@oldest_first)
+    and leaves_out(@oldest_first, going, holdings)
     and leaves_out(@best_first, going, holdings)
     and leaves_out(@worst_first, going, holdings)
+}
+
+pub spec fn is_ascending(positions: [Size]) -> Bool {
+  every later in 0..positions.size {
+    every earlier in 0..later { positions[earlier] < positions[later] }
+  }
 }

@@ -7,7 +7,9 @@ part proposal_proof
 
 import ./antichain { are_leaders, follows_each, is_antichain, is_no_higher, leaders_of }
 import ./chain_cover { Order, is_above, is_order }
-import ./contradictions { Contradiction, find_contradictions, is_among, is_unfair }
+import ./contradictions {
+  Contradiction, find_contradictions, is_among, is_listed_before, is_unfair,
+}
 import ./errors { InvalidProtection }
 import ./holding { Holding, Holdings }
 import ./redundancy { is_transitive }
@@ -22,6 +24,16 @@ pub fn fewest_to_set_aside(holdings: Holdings, protected: Set<Text>, leaning: Le
   proved require is_transitive(holdings)
   claim if fails :protects_contradiction(pair) {
     is_among(pair, holdings) and protected.has(pair.stronger) and protected.has(pair.weaker)
+  }
+
+  claim if fails :protects_contradiction(pair) {
+    every other: Contradiction {
+      if is_among(other, holdings)
+          and protected.has(other.stronger)
+          and protected.has(other.weaker) {
+        not is_listed_before(other, pair, holdings)
+      }
+    }
   }
 
   claim if succeeds {
@@ -68,7 +80,9 @@ pub fn fewest_to_set_aside(holdings: Holdings, protected: Set<Text>, leaning: Le
 // Returns the precedents that have to go because they contradict a protected one.
 fn forced_out(pairs: [Contradiction], protected: Set<Text>) -> Set<Text> fails InvalidProtection {
   claim if fails :protects_contradiction(pair) {
-    pairs.has(pair) and protected.has(pair.stronger) and protected.has(pair.weaker)
+    pairs.find_where(each => protected.has(each.stronger) and protected.has(each.weaker))
+        is some(at)
+      and pairs[at] == pair
   }
 
   claim if succeeds { are_forced_by(result, pairs, protected) }
