@@ -30,6 +30,7 @@ None.
     decisions contradict each other.
 16. Reordering a sitting's list never changes whether it's accepted.
 17. The order of the history never makes proposing or settling cost many times more.
+18. Levels and tags that no case uses add little to the time and memory that each precedent costs.
 
 ## Other rules
 - A case gives every factor, and is refused if it leaves one out. "Unknown" can be a level of a
@@ -74,3 +75,7 @@ None.
   a repeated id or a misfit as by `restore`, which calls the entry a "precedent".
 - A sitting's contradictory pairs are in the list's order, by the stronger and then by the weaker.
 - A sitting may be of any length, and its refusal names every decision or pair, with no limit.
+- Tags that no case uses, even if removed cases did, make no call that compares cases take more than
+  about twice as long.
+- Factors can be kept in a `const`. So can a casebook, unless it has precedents on a partly ranked
+  factor.

@@ -91,8 +91,13 @@ the whole casebook, so remove many precedents in one call.
 
 `contradictions`, `is_consistent` and `redundant` compare every pair of precedents, which with five
 factors takes a second or two for 10,000, and about 25 seconds for 50,000. `bounds` and `decide` take
-a millisecond or two with 50,000. Levels and tags that no case uses make little difference to those
-times. `contradictions` also needs about 80 bytes for each pair that it finds.
+a millisecond or two with 50,000. `contradictions` also needs about 80 bytes for each pair that it
+finds.
+
+Levels and tags that no case uses make little difference to those times, wherever they're declared.
+They take memory for the setup, and unused levels may take some for each different level in use, but
+not for each precedent. A casebook keeps its own list of the tags in use. If a removal leaves most of
+that list unused, it may make it again, which takes about as long as recording the cases that stay.
 
 ## Entering a whole sitting
 `enter_sitting` takes a `List<Precedent>`, which can be read from JSON, and enters it whole or not at
@@ -225,7 +230,8 @@ aside, it changes nothing and leaves its id free.
 
 With 30,000 precedents and 250,000 contradictory pairs, listing the contradictions takes 4 to 9
 seconds, and `propose` or `settle` takes up to about twice as long. A report also needs about 40 bytes
-for each citation, and one entry's bounds may cite thousands of precedents.
+for each citation, and one entry's bounds may cite thousands of precedents. That holds in whatever
+order the history was recorded.
 
 ## Storing and restoring
 The package saves nothing. To keep a casebook, store what `precedents()` and `overruled()` return,
@@ -334,8 +340,8 @@ The record, and restoring it:
 - `restore` succeeds exactly if the setup is good, every case and grade in both lists fits it, and no
   precedent's id comes twice. Both lists then come back as they were given, in order. It only blames
   the setup, or an entry, if that's at fault.
-- Restoring a casebook's two lists, with the same factors and grades, always succeeds and gives the
-  very same casebook. So it answers and refuses every later call as the original would have.
+- Restoring a casebook's two lists, with the same factors and grades, always succeeds. The restored
+  casebook answers and refuses every later call as the original would have.
 
 Contradictory and redundant precedents:
 - `contradictions` finds every contradictory pair, once, and no other. If there are none, every case
@@ -371,8 +377,9 @@ It's also proved that no index or sum in the package can go out of range.
 
 ## Where the proofs stop
 - They're about calls that return, and say nothing of time or memory. They rely on the claims of
-  Stet's standard library, `bitset` and `graph`. That a restored casebook is the very same one leaves
-  out the layout of its hash tables, which no code can see.
+  Stet's standard library, `bitset` and `graph`. One of those is only assumed: that a sort asks for
+  the keys of just its own items. What's proved of a restored casebook leaves out the layout of its
+  hash tables, which no code can see.
 - They end at the values that the package returns. Keeping those intact is up to whatever stores
   them, and so is passing `restore` the same factors and grades. It can't tell if a factor's direction
   or the order of the grades has changed.
@@ -387,6 +394,9 @@ It's also proved that no index or sum in the package can go out of range.
 - That cases, precedents, reports and other answers come back from JSON unchanged.
 - That unused levels and tags, steps that chains repeat, and a long record of overrulings cost
   little time, and that restoring is about as fast as recording.
+- That unused levels and tags add little to each precedent's memory.
+- That the order of the history makes little difference to the time and memory of proposing and
+  settling. [slow/history_order.sh](slow/history_order.sh) measures that at full size.
 - That `propose`'s checks always pass, and that proposing and settling keep up with `contradictions`.
   [slow/settling.sh](slow/settling.sh) times them at full size.
 - The wording of bounds, explanations, reports and failures.
@@ -395,7 +405,5 @@ It's also proved that no index or sum in the package can go out of range.
 - What a refusal says is wrong with a setup, a case or a grade, such as which factor or circle it
   names.
 - Which reason `record_past`, `compare` and `remove` give for a bad id.
-- The order in `overruled` of precedents that one decision overruled together.
-- The order of the pairs in a sitting's refusal, and that each comes once.
 
 The tests also compare the package with a plain model of the spec, on generated histories.
