@@ -67,8 +67,6 @@ proof fn lists_are_restorable(book: Casebook, stored: [Precedent]) {
 
   claim has_no_repeats(stored.map(each => each.id))
   claim every each in stored { fits(each, book.rubric) }
-
-  prove every at in 0..book.holdings.size { stored[at].id == book.holdings.key_at(at) }
 }
 
 proof fn rubrics_are_same(rubric: Rubric, other: Rubric, factors: [Factor], grades: [Text]) {

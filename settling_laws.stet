@@ -172,7 +172,6 @@ proof fn lenience_raises_bounds(
         kept.rank <= high.lowest.rank
       }
     } by {
-      prove identical(ours.holdings.get(kept_id), kept)
       prove book.rubric.is_as_strong(holding.precedent.case, kept.precedent.case)
     }
   }
@@ -188,7 +187,6 @@ proof fn lenience_raises_bounds(
         kept.rank >= low.highest.rank
       }
     } by {
-      prove identical(theirs.holdings.get(kept_id), kept)
       prove book.rubric.is_as_strong(kept.precedent.case, holding.precedent.case)
     }
   }
@@ -271,7 +269,6 @@ proof fn grade_is_out_of_bounds(
   claim (book.holdings[id].rank < allowed.lowest.rank)
     != (book.holdings[id].rank > allowed.highest.rank)
 
-  settlement_does_no_harm(book, ids, rest)
   consistent_bounds_are_in_order(rest, book.holdings[id].precedent.case, allowed)
 }
 

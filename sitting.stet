@@ -55,7 +55,6 @@ pub fn Casebook.enter_sitting(edit self, decisions: [Precedent])
 
   var sitting = @new_holdings(decisions)
   outside = @out_of_bounds(decisions)
-  proof entries_show_who_is_outside(self, outside, decisions)
   if not outside.is_empty() { fail :outside_bounds(outside) }
 
   // Two decisions can each be within the bounds, and yet contradict each other.
@@ -122,7 +121,6 @@ fn Casebook.out_of_bounds(self, decisions: [Precedent]) -> List<OutOfBounds> {
     invariant @names_all_outside(outside, decisions[..at])
 
     id = decision.id
-    prove fits(decision, @rubric)
     contradicts = @contradicted_by(decision.case, decision.grade) catch _ { never }
     proof one_more_is_checked(self, outside, decisions, at, OutOfBounds { id, contradicts })
     if not contradicts.is_empty() { outside.push(OutOfBounds { id, contradicts }) }

@@ -106,7 +106,6 @@ proof fn pairs_follow_the_list(
   claim pairs.strictly_sorted((a, b) => is_earlier_pair(a, b, decisions.map(each => each.id)))
 
   ids = decisions.map(each => each.id)
-  prove identical(ids, sitting.keys())
   prove every id: Text { ids.find(id) == sitting.position(id) }
 }
 

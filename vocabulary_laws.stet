@@ -9,8 +9,6 @@ pub proof fn lists_are_same(book: Casebook, other: Casebook) {
 
   claim identical(book.precedents(), other.precedents())
   claim identical(book.overruled(), other.overruled())
-
-  holdings_line_up(book, other)
 }
 
 pub proof fn bounds_are_same(book: Casebook, other: Casebook, case: Case) {
@@ -99,6 +97,8 @@ pub proof fn redundant_are_same(book: Casebook, other: Casebook) {
   claim identical(book.redundant(), other.redundant())
 
   (ours, theirs) = (book.redundant(), other.redundant())
+
+  // Each list has all of the other's ids, and both are oldest first.
   prove every id in ours { theirs.has(id) } by { mark_carries_over(book, other, id) }
   prove every id in theirs { ours.has(id) } by { mark_carries_over(other, book, id) }
   ids_are_same(book, other, ours, theirs)
@@ -123,7 +123,6 @@ pub proof fn proposals_are_same(book: Casebook, other: Casebook, ids: [Text], le
   if book.propose(ids, leaning) fails :protects_contradiction(a)
       and other.propose(ids, leaning) fails :protects_contradiction(b) {
     pair_comes_first(book, other, a, b)
-    prove a == b
   }
 
   if book.propose(ids, leaning) returns ours and other.propose(ids, leaning) returns theirs {
@@ -206,8 +205,6 @@ fn sitting_is_same(
     other.enter_sitting(decisions) catch theirs {
       proof if ours is :outside_bounds(a) { entries_show_who_is_outside(book, a, decisions) }
       proof if theirs is :outside_bounds(b) { entries_show_who_is_outside(other, b, decisions) }
-      prove (ours is SittingRefusal(_)) == (theirs is SittingRefusal(_))
-      prove (ours is :outside_bounds(_)) == (theirs is :outside_bounds(_))
       proof if ours is :outside_bounds(a) and theirs is :outside_bounds(b) {
         outsiders_are_same(book, other, decisions, a, b)
       }
@@ -310,7 +307,6 @@ proof fn mark_carries_over(book: Casebook, other: Casebook, id: Text) {
 
   claim other.redundant().has(id)
 
-  holdings_line_up(book, other)
   strengths_line_up(book, other)
   best = book.rubric.grades.size - 1
   marks_carry_over(other.holdings, book.holdings, other.redundant(), best)
@@ -357,10 +353,6 @@ proof fn archives_are_same(book: Casebook, other: Casebook) {
   claim identical(book.archive, other.archive)
 
   maps_go_by_entries()
-  prove every at in 0..book.archive.size {
-    book.archive.key_at(at) == other.archive.key_at(at)
-      and identical(book.archive.value_at(at), other.archive.value_at(at))
-  }
 }
 
 proof fn outsiders_are_same(
@@ -400,6 +392,8 @@ proof fn reports_are_same(
   claim identical(ours, theirs)
 
   ids_are_same(book, other, ids_of(ours), ids_of(theirs))
+
+  // The same precedents stay, so each entry has the same bounds.
   prove have_same_precedents(rest.holdings, other_rest.holdings)
   prove every at in 0..ours.size { identical(ours[at], theirs[at]) } by {
     prove ours[at].id == theirs[at].id
@@ -421,7 +415,6 @@ proof fn bounds_are_unique(
 
   claim identical(ours, theirs)
 
-  holdings_line_up(book, other)
   prove book.is_lower_bound(theirs.lowest, case) and book.is_upper_bound(theirs.highest, case)
   prove if ours.lowest.binding.first() is some(id) {
     book.holdings.has(id) and ours.lowest.rank <= theirs.lowest.rank
@@ -441,7 +434,6 @@ proof fn bounds_are_unique(
 
   ids_are_same(book, other, ours.lowest.binding, theirs.lowest.binding)
   ids_are_same(book, other, ours.highest.binding, theirs.highest.binding)
-  prove identical(ours.allowed, theirs.allowed)
 }
 
 proof fn faults_are_same(book: Casebook, other: Casebook, decisions: [Precedent]) {

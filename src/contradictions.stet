@@ -79,9 +79,7 @@ pub fn first_contradiction(holdings: Holdings, lineup: [Size]) -> Contradiction?
     }
 
     holding = holdings.value_at(stronger)
-    for tried, weaker in lineup {
-      invariant every i in 0..tried { not is_unfair(holding, holdings.value_at(lineup[i])) }
-
+    for weaker in lineup {
       if fared_unfairly(holding, holdings.value_at(weaker)) {
         return Contradiction {
           stronger: holdings.key_at(stronger),
@@ -133,6 +131,4 @@ pub proof fn pairs_are_same(
   claim identical(ours, theirs)
 
   prove every id: Text { holdings.position(id) == others.position(id) }
-
-  same_members_sorted(ours, theirs, (a, b) => is_listed_before(a, b, holdings))
 }

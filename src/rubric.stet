@@ -70,6 +70,8 @@ pub fn Rubric.adopt(self, case: Case, edit strength: Strength, edit vocabulary: 
 
   for at in 0..@factors.size {
     invariant strength.merits.size == @factors.size and vocabulary.size == @factors.size
+
+    // Each merit stays right under its factor's terms, and the values so far are known to them.
     invariant every i in 0..@factors.size {
       @factors.value_at(i).has_terms(vocabulary[i])
         and vocabulary[i].keeps_numbers_of((old vocabulary)[i])

@@ -71,8 +71,6 @@ pub fn TagSet.has_all(self, other: TagSet) -> Bool {
 
   var next = start
   for done in start..other.blocks.size {
-    invariant every i in 0..done { @covers(other.blocks[i]) }
-
     block = other.blocks[done]
     if not @is_at(next, block.index) { next = @find(block.index) }
     if not @has_block(next, block) { return false }
