@@ -500,6 +500,7 @@ pub fn Casebook.is_consistent(self) -> Bool {
     every other, _ in @holdings { not @fared_worse(id, other) }
   }
 
+  // `first_contradiction` would do, but it's slower to go through a lineup.
   not @holdings.any((_, holding) => @holdings.any((_, other) => fared_unfairly(holding, other)))
 }
 

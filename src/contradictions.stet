@@ -15,6 +15,7 @@ Contradiction is Shown {
   }
 }
 
+// It's inline because an audit calls it for every pair of precedents.
 pub inline fn fared_unfairly(holding: Holding, other: Holding) -> Bool {
   holding.rank < other.rank and holding.strength.is_at_least(other.strength)
 }

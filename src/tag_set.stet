@@ -1,8 +1,6 @@
 // Sets of tags, by their numbers. Numbers that are close together are compared 64 at a time, and a
 // gap between them costs nothing.
 
-import hint
-
 // Bit k stands for the number `64 * index + k`.
 data Block { index: Size, bits: u64 }
 
@@ -56,8 +54,6 @@ pub fn TagSet.has(self, number: Size) -> Bool {
 
 pub fn TagSet.has_all(self, other: TagSet) -> Bool {
   claim result == @includes(other)
-
-  hint.no_inline()  // Otherwise it slows the comparison of cases that have no tags.
 
   // Sets often start with the same blocks, and those needn't be searched for.
   common = min(@blocks.size, other.blocks.size)
