@@ -316,8 +316,8 @@ Factors and bounds:
 
 Decisions and sittings:
 - A decision is accepted exactly if its id is free, its case and grade fit, and it overrules just the
-  precedents that it contradicts. It contradicts none exactly if it's within the bounds. The other
-  precedents are left alone.
+  precedents that it contradicts. It contradicts none exactly if it's within the bounds. Those go to
+  the end of `overruled`, in the order first named, and the other precedents are left alone.
 - A refused decision is given a true reason: a bad id, a case or a grade that doesn't fit, all the
   precedents that are left to overrule, or one that it would overrule and doesn't contradict.
 - A sitting is accepted exactly if its ids are free and all different, its cases and grades fit, each
@@ -326,7 +326,8 @@ Decisions and sittings:
 - Reordering a sitting's list never changes whether it's accepted.
 - A sitting with a faulty entry is refused for one that is at fault. Otherwise a refusal names just
   the decisions that are outside the bounds, in the list's order, each with just the precedents that
-  it contradicts, oldest first. If there are none, it names just the pairs that contradict each other.
+  it contradicts, oldest first. If there are none, it names just the pairs that contradict each other,
+  each once and in the list's order.
 - No decision or sitting adds a contradiction, and one that's refused changes nothing.
 
 The record, and restoring it:
@@ -386,6 +387,7 @@ It's also proved that no index or sum in the package can go out of range.
 - `partly_ranked` checks four things at run time, and panics if one is false: that there are at most
   2^30 levels and steps, that it has numbered each level, that `graph` finds a circle where there is
   one, and that the circle is made of levels.
+- A removal checks at run time that each tag in use has a number, and panics if one doesn't.
 - `propose` uses `graph`'s `max_flow`, which isn't proved. So it checks on every call that what it
   gets is valid and can't be bettered. It panics if either check fails, or if there are more than
   about 2^30 precedents and pairs. A proposal that it returns is right whatever `max_flow` does.
