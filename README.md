@@ -99,6 +99,10 @@ They take memory for the setup, and unused levels may take some for each differe
 not for each precedent. A casebook keeps its own list of the tags in use. If a removal leaves most of
 that list unused, it may make it again, which takes about as long as recording the cases that stay.
 
+`contradictions` and a sitting's refusal name every fault, and a sitting may be of any length.
+Factors can be kept in a `const`. So can a casebook, unless it has precedents on a partly ranked
+factor.
+
 ## Entering a whole sitting
 `enter_sitting` takes a `List<Precedent>`, which can be read from JSON, and enters it whole or not at
 all. Each decision is checked against the bounds as they stand when the sitting opens:
