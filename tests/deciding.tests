@@ -1,5 +1,6 @@
-import precedent { Casebook, Overruled, Precedent }
+import precedent { Case, Casebook, Overruled, Precedent }
 import ./grants { grants, ids_in_force, request }
+import ./needs { ann_against_two, need, overrulings }
 
 // This allows request(5, 5) only "half".
 fn settled() -> Casebook {
@@ -65,4 +66,17 @@ test "precedents that are overruled together are listed as the decision named th
   var book = settled()
   book.decide("new", request(5, 5), "deny", overruling: ["weak", "weakest"])
   expect book.overruled().map(each => each.precedent.id) == ["weak", "weakest"]
+}
+
+test "a decision with several faults is refused for the first of them" {
+  var book = ann_against_two()
+  expect book.decide("Ann", Case.new(), "most", ["Zed"]) fails :taken("Ann")
+  expect book.decide("Dee", Case.new(), "most", ["Zed"]) fails :missing_factor("need")
+  expect book.decide("Dee", need(9), "most", ["Zed"]) fails :unknown_grade("most")
+  expect book.decide("Dee", need(9), "half", ["Zed"]) fails :not_in_force("Zed")
+  expect book.decide("Dee", need(9), "half", ["Bob"]) fails :contradicts(["Ann"])
+  expect book.decide("Dee", need(9), "half", ["Bob", "Ann"]) fails :needless_overruling("Bob")
+
+  book.decide("Dee", need(9), "half", ["Ann"])
+  expect ids_in_force(book) == ["Bob", "Cat", "Dee"] and overrulings(book) == ["Ann by Dee"]
 }

@@ -47,3 +47,16 @@ test "an overruled precedent isn't offered as binding" {
 test "a case is checked even if there is nothing to compare it with" {
   expect grants([]).explain(Case.new()) fails :missing_factor("need")
 }
+
+test "a tag with a comma prints like two tags, but the data tells them apart" {
+  papers = Factor.more_tags_are_better("papers", ["a", "b", "a, b"])
+  var book = Casebook.new([papers], ["deny", "half", "full"])
+  book.record_past("Ann", Case.new().tags("papers", ["a", "b"]), "half")
+
+  comparisons = book.explain(Case.new().tags("papers", ["a, b"]))
+  expect comparisons.map(each => "{each}")
+    == ["not bound by Ann, which got half: incomparable on papers ([a, b] vs [a, b])"]
+
+  difference = comparisons[0].differences[0]
+  expect difference.value == :tags(["a, b"]) and difference.precedent_value == :tags(["a", "b"])
+}

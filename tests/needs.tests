@@ -26,6 +26,11 @@ pub fn history(past: [(Str, Int, Str)]) -> Casebook {
   book
 }
 
+// Ann contradicts Bob and Cat.
+pub fn ann_against_two() -> Casebook {
+  history([("Ann", 1, "full"), ("Bob", 3, "deny"), ("Cat", 4, "deny")])
+}
+
 // Ann contradicts Bob, Cat and Dee.
 pub fn the_start() -> Casebook {
   history([

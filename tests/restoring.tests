@@ -1,6 +1,6 @@
 import json
-import precedent { Case, Casebook, Contradiction, Overruled, Precedent }
-import ./needs { ann_overruled_by_bob, factors, grades, need, overrulings }
+import precedent { Case, Casebook, Contradiction, Factor, InvalidEntry, Overruled, Precedent }
+import ./needs { ann_against_two, ann_overruled_by_bob, factors, grades, need, overrulings }
 
 fn past(id: Str, amount: Int, grade: Str) -> Precedent {
   Precedent { id, case: need(amount), grade }
@@ -117,4 +117,41 @@ test "any `overruled_by` is taken as given, and keeps that id taken" {
   var book = restore([past("Bob", 5, "deny")], overruled)
   expect book.overruled() == overruled
   expect book.record_past(overruled_by, need(1), "deny") fails :taken(overruled_by)
+}
+
+test "a factor whose direction has changed is taken as given" {
+  stored = ann_against_two()
+  reversed = [Factor.lower_is_better("need")]
+  book = Casebook.restore(reversed, grades, stored.precedents(), stored.overruled())
+  expect book.contradictions().is_empty()
+  expect "{book.bounds(need(0))}" == "at least full (by Ann), at most full"
+  expect "{book.bounds(need(2))}" == "at least deny, at most full"
+  expect "{book.bounds(need(9))}" == "at least deny, at most deny (by Bob, Cat)"
+}
+
+fn papers(tags: [Text]) -> Case { Case.new().tags("papers", tags) }
+
+fn restore_declaring(tags: [Text], book: Casebook) -> Casebook {
+  factor = Factor.more_tags_are_better("papers", tags)
+  Casebook.restore([factor], grades, book.precedents(), book.overruled())
+}
+
+test "an overruled case's tag has to stay declared, but a removed case's needn't" {
+  factor = Factor.more_tags_are_better("papers", ["letter", "photo", "deed"])
+  var book = Casebook.new([factor], grades)
+  book.record_past("Ann", papers(["letter", "photo"]), "deny")
+  book.record_past("Cat", papers(["deed"]), "half")
+  book.decide("Bob", papers(["letter"]), "full", overruling: ["Ann"])
+  book.remove(["Cat"])
+
+  var refusal = ""
+  _ = restore_declaring(["letter", "deed"], book) catch InvalidEntry(reason) {
+    refusal = "{reason}"
+  }
+
+  expect refusal
+    == "the precedent 'Ann' doesn't fit the setup: the factor 'papers' has no tag 'photo'"
+
+  restored = restore_declaring(["photo", "letter"], book)
+  expect "{restored.bounds(papers(["photo", "letter"]))}" == "at least full (by Bob), at most full"
 }

@@ -1,7 +1,9 @@
 import json
-import precedent { Casebook, Contradiction, Leaning, Overruled, Precedent }
+import precedent { Casebook, Contradiction, InvalidId, Leaning, Overruled, Precedent }
 import ./grants { ids_in_force }
-import ./needs { ann_overruled_by_bob, factors, grades, need, overrulings, summary, the_start }
+import ./needs {
+  ann_against_two, ann_overruled_by_bob, factors, grades, need, overrulings, summary, the_start,
+}
 
 test "a settlement overrules what it names, and reports on it" {
   var book = the_start()
@@ -86,4 +88,17 @@ test "setting a decision aside doesn't revive what it overruled" {
   _ = book.settle("Audit", ["Bob"])
   expect overrulings(book) == ["Ann by Bob", "Bob by Audit"]
   expect "{book.bounds(need(1))}" == "at least deny, at most half (by Cat, Dee)"
+}
+
+test "no call takes a settlement for a precedent" {
+  var book = ann_against_two()
+  _ = book.settle("Audit", ["Ann"])
+
+  expect book.propose(protecting: ["Audit"]) fails :not_in_force("Audit")
+  expect book.decide("Dee", need(9), "full", overruling: ["Audit"]) fails :not_in_force("Audit")
+  expect book.compare(need(9), "Audit") fails :not_in_force("Audit")
+  expect book.remove_redundant(["Audit"]) fails :not_in_force("Audit")
+  expect book.settle("Later", ["Audit"]) fails :not_in_force("Audit")
+  expect "{InvalidId.not_in_force("Audit")}" == "no precedent 'Audit' is in force"
+  expect ids_in_force(book) == ["Bob", "Cat"] and overrulings(book) == ["Ann by Audit"]
 }

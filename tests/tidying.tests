@@ -1,6 +1,6 @@
 import precedent { Casebook }
 import ./grants { ids_in_force }
-import ./needs { history, need, overrulings }
+import ./needs { ann_against_two, history, need, overrulings, summary }
 
 // Ann implies both of the others.
 fn three_grants() -> Casebook {
@@ -50,4 +50,30 @@ test "a decision that overruled another can be tidied away, but its id stays tak
   expect overrulings(book) == ["Ann by Cat"]
   expect book.record_past("Cat", need(5), "deny") fails :taken("Cat")
   expect book.remove_redundant(["Ann"]) fails :not_in_force("Ann")
+}
+
+test "tidying keeps each case's grades, but may change its citations and the proposal" {
+  var book = ann_against_two()
+  expect book.redundant() == ["Bob"]
+  expect summary(book.propose()) == ["Ann too_high: at least deny, at most deny (by Bob, Cat)"]
+  expect "{book.bounds(need(2))}"
+    == "at least full (by Ann), at most deny (by Bob, Cat), so no grade is allowed"
+
+  book.remove_redundant(["Bob"])
+  expect "{book.bounds(need(2))}"
+    == "at least full (by Ann), at most deny (by Cat), so no grade is allowed"
+  expect summary(book.propose()) == ["Cat too_low: at least full (by Ann), at most full"]
+  expect summary(book.propose(leaning: :strict))
+    == ["Ann too_high: at least deny, at most deny (by Cat)"]
+}
+
+test "ids that differ only in case or spacing are different ids" {
+  var book = ann_against_two()
+  book.record_past("ann", need(1), "full")
+  book.record_past("Ann ", need(1), "full")
+  expect book.redundant() == ["Bob", "ann", "Ann "]
+
+  expect book.remove(["ANN"]) fails :not_in_force("ANN")
+  book.remove(["ann"])
+  expect ids_in_force(book) == ["Ann", "Bob", "Cat", "Ann "]
 }
