@@ -18,8 +18,8 @@ import ./src/contradictions {
 import ./src/errors
 import ./src/factor
 import ./src/holding {
-  Holding, Holdings, adopt_all, agree_on, append, compare_alike, has_scattered_tags,
-  have_same_precedents, is_joined, take_out,
+  Holding, Holdings, enroll_all, agree_on, append, compare_alike, has_scattered_tags,
+  have_same_precedents, is_appended, take_out,
 }
 import ./src/lineup { Lineups, is_lined_up, is_lineup, leaves_out, line_up, line_up_all }
 import ./src/lists { comes_before, follows_order_of, has_no_repeats }
@@ -71,7 +71,7 @@ pub type Casebook {
   claim @rubric.has_vocabulary(@vocabulary)
   // Each precedent is applied with the facts and the grade that it was recorded with.
   claim every id, holding in @holdings {
-    holding.precedent.id == id and holding.has_joined(@rubric, @vocabulary)
+    holding.precedent.id == id and holding.is_enrolled(@rubric, @vocabulary)
   }
   // An overruled precedent never comes back into force.
   claim every id, entry in @archive { entry.precedent.id == id and not @holdings.has(id) }
@@ -148,7 +148,7 @@ pub fn Casebook.restore(
       identical(book.holdings.value_at(i).precedent, precedents[i])
     }
 
-    book.holdings[precedent.id] = book.adopt(book.restored_holding(precedent))
+    book.holdings[precedent.id] = book.enroll(book.restored_holding(precedent))
   }
 
   for at, entry in overruled {
@@ -191,7 +191,7 @@ pub fn Casebook.record_past(edit self, id: Str, case: Case, grade: Str)
   claim if succeeds { @holdings.keys() == (old @holdings).keys() + [id] }
   claim identical(@archive, old @archive)
 
-  @holdings[id] = @adopt(@new_holding(id, case, grade))
+  @holdings[id] = @enroll(@new_holding(id, case, grade))
 }
 
 fn Casebook.new_holding(self, id: Str, case: Case, grade: Str) -> Holding
@@ -204,14 +204,14 @@ fn Casebook.check_free(self, id: Str) fails InvalidId {
   if @holdings.has(id) or @archive.has(id) or @overrulers.has(id) { fail :taken(id) }
 }
 
-// Readies a holding to come into force. This changes the vocabulary, so it has to follow every
-// check.
-fn Casebook.adopt(edit self, take holding: Holding) -> Holding {
+// Adds the values of a holding that's coming into force to the vocabulary. A refusal has to change
+// nothing, so this follows every check.
+fn Casebook.enroll(edit self, take holding: Holding) -> Holding {
   proved require holding.is_made_with(@rubric, @vocabulary)
   claim identical(result.precedent, old holding.precedent)
-    and result.has_joined(@rubric, @vocabulary)
+    and result.is_enrolled(@rubric, @vocabulary)
 
-  holding.join(@rubric, edit @vocabulary)
+  holding.enroll(@rubric, edit @vocabulary)
   holding
 }
 
@@ -417,10 +417,12 @@ pub fn Casebook.decide(edit self, id: Str, case: Case, grade: Str, overruling: [
   check_overruling(Set.of(@contradicted_by(case, grade)), overruled)
 
   @overrule(overruled, id)
-  @holdings[id] = @adopt(decision)
+  @holdings[id] = @enroll(decision)
 }
 
-// Moves precedents to the archive.
+// Moves precedents to the archive. Unlike `remove`, it never renews the vocabulary. An overruled
+// case is still on record, so its tags don't count as unused, and `decide` has already made its own
+// holding with the present numbers. README.md says what that can cost.
 fn Casebook.overrule(edit self, ids: Set<Text>, overruled_by: Str) {
   proved require every id in ids { @holdings.has(id) }
   claim identical(@rubric, old @rubric) and identical(@vocabulary, old @vocabulary)
@@ -570,7 +572,9 @@ pub fn Casebook.remove(edit self, ids: [Text]) fails InvalidId {
 
   @check_in_force(ids)
   take_out(edit @holdings, Set.of(ids))
-  prove every _, holding in @holdings { holding.has_joined(@rubric, @vocabulary) }
+  prove every _, holding in @holdings { holding.is_enrolled(@rubric, @vocabulary) }
+
+  // Tags that only the removed cases had are now unused, and those mustn't slow comparisons.
   if has_scattered_tags(@holdings, @vocabulary) { @renew_vocabulary() }
 
   prove every case: Case {
@@ -587,5 +591,5 @@ fn Casebook.renew_vocabulary(edit self) {
   claim have_same_precedents(@holdings, old @holdings)
 
   @vocabulary = @rubric.empty_vocabulary()
-  adopt_all(edit @holdings, @rubric, edit @vocabulary)
+  enroll_all(edit @holdings, @rubric, edit @vocabulary)
 }

@@ -63,7 +63,7 @@ pub fn Casebook.enter_sitting(edit self, decisions: [Precedent])
   proof pairs_follow_the_list(self, sitting, decisions, pairs)
   if not pairs.is_empty() { fail :contradicts_itself(pairs) }
 
-  adopt_all(edit sitting, @rubric, edit @vocabulary)
+  enroll_all(edit sitting, @rubric, edit @vocabulary)
   append(edit @holdings, sitting)
   proof sitting_comes_last(old self, sitting, decisions, self)
   proof sitting_does_no_harm(old self, sitting, decisions, self)
@@ -91,7 +91,7 @@ fn Casebook.new_holdings(self, decisions: [Precedent]) -> Holdings fails Invalid
     invariant @rubric.has_vocabulary(vocabulary) and sitting.size == at
     invariant every i in 0..at { identical(sitting.value_at(i).precedent, decisions[i]) }
     invariant every key, each in sitting {
-      each.precedent.id == key and each.has_joined(@rubric, vocabulary)
+      each.precedent.id == key and each.is_enrolled(@rubric, vocabulary)
     }
 
     invariant @can_record_all(decisions[..at]) and @first_fault(decisions[..at]) is none
@@ -104,7 +104,7 @@ fn Casebook.new_holdings(self, decisions: [Precedent]) -> Holdings fails Invalid
       fail :does_not_fit(id, reason)
     }
 
-    holding.join(@rubric, edit vocabulary)
+    holding.enroll(@rubric, edit vocabulary)
     sitting[id] = holding
   }
 

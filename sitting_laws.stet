@@ -73,7 +73,7 @@ proof fn sitting_comes_last(
   after: Casebook,
 ) {
   require book.are_holdings_of(sitting, decisions),
-    is_joined(after.holdings, book.holdings, sitting)
+    is_appended(after.holdings, book.holdings, sitting)
 
   claim identical(after.precedents(), book.precedents() + decisions)
 }
@@ -85,7 +85,7 @@ proof fn sitting_does_no_harm(
   after: Casebook,
 ) {
   require book.are_holdings_of(sitting, decisions),
-    is_joined(after.holdings, book.holdings, sitting)
+    is_appended(after.holdings, book.holdings, sitting)
   require identical(book.rubric, after.rubric), book.can_enter(decisions)
 
   claim every stronger, _ in after.holdings {

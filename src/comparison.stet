@@ -67,7 +67,7 @@ pub fn compare_with(
   holding: Holding,
 ) -> Comparison {
   proved require rubric.has_strength(case, strength, vocabulary)
-  proved require holding.has_joined(rubric, vocabulary)
+  proved require holding.is_enrolled(rubric, vocabulary)
   claim describes(result, rubric, case, holding)
 
   precedent = holding.precedent
@@ -85,7 +85,7 @@ fn differences_from(
   holding: Holding,
 ) -> List<Difference> {
   proved require rubric.has_strength(case, strength, vocabulary)
-  proved require holding.has_joined(rubric, vocabulary)
+  proved require holding.is_enrolled(rubric, vocabulary)
   claim are_the_differences(result, rubric, case, holding.precedent.case)
 
   past = holding.precedent.case

@@ -186,7 +186,7 @@ internal fn Factor.merit_of(self, value: Value, terms: Terms) -> Merit fails Inv
 }
 
 // Adds a new precedent's value to the terms, and brings its merit up to date.
-internal fn Factor.adopt(self, value: Value, edit merit: Merit, edit terms: Terms) {
+internal fn Factor.enroll(self, value: Value, edit merit: Merit, edit terms: Terms) {
   proved require @has_terms(terms), @has_merit(value, merit, terms)
   claim @has_terms(terms) and @has_merit(value, merit, terms) and terms.knows(value)
   claim terms.keeps_numbers_of(old terms)
@@ -195,7 +195,10 @@ internal fn Factor.adopt(self, value: Value, edit merit: Merit, edit terms: Term
     :score(_) => {}
     :level(position, at_or_below) => terms.levels[position] = at_or_below
     :advantages(present) | :drawbacks(present) => {
-      if not present.has(terms.tags.size) { return }
+      has_new_tag = present.has(terms.new_tag_number())
+      if not has_new_tag { return }
+
+      // The new tags shared one number, and now each gets its own.
       :tags(tags) = value else never
       terms.tags.extend(tags)
       merit = @merit_of(value, terms) catch _ { never }
@@ -217,7 +220,7 @@ fn number_tags(factor: Str, known: Set<Text>, tags: [Text], terms: Terms) -> Tag
   for tag in tags {
     number = terms.tags.position(tag)
     if number is none and not known.has(tag) { fail :unknown_tag(factor, tag) }
-    numbers.push(number else terms.tags.size)
+    numbers.push(number else terms.new_tag_number())
   }
 
   TagSet.of(numbers)

@@ -1,7 +1,7 @@
 // Compares a new case's value with a precedent's.
 fn Factor.is_at_least(self, value: Value, past: Value) -> Bool {
   var terms = Terms {}, merit = @merit_of(past, terms)
-  @adopt(past, edit merit, edit terms)
+  @enroll(past, edit merit, edit terms)
   @merit_of(value, terms).is_at_least(merit)
 }
 

@@ -39,12 +39,12 @@ pub fn Holding.of(take precedent: Precedent, rubric: Rubric, vocabulary: Vocabul
 }
 
 // Adds the holding's values to the vocabulary that it was made with.
-pub fn Holding.join(edit self, rubric: Rubric, edit vocabulary: Vocabulary) {
+pub fn Holding.enroll(edit self, rubric: Rubric, edit vocabulary: Vocabulary) {
   proved require rubric.has_vocabulary(vocabulary), @is_made_with(rubric, vocabulary)
   claim rubric.has_vocabulary(vocabulary) and rubric.keeps_strengths(vocabulary, old vocabulary)
-  claim identical(@precedent, old @precedent) and @has_joined(rubric, vocabulary)
+  claim identical(@precedent, old @precedent) and @is_enrolled(rubric, vocabulary)
 
-  rubric.adopt(@precedent.case, edit @strength, edit vocabulary)
+  rubric.enroll(@precedent.case, edit @strength, edit vocabulary)
 }
 
 // Whether giving this rank to a case of this strength would go against the holding.
@@ -74,7 +74,7 @@ pub fn has_scattered_tags(holdings: Holdings, vocabulary: Vocabulary) -> Bool {
   for at, terms in vocabulary {
     var census = Census.new(terms.tags.size)
     for _, holding in holdings {
-      if census.is_crowded() { break }
+      if not census.can_be_scattered() { break }
       if holding.strength.merits[at] is :advantages(tags) | :drawbacks(tags) { census.add(tags) }
     }
 
@@ -84,24 +84,24 @@ pub fn has_scattered_tags(holdings: Holdings, vocabulary: Vocabulary) -> Bool {
   false
 }
 
-// Adds the precedents' values to a vocabulary, and works out their strengths again in its terms.
-pub fn adopt_all(edit holdings: Holdings, rubric: Rubric, edit vocabulary: Vocabulary) {
+// Enrolls holdings that were made with another vocabulary, so it works out their strengths again.
+pub fn enroll_all(edit holdings: Holdings, rubric: Rubric, edit vocabulary: Vocabulary) {
   proved require rubric.has_vocabulary(vocabulary),
     every _, holding in holdings { holding.fits(rubric) }
   claim rubric.has_vocabulary(vocabulary) and rubric.keeps_strengths(vocabulary, old vocabulary)
   claim have_same_precedents(holdings, old holdings)
-  claim every _, holding in holdings { holding.has_joined(rubric, vocabulary) }
+  claim every _, holding in holdings { holding.is_enrolled(rubric, vocabulary) }
 
   for _, edit holding in holdings {
     holding.strength = rubric.strength_of(holding.precedent.case, vocabulary) catch _ { never }
-    holding.join(rubric, edit vocabulary)
+    holding.enroll(rubric, edit vocabulary)
   }
 }
 
 // Adds precedents with new ids as the newest, in their order.
 pub fn append(edit holdings: Holdings, newer: Holdings) {
   proved require every id, _ in newer { not holdings.has(id) }
-  claim is_joined(holdings, old holdings, newer)
+  claim is_appended(holdings, old holdings, newer)
 
   for at in 0..newer.size {
     invariant every id: Text {
@@ -117,7 +117,7 @@ pub fn append(edit holdings: Holdings, newer: Holdings) {
 }
 
 // Whether these are the older holdings, and then the newer.
-pub spec fn is_joined(holdings: Holdings, older: Holdings, newer: Holdings) -> Bool {
+pub spec fn is_appended(holdings: Holdings, older: Holdings, newer: Holdings) -> Bool {
   identical(holdings.values(), older.values() + newer.values()) and every id: Text {
     identical(holdings.get(id), if newer.has(id) { newer.get(id) } else { older.get(id) })
   }
@@ -133,7 +133,8 @@ pub spec fn Holding.is_made_with(self, rubric: Rubric, vocabulary: Vocabulary) -
     and rubric.has_strength(@precedent.case, @strength, vocabulary)
 }
 
-pub spec fn Holding.has_joined(self, rubric: Rubric, vocabulary: Vocabulary) -> Bool {
+// Whether the vocabulary has numbered its tags, so that it can be compared with any case.
+pub spec fn Holding.is_enrolled(self, rubric: Rubric, vocabulary: Vocabulary) -> Bool {
   @is_made_with(rubric, vocabulary) and rubric.is_known(@precedent.case, vocabulary)
 }
 

@@ -1,4 +1,7 @@
 // Sets of levels, by their positions among a factor's.
+//
+// These are made once, with the factor, and comparing two levels looks up just one member. A TagSet
+// is made for comparing whole sets, and may have to search for a member that's one bit here.
 
 import bitset { BitSet }
 

@@ -63,7 +63,7 @@ pub fn Rubric.strength_of(self, case: Case, vocabulary: Vocabulary) -> Strength 
 }
 
 // Adds a new precedent's values to the vocabulary, and brings its strength up to date.
-pub fn Rubric.adopt(self, case: Case, edit strength: Strength, edit vocabulary: Vocabulary) {
+pub fn Rubric.enroll(self, case: Case, edit strength: Strength, edit vocabulary: Vocabulary) {
   proved require @has_vocabulary(vocabulary), @has_strength(case, strength, vocabulary)
   claim @has_vocabulary(vocabulary) and @keeps_strengths(vocabulary, old vocabulary)
   claim @has_strength(case, strength, vocabulary) and @is_known(case, vocabulary)
@@ -81,7 +81,7 @@ pub fn Rubric.adopt(self, case: Case, edit strength: Strength, edit vocabulary: 
     }
 
     value = case.values[@factors.key_at(at)]
-    @factors.value_at(at).adopt(value, edit strength.merits[at], edit vocabulary[at])
+    @factors.value_at(at).enroll(value, edit strength.merits[at], edit vocabulary[at])
   }
 
   proof strengths_carry_over(self, old vocabulary, vocabulary)

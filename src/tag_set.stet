@@ -1,5 +1,8 @@
 // Sets of tags, by their numbers. Numbers that are close together are compared 64 at a time, and a
 // gap between them costs nothing.
+//
+// Positions wouldn't do for these. It's made for looking up one member, and an audit has to ask of
+// each pair of cases whether one's whole set includes the other's.
 
 // Bit k stands for the number `64 * index + k`.
 data Block { index: Size, bits: u64 }
@@ -91,7 +94,8 @@ inline fn TagSet.has_block(self, at: Size, block: Block) -> Bool {
   missing == 0
 }
 
-// Finds out whether some sets' numbers take over twice the blocks that they need, and one more.
+// Gathers the numbers that some sets use, to find out whether they're spread over too many blocks.
+// `blocks` has a bit for each number that it has seen, and `count` says how many those are.
 pub type Census { blocks: List<u64>, count: Int }
   claim @count == @blocks.sum(bits => bits.count_ones())
 
@@ -108,12 +112,13 @@ pub fn Census.add(edit self, set: TagSet) {
   }
 }
 
-pub fn Census.is_scattered(self) -> Bool { @is_too_many(@blocks.count(bits => bits != 0)) }
+pub fn Census.is_scattered(self) -> Bool { @blocks.count(bits => bits != 0) > @block_allowance() }
 
-// Whether no more sets could make it scattered.
-pub fn Census.is_crowded(self) -> Bool { not @is_too_many(@blocks.size) }
+// More sets only raise the allowance, so once it covers every block, they needn't be counted.
+pub fn Census.can_be_scattered(self) -> Bool { @blocks.size > @block_allowance() }
 
-fn Census.is_too_many(self, blocks: Int) -> Bool { blocks > @count / 32 + 1 }
+// Twice the blocks that the numbers would fill if they had no gaps, and one for the remainder.
+fn Census.block_allowance(self) -> Int { 2 * @count / 64 + 1 }
 
 spec fn Block.marks(self, n: Int) -> Bool { n >= 0 and n / 64 == @index and has_bit(@bits, n % 64) }
 

@@ -1,5 +1,9 @@
 // What a casebook keeps of the levels and tags that its precedents use, so that those that are only
 // declared cost a precedent nothing. It makes no difference to any answer.
+//
+// Asking about a case only reads the vocabulary. A precedent is enrolled as it comes into force,
+// which adds its values: `enroll` goes from Casebook through Holding and Rubric to each Factor.
+// Nothing is ever taken out, but a removal may start the whole vocabulary again.
 
 import ./case { Value }
 import ./positions { Positions }
@@ -11,10 +15,13 @@ pub data Terms {
   // For each level in use, by its position, the levels that it's at least as good as. The factor
   // can't share its own sets, or it could no longer be in a caller's `const`.
   levels: Map<Size, Frozen<Positions>> = Map(),
-  // A tag's number is its position here, so the numbers in use are close together. Tags that aren't
-  // here all get the next number, which is enough to compare a new case with any precedent.
+  // A tag's number is its position here, so the numbers in use are close together.
   tags: Set<Text> = Set(),
 }
+
+// Tags that aren't enrolled all share the next number. No precedent has any of them, so that's
+// enough to compare a new case with a precedent.
+pub fn Terms.new_tag_number(self) -> Size { @tags.size }
 
 pub spec fn Terms.number_of(self, tag: Str) -> Int { @tags.position(tag) else @tags.size }
 
