@@ -28,22 +28,6 @@ pub fn Casebook.decide(edit self, id: Str, case: Case, grade: Str, overruling: [
       and @archive.keys() == (old @archive).keys() + Set.of(overruling).keys()
   }
 
-  // An id or a case is only blamed if it's at fault, so a well-formed decision gets a Refusal.
-  claim if fails :taken(other) { other == id and @is_taken(id) }
-  claim if fails :not_in_force(other) { overruling.has(other) and not @holdings.has(other) }
-  claim if fails InvalidCase(_) { not (@rubric.accepts(case) and @rubric.grades.has(grade)) }
-
-  // A refusal gives a true reason, and names all that's left to overrule.
-  claim if fails :contradicts(standing) {
-    not standing.is_empty() and every other: Text {
-      standing.has(other) == (@is_contradicted(other, case, grade) and not overruling.has(other))
-    }
-  }
-
-  claim if fails :needless_overruling(other) {
-    overruling.has(other) and not @is_contradicted(other, case, grade)
-  }
-
   // No decision adds a contradiction.
   claim every stronger, _ in @holdings {
     every weaker, _ in @holdings {
@@ -51,16 +35,9 @@ pub fn Casebook.decide(edit self, id: Str, case: Case, grade: Str, overruling: [
     }
   }
 
-  // Which of several reasons it gives doesn't depend on the vocabulary.
-  claim (fails :taken(_)) == (old self).is_taken(id)
-  claim if fails InvalidCase(reason) {
-    if @rubric.accepts(case) {
-      reason == :unknown_grade(grade)
-    } else {
-      @rubric.fault_in(case) == reason
-    }
-  }
-
+  // A refusal gives the first of these reasons that's true.
+  claim if fails :taken(other) { other == id and @is_taken(id) }
+  claim if fails InvalidCase(reason) { not @is_taken(id) and @misfit_in(case, grade) == reason }
   claim if fails :not_in_force(other) {
     @can_record(id, case, grade) and @first_not_in_force(overruling) == other
   }
@@ -68,8 +45,7 @@ pub fn Casebook.decide(edit self, id: Str, case: Case, grade: Str, overruling: [
   claim if fails Refusal(reason) {
     @can_record(id, case, grade)
       and @first_not_in_force(overruling) is none
-      and check_overruling(Set.of(@contradicted_by(case, grade)), Set.of(overruling)) fails same
-      and same == reason
+      and is_fault_in_overruling(reason, Set.of(@contradicted_by(case, grade)), Set.of(overruling))
   }
 
   decision = @new_holding(id, case, grade)
@@ -83,12 +59,7 @@ pub fn Casebook.decide(edit self, id: Str, case: Case, grade: Str, overruling: [
 
 fn check_overruling(contradicted: Set<Text>, overruled: Set<Text>) fails Refusal {
   claim succeeds == every id: Text { overruled.has(id) == contradicted.has(id) }
-  claim if fails :needless_overruling(id) { overruled.has(id) and not contradicted.has(id) }
-  claim if fails :contradicts(ids) {
-    not ids.is_empty() and every id: Text {
-      ids.has(id) == (contradicted.has(id) and not overruled.has(id))
-    }
-  }
+  claim if fails reason { is_fault_in_overruling(reason, contradicted, overruled) }
 
   standing = contradicted.difference(overruled)
   if not standing.is_empty() { fail :contradicts(standing.keys()) }

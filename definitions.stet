@@ -86,6 +86,29 @@ spec fn Casebook.first_not_in_force(self, ids: [Text]) -> Text? {
   ids[try ids.find_where(id => not @holdings.has(id))]
 }
 
+// The first thing that's wrong with a case, or else with its grade.
+spec fn Casebook.misfit_in(self, case: Case, grade: Str) -> InvalidCase? {
+  if not @rubric.accepts(case) { return @rubric.fault_in(case) }
+  if @rubric.grades.has(grade) { none } else { :unknown_grade(grade) }
+}
+
+// Whether a refusal names all that's left to overrule, in order. If nothing is, it has to name the
+// first of those overruled that isn't contradicted.
+spec fn is_fault_in_overruling(
+  reason: Refusal,
+  contradicted: Set<Text>,
+  overruled: Set<Text>,
+) -> Bool {
+  match reason {
+    :contradicts(left) =>
+      not left.is_empty() and left == contradicted.keys().filter(id => not overruled.has(id))
+    :needless_overruling(id) => (every each in contradicted { overruled.has(each) })
+      and not contradicted.has(id)
+      and overruled.position(id) is some(at)
+      and every i in 0..at { contradicted.has(overruled.key_at(i)) }
+  }
+}
+
 // The ids of the other precedents in force, oldest first.
 spec fn Casebook.ids_without(self, ids: [Text]) -> [Text] {
   @holdings.keys().filter(id => not ids.has(id))
@@ -194,19 +217,41 @@ spec fn Casebook.is_at_fault(self, id: Str, going: [Text]) -> Bool {
   }
 }
 
-// Whether each contradiction that's listed before this one loses a precedent.
-spec fn Casebook.is_first_left(self, pair: Contradiction, going: [Text]) -> Bool {
-  every other: Contradiction {
-    if @fared_worse(other.stronger, other.weaker) and is_listed_before(other, pair, @holdings) {
-      going.has(other.stronger) or going.has(other.weaker)
-    }
+// Whether this is the first contradiction between two protected precedents.
+spec fn Casebook.is_first_protected(self, pair: Contradiction, protecting: [Text]) -> Bool {
+  @is_protected(pair, protecting) and every other: Contradiction {
+    if @is_protected(other, protecting) { not is_listed_before(other, pair, @holdings) }
   }
 }
 
-// Whether each precedent that's named before this one is at fault.
-spec fn Casebook.is_first_needless(self, id: Str, going: [Text]) -> Bool {
-  named = Set.of(going)
-  named.position(id) is some(at) and every i in 0..at { @is_at_fault(named.key_at(i), going) }
+spec fn Casebook.is_protected(self, pair: Contradiction, protecting: [Text]) -> Bool {
+  @fared_worse(pair.stronger, pair.weaker)
+    and protecting.has(pair.stronger)
+    and protecting.has(pair.weaker)
+}
+
+// Whether this is a contradiction, and both of its precedents stay.
+spec fn Casebook.is_left(self, pair: Contradiction, going: [Text]) -> Bool {
+  @fared_worse(pair.stronger, pair.weaker)
+    and not going.has(pair.stronger)
+    and not going.has(pair.weaker)
+}
+
+// Whether a refusal names the first contradiction that's left. If none is, it has to name the first
+// of those going that isn't at fault.
+spec fn Casebook.is_fault_in_settlement(self, reason: SettlementRefusal, going: [Text]) -> Bool {
+  match reason {
+    :leaves_contradiction(pair) => @is_left(pair, going) and every other: Contradiction {
+      if @is_left(other, going) { not is_listed_before(other, pair, @holdings) }
+    }
+    :needless_setting_aside(id) => {
+      named = Set.of(going)
+      @is_cured_by(going)
+        and not @is_at_fault(id, going)
+        and named.position(id) is some(at)
+        and every i in 0..at { @is_at_fault(named.key_at(i), going) }
+    }
+  }
 }
 
 spec fn Casebook.can_settle(self, ids: [Text]) -> Bool {
@@ -341,18 +386,23 @@ spec type EntryFault = bad_id(InvalidId) | bad_entry(InvalidEntry)
 
 // What's wrong with a sitting's first faulty entry.
 spec fn Casebook.first_fault(self, decisions: [Precedent]) -> EntryFault? {
+  // An entry is only blamed if it's at fault.
+  claim if result is some(:bad_id(reason)) {
+    reason is :taken(id) and @is_taken(id) and any each in decisions { each.id == id }
+  }
+
+  claim if result is some(:bad_entry(:repeated_id(id))) {
+    decisions.count(each => each.id == id) > 1
+  }
+
+  claim if result is some(:bad_entry(:does_not_fit(id, _))) {
+    any each in decisions { each.id == id and not fits(each, @rubric) }
+  }
+
   Precedent { id, case, grade } = try decisions.last()
   earlier = decisions[..decisions.size - 1]
   if @first_fault(earlier) is some(fault) { return fault }
   if @is_taken(id) { return :bad_id(:taken(id)) }
   if any each in earlier { each.id == id } { return :bad_entry(:repeated_id(id)) }
-  if not @rubric.accepts(case) {
-    return :bad_entry(:does_not_fit(id, try @rubric.fault_in(case)))
-  }
-
-  if @rubric.grades.has(grade) {
-    none
-  } else {
-    :bad_entry(:does_not_fit(id, :unknown_grade(grade)))
-  }
+  :bad_entry(:does_not_fit(id, try @misfit_in(case, grade)))
 }

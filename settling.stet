@@ -15,26 +15,13 @@ pub fn Casebook.propose(
     @holdings.has(id) and every other in protecting { not @fared_worse(id, other) }
   }
 
-  claim if fails :not_in_force(id) { protecting.has(id) and not @holdings.has(id) }
-  claim if fails :protects_contradiction(pair) {
-    @fared_worse(pair.stronger, pair.weaker)
-      and protecting.has(pair.stronger)
-      and protecting.has(pair.weaker)
-  }
-
-  // A refusal gives the first reason that there is.
+  // A refusal gives the first of these reasons that's true.
   claim if fails InvalidId(reason) {
     reason is :not_in_force(id) and @first_not_in_force(protecting) == id
   }
 
   claim if fails :protects_contradiction(pair) {
-    @first_not_in_force(protecting) is none and every other: Contradiction {
-      if @fared_worse(other.stronger, other.weaker)
-          and protecting.has(other.stronger)
-          and protecting.has(other.weaker) {
-        not is_listed_before(other, pair, @holdings)
-      }
-    }
+    @first_not_in_force(protecting) is none and @is_first_protected(pair, protecting)
   }
 
   // It has no protected precedent, and `settle` accepts it under any free id.
@@ -111,31 +98,16 @@ pub fn Casebook.settle(edit self, id: Str, setting_aside: [Text]) -> List<SetAsi
     }
   }
 
-  // A refusal gives a true reason.
+  // A refusal gives the first of these reasons that's true.
   claim if fails :taken(other) { other == id and @is_taken(id) }
-  claim if fails :not_in_force(other) { setting_aside.has(other) and not @holdings.has(other) }
-  claim if fails :leaves_contradiction(pair) {
-    @fared_worse(pair.stronger, pair.weaker)
-      and not setting_aside.has(pair.stronger)
-      and not setting_aside.has(pair.weaker)
-  }
-
-  claim if fails :needless_setting_aside(other) {
-    setting_aside.has(other) and not @is_at_fault(other, setting_aside)
-  }
-
-  // It gives the first reason that there is.
   claim if fails :not_in_force(other) {
     not @is_taken(id) and @first_not_in_force(setting_aside) == other
   }
 
-  claim if fails SettlementRefusal(_) {
-    not @is_taken(id) and @first_not_in_force(setting_aside) is none
-  }
-
-  claim if fails :leaves_contradiction(pair) { @is_first_left(pair, setting_aside) }
-  claim if fails :needless_setting_aside(needless) {
-    @is_cured_by(setting_aside) and @is_first_needless(needless, setting_aside)
+  claim if fails SettlementRefusal(reason) {
+    not @is_taken(id)
+      and @first_not_in_force(setting_aside) is none
+      and @is_fault_in_settlement(reason, setting_aside)
   }
 
   @check_free(id)
@@ -161,17 +133,7 @@ pub fn Casebook.settle(edit self, id: Str, setting_aside: [Text]) -> List<SetAsi
 fn Casebook.check_settlement(self, ids: [Text], staying: Lineups) fails SettlementRefusal {
   proved require staying.leave_out(ids, @holdings), every id in ids { @holdings.has(id) }
   claim succeeds == @can_settle(ids)
-  claim if fails :needless_setting_aside(id) { ids.has(id) and not @is_at_fault(id, ids) }
-  claim if fails :leaves_contradiction(pair) {
-    @fared_worse(pair.stronger, pair.weaker)
-      and not ids.has(pair.stronger)
-      and not ids.has(pair.weaker)
-  }
-
-  claim if fails :leaves_contradiction(pair) { @is_first_left(pair, ids) }
-  claim if fails :needless_setting_aside(needless) {
-    @is_cured_by(ids) and @is_first_needless(needless, ids)
-  }
+  claim if fails reason { @is_fault_in_settlement(reason, ids) }
 
   if first_contradiction(@holdings, staying.oldest_first) is some(pair) {
     fail :leaves_contradiction(pair)
@@ -183,6 +145,7 @@ fn Casebook.check_settlement(self, ids: [Text], staying: Lineups) fails Settleme
     invariant every i in 0..at { @is_at_fault(named.key_at(i), ids) }
 
     id = named.key_at(at)
+    prove @contradicts(@holdings[id], staying) == @is_at_fault(id, ids)
     if not @contradicts(@holdings[id], staying) { fail :needless_setting_aside(id) }
   }
 }

@@ -23,19 +23,9 @@ pub fn Casebook.enter_sitting(edit self, decisions: [Precedent])
     }
   }
 
-  // An entry is only blamed if it's at fault, and bounds only count if none is.
-  claim if fails :taken(id) {
-    @is_taken(id) and any each in decisions { each.id == id }
-  }
-
+  // A refusal is for the first faulty entry, and bounds only count if there is none.
   claim if fails InvalidId(reason) { @first_fault(decisions) == :bad_id(reason) }
   claim if fails InvalidEntry(reason) { @first_fault(decisions) == :bad_entry(reason) }
-  claim never (fails :not_in_force(_))
-  claim if fails :repeated_id(id) { decisions.count(each => each.id == id) > 1 }
-  claim if fails :does_not_fit(id, _) {
-    any each in decisions { each.id == id and not fits(each, @rubric) }
-  }
-
   claim if fails { (fails SittingRefusal(_)) == @can_record_all(decisions) }
 
   // A refusal names every decision that's outside the bounds, or else every contradictory pair.
@@ -46,11 +36,8 @@ pub fn Casebook.enter_sitting(edit self, decisions: [Precedent])
   claim if fails :contradicts_itself(named) {
     not named.is_empty()
       and (every each in decisions { @is_within_bounds(each) })
+      and named.strictly_sorted((a, b) => is_earlier_pair(a, b, decisions.map(each => each.id)))
       and every pair: Contradiction { named.has(pair) == is_pair_of(pair, decisions, @rubric) }
-  }
-
-  claim if fails :contradicts_itself(named) {
-    named.strictly_sorted((a, b) => is_earlier_pair(a, b, decisions.map(each => each.id)))
   }
 
   var sitting = @new_holdings(decisions)
@@ -74,17 +61,6 @@ pub fn Casebook.enter_sitting(edit self, decisions: [Precedent])
 fn Casebook.new_holdings(self, decisions: [Precedent]) -> Holdings fails InvalidId | InvalidEntry {
   claim succeeds == @can_record_all(decisions)
   claim if succeeds { @are_holdings_of(result, decisions) }
-  claim if fails :taken(id) {
-    @is_taken(id) and any each in decisions { each.id == id }
-  }
-
-  claim if fails InvalidId(reason) { @first_fault(decisions) == :bad_id(reason) }
-  claim if fails InvalidEntry(reason) { @first_fault(decisions) == :bad_entry(reason) }
-  claim never (fails :not_in_force(_))
-  claim if fails :repeated_id(id) { decisions.count(each => each.id == id) > 1 }
-  claim if fails :does_not_fit(id, _) {
-    any each in decisions { each.id == id and not fits(each, @rubric) }
-  }
 
   var sitting = Holdings(), vocabulary = @rubric.empty_vocabulary()
   for at, decision in decisions {
