@@ -52,7 +52,7 @@ pub proof fn restoring_changes_nothing(book: Casebook, factors: [Factor], grades
   rubric_stands_for_setup(book.rubric, factors, grades)
   if Casebook.restore(factors, grades, book.precedents(), book.overruled()) returns restored {
     rubrics_are_same(restored.rubric, book.rubric, factors, grades)
-    lists_settle_casebook(restored, book)
+    same_lists_make_same_casebook(restored, book)
   }
 }
 
@@ -78,7 +78,7 @@ proof fn rubrics_are_same(rubric: Rubric, other: Rubric, factors: [Factor], grad
   prove identical(rubric.grades, other.grades)
 }
 
-proof fn lists_settle_casebook(book: Casebook, other: Casebook) {
+proof fn same_lists_make_same_casebook(book: Casebook, other: Casebook) {
   require identical(book.rubric, other.rubric)
   require identical(book.precedents(), other.precedents())
   require identical(book.overruled(), other.overruled())

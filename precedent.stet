@@ -16,7 +16,7 @@ import ./src/bounds { lower_bound, upper_bound }
 import ./src/case
 import ./src/comparison { compare_with, describes, descriptions_are_same }
 import ./src/contradictions {
-  are_in_order, fared_unfairly, find_contradictions, first_contradiction, is_among,
+  are_in_order, fared_unfairly, find_contradictions, first_contradiction, is_contradiction,
   is_listed_before, pairs_are_same,
 }
 import ./src/errors
@@ -28,7 +28,7 @@ import ./src/holding {
 import ./src/lineup { Lineups, is_lined_up, is_lineup, leaves_out, line_up, line_up_all }
 import ./src/lists { comes_before, follows_order_of, has_no_repeats }
 import ./src/proposal {
-  are_at_fault, fewest_to_set_aside, is_no_worse, is_preferred, is_remedy, keeps_preferred,
+  are_at_fault, fewest_to_set_aside, is_as_good_a_remedy, is_preferred, is_remedy, keeps_preferred,
 }
 import ./src/redundancy {
   are_twins, find_redundant, is_implied, marks_are_unique, marks_carry_over,

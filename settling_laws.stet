@@ -319,7 +319,7 @@ proof fn report_is_smallest(
   require book.is_report(entries, ids.keys(), rest), every id in protected { protecting.has(id) }
   require every other: List<Text> {
     if is_remedy(other, book.holdings, protected.keys()) {
-      is_no_worse(ids, other, book.holdings, leaning)
+      is_as_good_a_remedy(ids, other, book.holdings, leaning)
     }
   }
 

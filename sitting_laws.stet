@@ -51,7 +51,7 @@ proof fn pairs_go_by_decisions(
   pairs: [Contradiction],
 ) {
   require book.are_holdings_of(sitting, decisions)
-  require every pair: Contradiction { pairs.has(pair) == is_among(pair, sitting) }
+  require every pair: Contradiction { pairs.has(pair) == is_contradiction(pair, sitting) }
 
   claim every pair: Contradiction { pairs.has(pair) == is_pair_of(pair, decisions, book.rubric) }
   claim pairs.is_empty() == every each in decisions {

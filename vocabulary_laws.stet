@@ -51,7 +51,7 @@ pub proof fn explanations_are_same(book: Casebook, other: Casebook, case: Case) 
   claim if book.explain(case) fails ours { other.explain(case) fails theirs and ours == theirs }
 
   if book.explain(case) returns ours and other.explain(case) returns theirs {
-    holdings_line_up(book, other)
+    ages_and_contradictions_are_same(book, other)
     prove every a in ours {
       every b in theirs {
         if a.id == b.id { identical(a, b) }
@@ -87,7 +87,7 @@ pub proof fn contradictions_are_same(book: Casebook, other: Casebook) {
   claim identical(book.contradictions(), other.contradictions())
   claim book.is_consistent() == other.is_consistent()
 
-  holdings_line_up(book, other)
+  ages_and_contradictions_are_same(book, other)
   pairs_are_same(book.contradictions(), other.contradictions(), book.holdings, other.holdings)
 }
 
@@ -117,7 +117,7 @@ pub proof fn proposals_are_same(book: Casebook, other: Casebook, ids: [Text], le
     identical(ours, theirs)
   }
 
-  holdings_line_up(book, other)
+  ages_and_contradictions_are_same(book, other)
   bad_ids_are_same(book, other, ids)
   ages_make_no_difference(book, other, ids, leaning)
   if book.propose(ids, leaning) fails :protects_contradiction(a)
@@ -196,7 +196,7 @@ fn sitting_is_same(
   proved require book.is_same_as(other)
   claim result and book.is_same_as(other)
 
-  proof holdings_line_up(book, other)
+  proof ages_and_contradictions_are_same(book, other)
   proof lists_are_same(book, other)
   proof faults_are_same(book, other, decisions)
   prove book.can_record_all(decisions) == other.can_record_all(decisions)
@@ -220,7 +220,7 @@ fn sitting_is_same(
   }
 
   other.enter_sitting(decisions) catch _ { return proof_only(false) }
-  proof lists_settle_casebook(book, other)
+  proof same_lists_make_same_casebook(book, other)
   proof_only(true)
 }
 
@@ -233,7 +233,7 @@ fn settling_is_same(
   proved require book.is_same_as(other)
   claim result and book.is_same_as(other)
 
-  proof holdings_line_up(book, other)
+  proof ages_and_contradictions_are_same(book, other)
   proof bad_ids_are_same(book, other, ids)
   prove book.is_cured_by(ids) == other.is_cured_by(ids) and book.is_taken(id) == other.is_taken(id)
   prove every each: Text { book.is_at_fault(each, ids) == other.is_at_fault(each, ids) }
@@ -307,13 +307,13 @@ proof fn mark_carries_over(book: Casebook, other: Casebook, id: Text) {
 
   claim other.redundant().has(id)
 
-  strengths_line_up(book, other)
+  strengths_compare_alike(book, other)
   best = book.rubric.grades.size - 1
   marks_carry_over(other.holdings, book.holdings, other.redundant(), best)
   marks_are_unique(book.holdings, book.redundant(), other.redundant(), best, id)
 }
 
-proof fn holdings_line_up(book: Casebook, other: Casebook) {
+proof fn ages_and_contradictions_are_same(book: Casebook, other: Casebook) {
   require book.has_same_in_force(other)
 
   claim other.has_same_in_force(book) and book.holdings.size == other.holdings.size
@@ -323,7 +323,7 @@ proof fn holdings_line_up(book: Casebook, other: Casebook) {
   }
 }
 
-proof fn strengths_line_up(book: Casebook, other: Casebook) {
+proof fn strengths_compare_alike(book: Casebook, other: Casebook) {
   require book.is_same_as(other)
 
   claim compare_alike(book.holdings, other.holdings)
@@ -336,7 +336,7 @@ proof fn ids_are_same(book: Casebook, other: Casebook, ours: [Text], theirs: [Te
 
   claim identical(ours, theirs)
 
-  holdings_line_up(book, other)
+  ages_and_contradictions_are_same(book, other)
   same_members_sorted(ours, theirs, (a, b) => comes_before(book.holdings, a, b))
 }
 
@@ -453,5 +453,5 @@ proof fn pair_comes_first(book: Casebook, other: Casebook, a: Contradiction, b: 
 
   claim a == b or is_listed_before(b, a, book.holdings) or is_listed_before(a, b, other.holdings)
 
-  holdings_line_up(book, other)
+  ages_and_contradictions_are_same(book, other)
 }

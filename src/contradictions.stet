@@ -21,14 +21,14 @@ pub inline fn fared_unfairly(holding: Holding, other: Holding) -> Bool {
 }
 
 pub fn find_contradictions(holdings: Holdings) -> List<Contradiction> {
-  claim every pair: Contradiction { result.has(pair) == is_among(pair, holdings) }
+  claim every pair: Contradiction { result.has(pair) == is_contradiction(pair, holdings) }
   claim are_in_order(result, holdings)
 
   var found = List<Contradiction>()
   for stronger, holding in holdings {
     invariant are_in_order(found, holdings)
     invariant every pair: Contradiction {
-      found.has(pair) == (is_among(pair, holdings) and not _rest.has(pair.stronger))
+      found.has(pair) == (is_contradiction(pair, holdings) and not _rest.has(pair.stronger))
     }
 
     spec earlier = found
@@ -37,7 +37,7 @@ pub fn find_contradictions(holdings: Holdings) -> List<Contradiction> {
       invariant every pair: Contradiction {
         found.has(pair)
           == (earlier.has(pair)
-            or (is_among(pair, holdings)
+            or (is_contradiction(pair, holdings)
               and pair.stronger == stronger
               and not _rest.has(pair.weaker)))
       }
@@ -52,7 +52,7 @@ pub fn find_contradictions(holdings: Holdings) -> List<Contradiction> {
 pub fn first_contradiction(holdings: Holdings, lineup: [Size]) -> Contradiction? {
   proved require is_lineup(lineup, holdings), is_ascending(lineup)
   claim if result is some(pair) {
-    is_among(pair, holdings)
+    is_contradiction(pair, holdings)
       and is_lined_up(pair.stronger, lineup, holdings)
       and is_lined_up(pair.weaker, lineup, holdings)
   } else {
@@ -65,7 +65,7 @@ pub fn first_contradiction(holdings: Holdings, lineup: [Size]) -> Contradiction?
 
   claim if result is some(pair) {
     every other: Contradiction {
-      if is_among(other, holdings) and is_listed_before(other, pair, holdings) {
+      if is_contradiction(other, holdings) and is_listed_before(other, pair, holdings) {
         not is_lined_up(other.stronger, lineup, holdings)
           or not is_lined_up(other.weaker, lineup, holdings)
       }
@@ -97,7 +97,7 @@ pub spec fn is_unfair(stronger: Holding, weaker: Holding) -> Bool {
   stronger.strength.dominates(weaker.strength) and stronger.rank < weaker.rank
 }
 
-pub spec fn is_among(pair: Contradiction, holdings: Holdings) -> Bool {
+pub spec fn is_contradiction(pair: Contradiction, holdings: Holdings) -> Bool {
   holdings.get(pair.stronger) is some(stronger)
     and holdings.get(pair.weaker) is some(weaker)
     and is_unfair(stronger, weaker)

@@ -8,7 +8,7 @@ part proposal_proof
 import ./antichain { are_leaders, follows_each, is_antichain, is_no_higher, leaders_of }
 import ./chain_cover { Order, is_above, is_order }
 import ./contradictions {
-  Contradiction, find_contradictions, is_among, is_listed_before, is_unfair,
+  Contradiction, find_contradictions, is_contradiction, is_listed_before, is_unfair,
 }
 import ./errors { InvalidProtection }
 import ./holding { Holding, Holdings }
@@ -23,12 +23,12 @@ pub fn fewest_to_set_aside(holdings: Holdings, protected: Set<Text>, leaning: Le
     fails InvalidProtection {
   proved require is_transitive(holdings)
   claim if fails :protects_contradiction(pair) {
-    is_among(pair, holdings) and protected.has(pair.stronger) and protected.has(pair.weaker)
+    is_contradiction(pair, holdings) and protected.has(pair.stronger) and protected.has(pair.weaker)
   }
 
   claim if fails :protects_contradiction(pair) {
     every other: Contradiction {
-      if is_among(other, holdings)
+      if is_contradiction(other, holdings)
           and protected.has(other.stronger)
           and protected.has(other.weaker) {
         not is_listed_before(other, pair, holdings)
@@ -43,7 +43,7 @@ pub fn fewest_to_set_aside(holdings: Holdings, protected: Set<Text>, leaning: Le
   claim if succeeds {
     every other: List<Text> {
       if is_remedy(other, holdings, protected.keys()) {
-        is_no_worse(result, other, holdings, leaning)
+        is_as_good_a_remedy(result, other, holdings, leaning)
       }
     }
   }
@@ -69,7 +69,9 @@ pub fn fewest_to_set_aside(holdings: Holdings, protected: Set<Text>, leaning: Le
   spec search = Search { holdings, protected, forced, leaning, order, leaders, ids }
   proof search_finds_remedy(search)
   prove every other: List<Text> {
-    if is_remedy(other, holdings, protected.keys()) { is_no_worse(ids, other, holdings, leaning) }
+    if is_remedy(other, holdings, protected.keys()) {
+      is_as_good_a_remedy(ids, other, holdings, leaning)
+    }
   } by {
     search_finds_best(search, other)
   }
@@ -111,7 +113,7 @@ fn order_of(
   forced: Set<Text>,
   leaning: Leaning,
 ) -> Order {
-  proved require every pair: Contradiction { pairs.has(pair) == is_among(pair, holdings) }
+  proved require every pair: Contradiction { pairs.has(pair) == is_contradiction(pair, holdings) }
   claim is_order_of(result, holdings, forced, leaning)
 
   var order = List.filled(holdings.size, List<Size>())
@@ -159,7 +161,7 @@ pub spec fn are_at_fault(ids: Set<Text>, holdings: Holdings) -> Bool {
 }
 
 // Whether these are fewer than the others, or as many and more to the leaning's liking.
-pub spec fn is_no_worse(
+pub spec fn is_as_good_a_remedy(
   ids: Set<Text>,
   others: [Text],
   holdings: Holdings,

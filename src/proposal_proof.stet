@@ -31,7 +31,7 @@ proof fn pairs_force_out(
   protected: Set<Text>,
   forced: Set<Text>,
 ) {
-  require every pair: Contradiction { pairs.has(pair) == is_among(pair, holdings) }
+  require every pair: Contradiction { pairs.has(pair) == is_contradiction(pair, holdings) }
   require are_forced_by(forced, pairs, protected)
 
   claim are_forced(forced, holdings, protected)
@@ -97,7 +97,7 @@ proof fn pairs_give_order(
   leaning: Leaning,
   order: Order,
 ) {
-  require every pair: Contradiction { pairs.has(pair) == is_among(pair, holdings) }
+  require every pair: Contradiction { pairs.has(pair) == is_contradiction(pair, holdings) }
   require order.size == holdings.size
   require every low, highs in order {
     every high in highs { is_ranked_above(high, low, holdings, forced, leaning) }
@@ -220,7 +220,7 @@ proof fn search_finds_best(search: Search, other: List<Text>) {
   require search.is_done(), is_remedy(other, search.holdings, search.protected.keys())
   require every picked: List<Bool> { is_no_higher(picked, search.leaders, search.order) }
 
-  claim is_no_worse(search.ids, other, search.holdings, search.leaning)
+  claim is_as_good_a_remedy(search.ids, other, search.holdings, search.leaning)
 
   ours = search.ids.keys()
 

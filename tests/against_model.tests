@@ -264,7 +264,7 @@ fn expect_report(report: [SetAside], past: [Decision], named: [Text]) {
   }
 }
 
-fn is_among(pair: Contradiction, past: [Decision]) -> Bool {
+fn is_contradiction(pair: Contradiction, past: [Decision]) -> Bool {
   book_of(past).contradictions().has(pair)
 }
 
@@ -283,7 +283,8 @@ test "a proposal is the one smallest set that the leaning asks for" (
   smallest = model.smallest_sets(past, protected)
   var book = book_of(past)
   report = book.propose(protected, leaning) catch :protects_contradiction(pair) {
-    expect smallest.is_empty() and is_among(pair, past.filter(each => protected.has(each.id)))
+    expect smallest.is_empty()
+      and is_contradiction(pair, past.filter(each => protected.has(each.id)))
     return
   }
 
@@ -319,7 +320,7 @@ test "every list is accepted or refused as in the model, and for a true reason" 
     var book = copy before
     report = book.settle("audit", named) catch reason {
       expect match reason {
-        :leaves_contradiction(pair) => is_among(pair, model.without(past, named))
+        :leaves_contradiction(pair) => is_contradiction(pair, model.without(past, named))
         :needless_setting_aside(id) => named.has(id) and not model.is_at_fault(past, named, id)
         else => false
       }
