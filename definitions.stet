@@ -73,13 +73,16 @@ spec fn Casebook.is_without(self, earlier: Casebook, ids: [Text]) -> Bool {
   }
 }
 
-// Whether two casebooks differ at most in their vocabularies, and so in how they number tags.
-spec fn Casebook.is_same_as(self, other: Casebook) -> Bool {
-  @has_same_in_force(other) and identical(@archive, other.archive)
+// Whether two casebooks have the same setup, and the same precedents in force, in any order.
+spec fn Casebook.has_same_precedents(self, other: Casebook) -> Bool {
+  identical(@rubric, other.rubric) and have_same_precedents(@holdings, other.holdings)
 }
 
-spec fn Casebook.has_same_in_force(self, other: Casebook) -> Bool {
-  identical(@rubric, other.rubric) and have_same_precedents(@holdings, other.holdings)
+// Whether their order and their records are the same too, so that only their vocabularies differ.
+spec fn Casebook.is_same_as(self, other: Casebook) -> Bool {
+  @has_same_precedents(other)
+    and @holdings.keys() == other.holdings.keys()
+    and identical(@archive, other.archive)
 }
 
 spec fn Casebook.first_not_in_force(self, ids: [Text]) -> Text? {
@@ -116,14 +119,6 @@ spec fn Casebook.ids_without(self, ids: [Text]) -> [Text] {
 
 spec fn have_same_grades(a: Bounds, b: Bounds) -> Bool {
   a.lowest.grade == b.lowest.grade and a.highest.grade == b.highest.grade
-}
-
-// Whether these have the same grades, and cite the same precedents.
-spec fn are_alike(a: Bounds, b: Bounds) -> Bool {
-  have_same_grades(a, b) and every id: Text {
-    a.lowest.binding.has(id) == b.lowest.binding.has(id)
-      and a.highest.binding.has(id) == b.highest.binding.has(id)
-  }
 }
 
 // Whether a precedent that was in force in an earlier casebook has moved to the archive.

@@ -100,65 +100,68 @@ fn rebuilding_restores_bounds(book: Casebook, edit rebuilt: Casebook)
   proved require rebuilt.holdings.is_empty(), rebuilt.archive.is_empty()
   claim succeeds and identical(rebuilt.precedents(), book.precedents())
   claim every case: Case {
-    if book.rubric.accepts(case) { are_alike(rebuilt.bounds(case), book.bounds(case)) }
+    if book.rubric.accepts(case) { identical(rebuilt.bounds(case), book.bounds(case)) }
   }
 
   for at, each in book.precedents() {
     invariant identical(rebuilt.rubric, book.rubric) and rebuilt.archive.is_empty()
     invariant rebuilt.holdings.keys() == book.holdings.keys()[..at]
-    invariant rebuilt.is_part_of(book)
+    invariant every id, _ in rebuilt.holdings { agree_on(rebuilt.holdings, book.holdings, id) }
 
     rebuilt.record_past(each.id, each.case, each.grade)
   }
 
-  prove book.is_part_of(rebuilt)
+  prove rebuilt.has_same_precedents(book)
   prove every case: Case {
-    if book.rubric.accepts(case) { are_alike(rebuilt.bounds(case), book.bounds(case)) }
+    if book.rubric.accepts(case) { identical(rebuilt.bounds(case), book.bounds(case)) }
   } by {
-    precedents_settle_bounds(rebuilt, book, case)
+    same_precedents_give_same_bounds(rebuilt, book, case, rebuilt.bounds(case), book.bounds(case))
   }
 }
 
-// Whether each precedent in force here is in force in another casebook too.
-spec fn Casebook.is_part_of(self, other: Casebook) -> Bool {
-  every id, holding in @holdings {
-    other.holds(id, holding.precedent.case, holding.precedent.grade)
-  }
+// The order has to be the same too, since citations are listed oldest first.
+proof fn same_precedents_give_same_bounds(
+  book: Casebook,
+  other: Casebook,
+  case: Case,
+  ours: Bounds,
+  theirs: Bounds,
+) {
+  require book.has_same_precedents(other), book.holdings.keys() == other.holdings.keys()
+  require book.are_bounds(ours, case)
+
+  claim other.are_bounds(theirs, case) == identical(ours, theirs)
+
+  prove every id: Text { book.holdings.position(id) == other.holdings.position(id) }
+  prove other.are_bounds(ours, case)
+
+  if other.are_bounds(theirs, case) { case_has_one_answer(other, case, ours, theirs) }
 }
 
-proof fn precedents_settle_bounds(book: Casebook, other: Casebook, case: Case) {
-  require identical(book.rubric, other.rubric), book.rubric.accepts(case)
-  require book.is_part_of(other), other.is_part_of(book)
+proof fn case_has_one_answer(book: Casebook, case: Case, ours: Bounds, theirs: Bounds) {
+  require book.are_bounds(ours, case), book.are_bounds(theirs, case)
 
-  claim are_alike(book.bounds(case), other.bounds(case))
+  claim identical(ours, theirs)
 
-  ours = book.bounds(case)
-  theirs = other.bounds(case)
-  whole_stands_in(book, other)
-  whole_stands_in(other, book)
-  stand_ins_keep_floor(book, other, case, ours.lowest, theirs.lowest)
-  stand_ins_keep_floor(other, book, case, theirs.lowest, ours.lowest)
-  stand_ins_keep_ceiling(book, other, case, ours.highest, theirs.highest)
-  stand_ins_keep_ceiling(other, book, case, theirs.highest, ours.highest)
-  prove ours.lowest.rank == theirs.lowest.rank and ours.highest.rank == theirs.highest.rank
-  prove every id: Text { book.holdings.has(id) == other.holdings.has(id) }
-  prove every id, holding in book.holdings {
-    other.holdings[id].rank == holding.rank
-      and identical(other.holdings[id].precedent.case, holding.precedent.case)
+  // Each bound is at least as tight as the other, because of the precedent that it cites first.
+  prove if ours.lowest.binding.first() is some(id) {
+    book.holdings.has(id) and ours.lowest.rank <= theirs.lowest.rank
   }
-}
 
-proof fn whole_stands_in(book: Casebook, whole: Casebook) {
-  require identical(book.rubric, whole.rubric), book.is_part_of(whole)
-
-  claim every _, holding in book.holdings { whole.has_stand_ins(holding) }
-
-  // Each precedent stands in for itself.
-  prove every id, holding in book.holdings {
-    whole.holdings.get(id) is some(same)
-      and same.rank == holding.rank
-      and whole.rubric.is_as_strong(holding.precedent.case, same.precedent.case)
+  prove if theirs.lowest.binding.first() is some(id) {
+    book.holdings.has(id) and ours.lowest.rank >= theirs.lowest.rank
   }
+
+  prove if ours.highest.binding.first() is some(id) {
+    book.holdings.has(id) and ours.highest.rank >= theirs.highest.rank
+  }
+
+  prove if theirs.highest.binding.first() is some(id) {
+    book.holdings.has(id) and ours.highest.rank <= theirs.highest.rank
+  }
+
+  ids_are_same(book, book, ours.lowest.binding, theirs.lowest.binding)
+  ids_are_same(book, book, ours.highest.binding, theirs.highest.binding)
 }
 
 // `remove` makes this claim of itself.
@@ -179,7 +182,7 @@ proof fn removing_redundant_keeps_bounds(
     stand_ins_remain(book, pruned, ids, book.redundant(), id)
   }
 
-  whole_stands_in(pruned, book)
+  whole_stands_in(pruned, book, ids)
   stand_ins_keep_floor(book, pruned, case, before.lowest, after.lowest)
   stand_ins_keep_floor(pruned, book, case, after.lowest, before.lowest)
   stand_ins_keep_ceiling(book, pruned, case, before.highest, after.highest)
@@ -200,6 +203,19 @@ spec fn Casebook.has_stand_ins(self, holding: Holding) -> Bool {
   }
 
   (holding.rank == 0 or has_floor) and (holding.rank == @rubric.grades.size - 1 or has_ceiling)
+}
+
+proof fn whole_stands_in(book: Casebook, whole: Casebook, ids: [Text]) {
+  require book.is_without(whole, ids)
+
+  claim every _, holding in book.holdings { whole.has_stand_ins(holding) }
+
+  // Each precedent stands in for itself.
+  prove every id, holding in book.holdings {
+    whole.holdings.get(id) is some(same)
+      and same.rank == holding.rank
+      and whole.rubric.is_as_strong(holding.precedent.case, same.precedent.case)
+  }
 }
 
 proof fn stand_ins_remain(book: Casebook, pruned: Casebook, ids: [Text], marked: [Text], id: Text) {

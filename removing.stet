@@ -84,7 +84,7 @@ pub fn Casebook.remove(edit self, ids: [Text]) fails InvalidId {
 
 // Starts the vocabulary again, from just the precedents in force.
 fn Casebook.renew_vocabulary(edit self) {
-  claim have_same_precedents(@holdings, old @holdings)
+  claim @has_same_precedents(old self) and @holdings.keys() == (old @holdings).keys()
 
   @vocabulary = @rubric.empty_vocabulary()
   enroll_all(edit @holdings, @rubric, edit @vocabulary)

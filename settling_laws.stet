@@ -66,8 +66,7 @@ pub proof fn ages_make_no_difference(
   protecting: [Text],
   leaning: Leaning,
 ) {
-  require identical(book.rubric, shuffled.rubric)
-  require every id: Text { agree_on(book.holdings, shuffled.holdings, id) }
+  require book.has_same_precedents(shuffled)
 
   claim if book.propose(protecting, leaning) returns ours
       and shuffled.propose(protecting, leaning) returns theirs {
@@ -94,8 +93,7 @@ pub proof fn ages_make_no_difference(
 }
 
 proof fn cure_carries_over(book: Casebook, shuffled: Casebook, ids: [Text]) {
-  require identical(book.rubric, shuffled.rubric), book.is_cured_by(ids)
-  require every id: Text { agree_on(book.holdings, shuffled.holdings, id) }
+  require book.has_same_precedents(shuffled), book.is_cured_by(ids)
 
   claim shuffled.is_cured_by(ids)
 }
@@ -107,9 +105,7 @@ proof fn preference_carries_over(
   theirs: [Text],
   leaning: Leaning,
 ) {
-  require every id: Text { agree_on(book.holdings, shuffled.holdings, id) }
-  require identical(book.rubric, shuffled.rubric),
-    keeps_preferred(ours, theirs, book.holdings, leaning)
+  require book.has_same_precedents(shuffled), keeps_preferred(ours, theirs, book.holdings, leaning)
 
   claim keeps_preferred(ours, theirs, shuffled.holdings, leaning)
 
@@ -226,19 +222,9 @@ proof fn report_carries_over(
   claim book.is_report(entries, same, other)
 
   prove every entry in entries { book.is_entry(entry, other) } by {
-    bounds_carry_over(rest, other, entry.bounds, book.holdings[entry.id].precedent.case)
+    case = book.holdings[entry.id].precedent.case
+    same_precedents_give_same_bounds(rest, other, case, entry.bounds, entry.bounds)
   }
-}
-
-proof fn bounds_carry_over(book: Casebook, other: Casebook, allowed: Bounds, case: Case) {
-  require identical(book.rubric, other.rubric), book.holdings.keys() == other.holdings.keys()
-  require every id: Text { identical(book.holdings.get(id), other.holdings.get(id)) }
-  require book.are_bounds(allowed, case)
-
-  claim other.are_bounds(allowed, case)
-
-  prove every id: Text { book.holdings.position(id) == other.holdings.position(id) }
-  prove every id, holding in other.holdings { identical(book.holdings.get(id), holding) }
 }
 
 proof fn settlement_does_no_harm(book: Casebook, ids: [Text], rest: Casebook) {

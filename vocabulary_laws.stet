@@ -21,7 +21,7 @@ pub proof fn bounds_are_same(book: Casebook, other: Casebook, case: Case) {
   claim if book.bounds(case) fails ours { other.bounds(case) fails theirs and ours == theirs }
 
   if book.bounds(case) returns ours and other.bounds(case) returns theirs {
-    bounds_are_unique(book, other, case, ours, theirs)
+    same_precedents_give_same_bounds(book, other, case, ours, theirs)
   }
 }
 
@@ -314,9 +314,9 @@ proof fn mark_carries_over(book: Casebook, other: Casebook, id: Text) {
 }
 
 proof fn ages_and_contradictions_are_same(book: Casebook, other: Casebook) {
-  require book.has_same_in_force(other)
+  require book.is_same_as(other)
 
-  claim other.has_same_in_force(book) and book.holdings.size == other.holdings.size
+  claim other.is_same_as(book) and book.holdings.size == other.holdings.size
   claim every id: Text { book.holdings.position(id) == other.holdings.position(id) }
   claim every a: Text {
     every b: Text { book.fared_worse(a, b) == other.fared_worse(a, b) }
@@ -331,12 +331,14 @@ proof fn strengths_compare_alike(book: Casebook, other: Casebook) {
 }
 
 proof fn ids_are_same(book: Casebook, other: Casebook, ours: [Text], theirs: [Text]) {
-  require book.has_same_in_force(other), every id: Text { ours.has(id) == theirs.has(id) }
+  require book.holdings.keys() == other.holdings.keys(),
+    every id: Text { ours.has(id) == theirs.has(id) }
   require follows_order_of(book.holdings, ours), follows_order_of(other.holdings, theirs)
 
   claim identical(ours, theirs)
 
-  ages_and_contradictions_are_same(book, other)
+  prove every id: Text { book.holdings.position(id) == other.holdings.position(id) }
+
   same_members_sorted(ours, theirs, (a, b) => comes_before(book.holdings, a, b))
 }
 
@@ -394,46 +396,14 @@ proof fn reports_are_same(
   ids_are_same(book, other, ids_of(ours), ids_of(theirs))
 
   // The same precedents stay, so each entry has the same bounds.
-  prove have_same_precedents(rest.holdings, other_rest.holdings)
+  prove rest.has_same_precedents(other_rest) and rest.holdings.keys() == other_rest.holdings.keys()
   prove every at in 0..ours.size { identical(ours[at], theirs[at]) } by {
     prove ours[at].id == theirs[at].id
       and book.is_entry(ours[at], rest)
       and other.is_entry(theirs[at], other_rest)
     case = book.holdings[ours[at].id].precedent.case
-    bounds_are_unique(rest, other_rest, case, ours[at].bounds, theirs[at].bounds)
+    same_precedents_give_same_bounds(rest, other_rest, case, ours[at].bounds, theirs[at].bounds)
   }
-}
-
-proof fn bounds_are_unique(
-  book: Casebook,
-  other: Casebook,
-  case: Case,
-  ours: Bounds,
-  theirs: Bounds,
-) {
-  require book.has_same_in_force(other), book.are_bounds(ours, case), other.are_bounds(theirs, case)
-
-  claim identical(ours, theirs)
-
-  prove book.is_lower_bound(theirs.lowest, case) and book.is_upper_bound(theirs.highest, case)
-  prove if ours.lowest.binding.first() is some(id) {
-    book.holdings.has(id) and ours.lowest.rank <= theirs.lowest.rank
-  }
-
-  prove if theirs.lowest.binding.first() is some(id) {
-    book.holdings.has(id) and ours.lowest.rank >= theirs.lowest.rank
-  }
-
-  prove if ours.highest.binding.first() is some(id) {
-    book.holdings.has(id) and ours.highest.rank >= theirs.highest.rank
-  }
-
-  prove if theirs.highest.binding.first() is some(id) {
-    book.holdings.has(id) and ours.highest.rank <= theirs.highest.rank
-  }
-
-  ids_are_same(book, other, ours.lowest.binding, theirs.lowest.binding)
-  ids_are_same(book, other, ours.highest.binding, theirs.highest.binding)
 }
 
 proof fn faults_are_same(book: Casebook, other: Casebook, decisions: [Precedent]) {

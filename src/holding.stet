@@ -89,7 +89,7 @@ pub fn enroll_all(edit holdings: Holdings, rubric: Rubric, edit vocabulary: Voca
   proved require rubric.has_vocabulary(vocabulary),
     every _, holding in holdings { holding.fits(rubric) }
   claim rubric.has_vocabulary(vocabulary) and rubric.keeps_strengths(vocabulary, old vocabulary)
-  claim have_same_precedents(holdings, old holdings)
+  claim have_same_precedents(holdings, old holdings) and holdings.keys() == (old holdings).keys()
   claim every _, holding in holdings { holding.is_enrolled(rubric, vocabulary) }
 
   for _, edit holding in holdings {
@@ -147,18 +147,21 @@ pub spec fn agree_on(holdings: Holdings, others: Holdings, id: Str) -> Bool {
     and holding.rank == other.rank
 }
 
+// Whether these have the same precedents, in any order.
 pub spec fn have_same_precedents(holdings: Holdings, others: Holdings) -> Bool {
-  holdings.keys() == others.keys() and every id: Text { agree_on(holdings, others, id) }
+  every id: Text { agree_on(holdings, others, id) }
 }
 
-// Whether these have the same precedents, and any two compare the same way in both.
+// Whether these have the same precedents in the same order, and any two compare alike in both.
 pub spec fn compare_alike(holdings: Holdings, others: Holdings) -> Bool {
-  have_same_precedents(holdings, others) and every a, high in holdings {
-    every b, low in holdings {
-      others.get(a) is some(other_high)
-        and others.get(b) is some(other_low)
-        and high.strength.dominates(low.strength)
-          == other_high.strength.dominates(other_low.strength)
+  have_same_precedents(holdings, others)
+    and holdings.keys() == others.keys()
+    and every a, high in holdings {
+      every b, low in holdings {
+        others.get(a) is some(other_high)
+          and others.get(b) is some(other_low)
+          and high.strength.dominates(low.strength)
+            == other_high.strength.dominates(other_low.strength)
+      }
     }
-  }
 }
