@@ -66,13 +66,6 @@ spec fn Casebook.has_kept(self, earlier: Casebook, id: Str) -> Bool {
     and identical(@archive.get(id), earlier.archive.get(id))
 }
 
-// Whether this is an earlier casebook with just these precedents taken out.
-spec fn Casebook.is_without(self, earlier: Casebook, ids: [Text]) -> Bool {
-  identical(@rubric, earlier.rubric) and identical(@archive, earlier.archive) and every id: Text {
-    if ids.has(id) { not @holdings.has(id) } else { agree_on(@holdings, earlier.holdings, id) }
-  }
-}
-
 // Whether two casebooks have the same setup, and the same precedents in force, in any order.
 spec fn Casebook.has_same_precedents(self, other: Casebook) -> Bool {
   identical(@rubric, other.rubric) and have_same_precedents(@holdings, other.holdings)
@@ -253,16 +246,13 @@ spec fn Casebook.can_settle(self, ids: [Text]) -> Bool {
   @is_cured_by(ids) and every id in ids { @holdings.has(id) and @is_at_fault(id, ids) }
 }
 
-// Whether the precedents in force are those of another casebook, in order, except for these.
+// Whether the precedents in force are those of another casebook, in order, except for these. It
+// says nothing of either's record of overrulings.
 spec fn Casebook.is_rest_of(self, whole: Casebook, ids: [Text]) -> Bool {
   identical(@rubric, whole.rubric)
     and @holdings.keys() == whole.ids_without(ids)
     and every id: Text {
-      if ids.has(id) {
-        not @holdings.has(id)
-      } else {
-        identical(@holdings.get(id), whole.holdings.get(id))
-      }
+      if ids.has(id) { not @holdings.has(id) } else { agree_on(@holdings, whole.holdings, id) }
     }
 }
 
@@ -272,7 +262,7 @@ spec fn Casebook.is_picked_from(self, whole: Casebook, lineup: [Size]) -> Bool {
     and follows_order_of(whole.holdings, @holdings.keys())
     and every id: Text {
       if is_lined_up(id, lineup, whole.holdings) {
-        identical(@holdings.get(id), whole.holdings.get(id))
+        agree_on(@holdings, whole.holdings, id)
       } else {
         not @holdings.has(id)
       }

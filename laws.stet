@@ -171,7 +171,7 @@ proof fn removing_redundant_keeps_bounds(
   ids: [Text],
   case: Case,
 ) {
-  require pruned.is_without(book, ids), book.rubric.accepts(case)
+  require pruned.is_rest_of(book, ids), book.rubric.accepts(case)
   require every id in ids { book.redundant().has(id) }
 
   claim have_same_grades(pruned.bounds(case), book.bounds(case))
@@ -206,7 +206,7 @@ spec fn Casebook.has_stand_ins(self, holding: Holding) -> Bool {
 }
 
 proof fn whole_stands_in(book: Casebook, whole: Casebook, ids: [Text]) {
-  require book.is_without(whole, ids)
+  require book.is_rest_of(whole, ids)
 
   claim every _, holding in book.holdings { whole.has_stand_ins(holding) }
 
@@ -219,7 +219,7 @@ proof fn whole_stands_in(book: Casebook, whole: Casebook, ids: [Text]) {
 }
 
 proof fn stand_ins_remain(book: Casebook, pruned: Casebook, ids: [Text], marked: [Text], id: Text) {
-  require pruned.is_without(book, ids), book.holdings.has(id)
+  require pruned.is_rest_of(book, ids), book.holdings.has(id)
   require every each in ids { marked.has(each) }
   require not ids.has(id) or is_implied(book.holdings, id, marked, book.rubric.grades.size - 1)
 

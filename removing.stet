@@ -24,8 +24,8 @@ pub fn Casebook.redundant(self) -> List<Text> {
 // safe to pass a list that may be out of date.
 pub fn Casebook.remove_redundant(edit self, ids: [Text]) fails InvalidId | RemovalRefusal {
   claim succeeds == every id in ids { (old self).redundant().has(id) }
-  claim if succeeds { @is_without(old self, ids) } else { identical(self, old self) }
-  claim if succeeds { @holdings.keys() == (old self).ids_without(ids) }
+  claim if succeeds { @is_rest_of(old self, ids) } else { identical(self, old self) }
+  claim identical(@archive, old @archive)
 
   // Whatever the list, no case's bounds change.
   claim every case: Case {
@@ -56,8 +56,8 @@ pub fn Casebook.remove_redundant(edit self, ids: [Text]) fails InvalidId | Remov
 // it leaves no record. It frees their ids, except for those of decisions that overruled others.
 pub fn Casebook.remove(edit self, ids: [Text]) fails InvalidId {
   claim succeeds == every id in ids { (old @holdings).has(id) }
-  claim if succeeds { @is_without(old self, ids) } else { identical(self, old self) }
-  claim if succeeds { @holdings.keys() == (old self).ids_without(ids) }
+  claim if succeeds { @is_rest_of(old self, ids) } else { identical(self, old self) }
+  claim identical(@archive, old @archive)
 
   // Removing precedents that are marked redundant changes no case's bounds.
   claim if succeeds and every id in ids { (old self).redundant().has(id) } {
