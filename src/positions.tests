@@ -1,14 +1,4 @@
-// Among the subsets of these, some are packed and some listed.
-const samples: List<Size> = [128, 0, 70_000, 64, 63, 191]
-
-fn subset(choice: Int) -> List<Size> {
-  var chosen = List<Size>()
-  for at, position in samples {
-    if (choice >> at) & 1 == 1 { chosen.push(position) }
-  }
-
-  chosen
-}
+import ./samples { samples, subset }
 
 test "a set is packed unless that takes more than a word for each position" {
   expect Positions.of([0, 127]) is :packed(_)

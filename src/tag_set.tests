@@ -1,14 +1,4 @@
-// These are at the edges of blocks, and leave gaps between some.
-const samples: List<Size> = [128, 0, 70_000, 64, 63, 191]
-
-fn subset(choice: Int) -> List<Size> {
-  var chosen = List<Size>()
-  for at, number in samples {
-    if (choice >> at) & 1 == 1 { chosen.push(number) }
-  }
-
-  chosen
-}
+import ./samples { samples, subset }
 
 test "a set has just the numbers that it was given, however often" {
   given = subset(each(0..64)).repeat(each(1, 2))

@@ -5,7 +5,7 @@ import precedent {
   SetAside, Standing,
 }
 import random
-import ./grants { ids_in_force }
+import ./helpers { ids_in_force }
 import ./model { Decision, Docket, Rank, Request, all_requests }
 
 const grades: List<Text> = ["deny", "loan", "half", "full"]

@@ -1,35 +1,36 @@
 import precedent { Case, Casebook, Overruled, Precedent }
-import ./grants { grants, ids_in_force, request }
-import ./needs { ann_against_two, need, overrulings }
+import ./grants { grants, request }
+import ./helpers { ids_in_force, overrulings }
+import ./needs { ann_against_two, need }
 
 // This allows request(5, 5) only "half".
-fn settled() -> Casebook {
+fn allowing_only_half() -> Casebook {
   grants([("weakest", 1, 9, "loan"), ("weak", 2, 8, "half"), ("strong", 9, 1, "half")])
 }
 
 test "a decision within the bounds becomes a precedent" {
-  var book = settled()
+  var book = allowing_only_half()
   book.decide("new", request(5, 5), "half")
   expect book.bounds(request(6, 5)).lowest.binding == ["weak", "new"]
 }
 
 test "a decision outside either bound is refused" {
-  var book = settled()
+  var book = allowing_only_half()
   expect book.decide("new", request(5, 5), "loan") fails :contradicts(["weak"])
   expect book.decide("new", request(5, 5), "full") fails :contradicts(["strong"])
-  expect book.precedents() == settled().precedents()
+  expect book.precedents() == allowing_only_half().precedents()
 }
 
 test "overruling only the cited precedent isn't enough, if another stands behind it" {
-  var book = settled()
+  var book = allowing_only_half()
   expect book.decide("new", request(5, 5), "deny", overruling: ["weak"]) fails :contradicts([
     "weakest",
   ])
-  expect book.precedents() == settled().precedents() and book.overruled().is_empty()
+  expect book.precedents() == allowing_only_half().precedents() and book.overruled().is_empty()
 }
 
 test "an overruled precedent is kept, but no longer binds" {
-  var book = settled()
+  var book = allowing_only_half()
   book.decide("new", request(5, 5), "full", overruling: ["strong", "strong"])
   strong = Precedent { id: "strong", case: request(9, 1), grade: "half" }
   expect book.overruled() == [Overruled { precedent: strong, overruled_by: "new" }]
@@ -38,7 +39,7 @@ test "an overruled precedent is kept, but no longer binds" {
 }
 
 test "a decision can only overrule what it contradicts" {
-  var book = settled()
+  var book = allowing_only_half()
   expect book.decide("new", request(5, 5), "full", ["strong", "weak"]) fails :needless_overruling(
     "weak"
   )
@@ -63,7 +64,7 @@ test "removing a decision doesn't revive what it overruled, or free that one's i
 }
 
 test "precedents that are overruled together are listed as the decision named them" {
-  var book = settled()
+  var book = allowing_only_half()
   book.decide("new", request(5, 5), "deny", overruling: ["weak", "weakest"])
   expect book.overruled().map(each => each.precedent.id) == ["weak", "weakest"]
 }

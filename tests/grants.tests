@@ -1,4 +1,4 @@
-// A small casebook that the example tests share.
+// A casebook with two factors, for the example tests in which some cases can't be compared.
 
 import precedent { Case, Casebook, Factor }
 
@@ -13,5 +13,3 @@ pub fn grants(past: [(Str, Int, Int, Str)]) -> Casebook {
   for (id, need, cost, grade) in past { book.record_past(id, request(need, cost), grade) }
   book
 }
-
-pub fn ids_in_force(book: Casebook) -> List<Text> { book.precedents().map(each => copy each.id) }

@@ -1,7 +1,7 @@
 // A casebook numbers its tags as they come into use. Checks that no history makes that show.
 
 import precedent { Case, Casebook, Contradiction, Factor, Precedent }
-import ./needs { grades }
+import ./helpers { grades }
 
 // Bit k says whether a case has all the tags of bundle k.
 type Bundles = Int where 0 <= it < 16

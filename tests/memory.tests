@@ -2,7 +2,8 @@
 
 import precedent { Case, Casebook, Factor, Leaning, Precedent, Value }
 import sim
-import ./needs { factors, grades, need }
+import ./helpers { grades }
+import ./needs { factors, need }
 
 type Amount = Int where 0 <= it <= 9
 type Rank = Int where 0 <= it <= 2

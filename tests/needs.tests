@@ -1,8 +1,7 @@
-// A casebook with one factor, which the tests of overruling and settling share.
+// A casebook with one factor, which many of the example tests share.
 
-import precedent { Case, Casebook, Factor, SetAside }
-
-pub const grades: List<Text> = ["deny", "half", "full"]
+import precedent { Case, Casebook, Factor }
+import ./helpers { grades }
 
 pub fn factors() -> List<Factor> { [Factor.higher_is_better("need")] }
 
@@ -13,10 +12,6 @@ pub fn ann_overruled_by_bob() -> Casebook {
   book.record_past("Ann", need(1), "full")
   book.decide("Bob", need(5), "deny", overruling: ["Ann"])
   book
-}
-
-pub fn overrulings(book: Casebook) -> List<Text> {
-  book.overruled().map(entry => "{entry.precedent.id} by {entry.overruled_by}")
 }
 
 // Each past case is an id, a need and a grade.
@@ -32,7 +27,7 @@ pub fn ann_against_two() -> Casebook {
 }
 
 // Ann contradicts Bob, Cat and Dee.
-pub fn the_start() -> Casebook {
+pub fn ann_against_three() -> Casebook {
   history([
     ("Ann", 1, "full"),
     ("Bob", 3, "deny"),
@@ -40,8 +35,4 @@ pub fn the_start() -> Casebook {
     ("Dee", 5, "half"),
     ("Eve", 9, "full"),
   ])
-}
-
-pub fn summary(report: [SetAside]) -> List<Text> {
-  report.map(entry => "{entry.id} {entry.misgrade.name}: {entry.bounds}")
 }

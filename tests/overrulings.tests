@@ -1,7 +1,8 @@
 // The record of overrulings, and the ids that it keeps taken.
 
 import precedent { Casebook }
-import ./needs { ann_overruled_by_bob, factors, grades, need, overrulings }
+import ./helpers { grades, overrulings }
+import ./needs { ann_overruled_by_bob, factors, need }
 
 test "a decision that overruled another keeps its id after it's removed" {
   var book = ann_overruled_by_bob()

@@ -1,5 +1,6 @@
 import precedent { Casebook, Contradiction, Factor, Leaning, SetAside }
-import ./needs { grades, history, need, summary, the_start }
+import ./helpers { grades, summary }
+import ./needs { ann_against_three, history, need }
 
 fn verdicts(report: [SetAside]) -> List<Text> {
   report.map(entry => "{entry.id} {entry.misgrade.name}")
@@ -8,15 +9,15 @@ fn verdicts(report: [SetAside]) -> List<Text> {
 expect history([]).propose().is_empty()
 
 test "a proposal changes nothing, and settling with it returns the same report" {
-  var book = the_start()
+  var book = ann_against_three()
   report = book.propose(leaning: each(Leaning.all))
   expect summary(report) == ["Ann too_high: at least deny, at most deny (by Bob, Cat)"]
-  expect report[0].grade == "full" and book.precedents() == the_start().precedents()
+  expect report[0].grade == "full" and book.precedents() == ann_against_three().precedents()
   expect book.settle("Audit", report.map(entry => entry.id)) == report
 }
 
 test "a protected precedent stays, for that request alone" {
-  book = the_start()
+  book = ann_against_three()
   leaning = each(Leaning.all)
   expect summary(book.propose(["Ann"], leaning)) == [
     "Bob too_low: at least full (by Ann), at most full",
@@ -71,7 +72,7 @@ test "the precedent that's in the most contradictions may stay" {
 }
 
 test "a proposal can go out of date" {
-  var book = the_start()
+  var book = ann_against_three()
   proposed = book.propose().map(entry => entry.id)
   book.record_past("Fay", need(10), "half")
   expect book.settle("Audit", proposed) fails :leaves_contradiction(Contradiction {

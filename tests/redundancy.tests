@@ -1,5 +1,6 @@
 import precedent { Case, Casebook }
-import ./grants { grants, ids_in_force, request }
+import ./grants { grants, request }
+import ./helpers { ids_in_force }
 
 test "a precedent between two with its grade is redundant, but they aren't" {
   book = grants([("middle", 5, 5, "half"), ("weak", 1, 9, "half"), ("strong", 9, 1, "half")])

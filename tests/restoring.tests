@@ -1,6 +1,7 @@
 import json
 import precedent { Case, Casebook, Contradiction, Factor, InvalidEntry, Overruled, Precedent }
-import ./needs { ann_against_two, ann_overruled_by_bob, factors, grades, need, overrulings }
+import ./helpers { grades, overrulings, restarted }
+import ./needs { ann_against_two, ann_overruled_by_bob, factors, need }
 
 fn past(id: Str, amount: Int, grade: Str) -> Precedent {
   Precedent { id, case: need(amount), grade }
@@ -12,15 +13,8 @@ fn restore(precedents: [Precedent], overruled: [Overruled]) -> Casebook {
   Casebook.restore(factors(), grades, precedents, overruled)
 }
 
-fn restarted(book: Casebook) -> Casebook {
-  restore(
-    json.decode<List<Precedent>>(json.encode(book.precedents())),
-    json.decode<List<Overruled>>(json.encode(book.overruled())),
-  )
-}
-
 test "an overruled precedent can't be imported again after a restart" {
-  var book = restarted(ann_overruled_by_bob())
+  var book = restarted(ann_overruled_by_bob(), factors())
   expect book.precedents() == [past("Bob", 5, "deny")]
   expect book.overruled() == [by_bob(past("Ann", 1, "full"))]
   expect book.record_past("Ann", need(1), "full") fails :taken("Ann")
@@ -29,9 +23,9 @@ test "an overruled precedent can't be imported again after a restart" {
 }
 
 test "the record of overrulings grows across restarts" {
-  var book = restarted(ann_overruled_by_bob())
+  var book = restarted(ann_overruled_by_bob(), factors())
   book.decide("Cat", need(4), "half", overruling: ["Bob"])
-  book = restarted(book)
+  book = restarted(book, factors())
   expect book.precedents() == [past("Cat", 4, "half")]
   expect overrulings(book) == ["Ann by Bob", "Bob by Cat"]
   expect "{book.bounds(need(9))}" == "at least half (by Cat), at most full"
@@ -44,7 +38,7 @@ test "a removed decision that overruled another keeps its id across a restart" {
   book.remove(["Cat"])
   book.record_past("Cat", need(7), "deny")
 
-  book = restarted(book)
+  book = restarted(book, factors())
   expect book.precedents() == [past("Cat", 7, "deny")] and overrulings(book) == ["Ann by Bob"]
   expect book.decide("Bob", need(9), "full") fails :taken("Bob")
   expect book.remove(["Bob"]) fails :not_in_force("Bob")

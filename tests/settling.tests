@@ -1,12 +1,9 @@
-import json
-import precedent { Casebook, Contradiction, InvalidId, Leaning, Overruled, Precedent }
-import ./grants { ids_in_force }
-import ./needs {
-  ann_against_two, ann_overruled_by_bob, factors, grades, need, overrulings, summary, the_start,
-}
+import precedent { Contradiction, InvalidId, Leaning, Overruled, Precedent }
+import ./helpers { ids_in_force, overrulings, restarted, summary }
+import ./needs { ann_against_three, ann_against_two, ann_overruled_by_bob, factors, need }
 
 test "a settlement overrules what it names, and reports on it" {
-  var book = the_start()
+  var book = ann_against_three()
   report = book.settle("Audit", ["Ann"])
   expect report.map(entry => "{entry}") == [
     "Ann got full, which is too high: the precedents that stay allow at least deny, at most deny (by Bob, Cat)",
@@ -19,7 +16,7 @@ test "a settlement overrules what it names, and reports on it" {
 }
 
 test "a settlement that's refused gives a true reason, and changes nothing" {
-  var book = the_start()
+  var book = ann_against_three()
   expect book.settle("Audit", ["Bob", "Cat"]) fails :leaves_contradiction(Contradiction {
     stronger: "Dee",
     weaker: "Ann",
@@ -36,12 +33,12 @@ test "a settlement that's refused gives a true reason, and changes nothing" {
   expect book.settle("Eve", ["Ann"]) fails :taken("Eve")
   expect book.settle("Ann", ["Ann"]) fails :taken("Ann")
 
-  expect book.precedents() == the_start().precedents() and book.overruled().is_empty()
+  expect book.precedents() == ann_against_three().precedents() and book.overruled().is_empty()
   expect book.settle("Audit", ["Ann"]).size == 1
 }
 
 test "a list needn't be smallest, and is recorded as it's named but reported oldest first" {
-  var book = the_start()
+  var book = ann_against_three()
   expect summary(book.settle("Audit", ["Dee", "Bob", "Cat", "Bob"])) == [
     "Bob too_low: at least full (by Ann), at most full",
     "Cat too_low: at least full (by Ann), at most full",
@@ -53,16 +50,9 @@ test "a list needn't be smallest, and is recorded as it's named but reported old
 }
 
 test "a settlement's ids stay taken after a restore, unless it set nothing aside" {
-  var settled = the_start()
+  var settled = ann_against_three()
   _ = settled.settle("Audit", ["Ann"])
-  precedents = json.decode<List<Precedent>>(json.encode(settled.precedents()))
-  overruled = json.decode<List<Overruled>>(json.encode(settled.overruled()))
-  var book = if each(false, true) {
-    Casebook.restore(factors(), grades, precedents, overruled)
-  } else {
-    settled
-  }
-
+  var book = if each(false, true) { restarted(settled, factors()) } else { copy settled }
   for id in ["Audit", "Ann"] {
     expect book.record_past(id, need(9), "full") fails :taken(id)
     expect book.decide(id, need(9), "full") fails :taken(id)
@@ -72,7 +62,7 @@ test "a settlement's ids stay taken after a restore, unless it set nothing aside
   expect book.remove(["Audit"]) fails :not_in_force("Audit")
   expect book.propose().is_empty()
   expect book.settle("Later", []).is_empty()
-  expect book.precedents() == precedents and book.overruled() == overruled
+  expect book.precedents() == settled.precedents() and book.overruled() == settled.overruled()
   book.record_past("Later", need(9), "full")
 }
 

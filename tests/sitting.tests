@@ -1,7 +1,7 @@
 import json
-import precedent { Case, Casebook, Contradiction, OutOfBounds, Overruled, Precedent }
-import ./grants { ids_in_force }
-import ./needs { factors, grades, history, need, overrulings }
+import precedent { Case, Casebook, Contradiction, OutOfBounds, Precedent }
+import ./helpers { ids_in_force, overrulings, restarted }
+import ./needs { factors, history, need }
 
 fn opening() -> Casebook {
   history([("Ann", 2, "deny"), ("Bob", 5, "half"), ("Cat", 8, "full")])
@@ -106,10 +106,8 @@ test "a contradiction in the history only stops the decisions that it binds" {
 test "a sitting's decisions are stored, restored and overruled like any others" {
   var original = opening()
   original.enter_sitting(json.decode<List<Precedent>>(json.encode(dee_eve_and_fay())))
-  precedents = json.decode<List<Precedent>>(json.encode(original.precedents()))
-  overruled = json.decode<List<Overruled>>(json.encode(original.overruled()))
 
-  var book = Casebook.restore(factors(), grades, precedents, overruled)
+  var book = restarted(original, factors())
   book.decide("Gus", need(10), "half", overruling: ["Cat", "Fay"])
   expect overrulings(book) == ["Cat by Gus", "Fay by Gus"]
 }

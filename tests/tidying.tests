@@ -1,6 +1,6 @@
 import precedent { Casebook }
-import ./grants { ids_in_force }
-import ./needs { ann_against_two, history, need, overrulings, summary }
+import ./helpers { ids_in_force, overrulings, summary }
+import ./needs { ann_against_two, history, need }
 
 // Ann implies both of the others.
 fn three_grants() -> Casebook {
