@@ -54,15 +54,6 @@ test "overruling a decision doesn't revive what it overruled" {
   expect ids_in_force(book) == ["third"]
 }
 
-test "removing a decision doesn't revive what it overruled, or free that one's id" {
-  var book = grants([("first", 5, 5, "half")])
-  book.decide("second", request(5, 5), "full", overruling: ["first"])
-  book.remove(["second"])
-  expect book.precedents().is_empty()
-  expect book.remove(["first"]) fails :not_in_force("first")
-  expect book.record_past("first", request(5, 5), "half") fails :taken("first")
-}
-
 test "precedents that are overruled together are listed as the decision named them" {
   var book = allowing_only_half()
   book.decide("new", request(5, 5), "deny", overruling: ["weak", "weakest"])

@@ -1,5 +1,4 @@
-// Helpers that suit any casebook. The casebooks that tests share are in grants.tests and
-// needs.tests.
+// Helpers that suit any casebook. The shared casebooks are in grants.tests and needs.tests.
 
 import json
 import precedent { Casebook, Factor, Overruled, Precedent, SetAside }

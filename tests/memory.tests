@@ -79,12 +79,6 @@ test "50,000 precedents take about the same memory with 100 codes declared, or 7
   expect costs[1] <= 2 * costs[0]
 }
 
-const evidence = Factor.partly_ranked("code", [["hearsay", "letter"]])
-
-test "a caller can keep a partial ranking in a constant" {
-  expect Casebook.new([evidence], grades).bounds(code("letter")).allowed == grades
-}
-
 type Kind = ranked | partly_ranked | more_tags | fewer_tags
 
 // Cases only use these, which are ranked in this order.

@@ -1,6 +1,5 @@
 import precedent { Case, Casebook }
 import ./grants { grants, request }
-import ./helpers { ids_in_force }
 
 test "a precedent between two with its grade is redundant, but they aren't" {
   book = grants([("middle", 5, 5, "half"), ("weak", 1, 9, "half"), ("strong", 9, 1, "half")])
@@ -33,13 +32,4 @@ test "a redundant precedent binds again when what implied it is overruled" {
   expect book.redundant() == ["strong"]
   book.decide("middle", request(5, 5), "loan", overruling: ["weak"])
   expect book.redundant().is_empty()
-}
-
-test "a removal is all or nothing, and frees its ids" {
-  var book = grants([("a", 5, 5, "half"), ("b", 6, 6, "loan")])
-  expect book.remove(["a", "z"]) fails :not_in_force("z")
-  expect ids_in_force(book) == ["a", "b"]
-  book.remove(["a"])
-  book.record_past("a", request(5, 4), "half")
-  expect ids_in_force(book) == ["b", "a"] and book.overruled().is_empty()
 }

@@ -1,6 +1,68 @@
+// Tests `remove`, and then tidying with `remove_redundant`. Marking is in redundancy.tests.
+
 import precedent { Casebook }
-import ./helpers { ids_in_force, overrulings, summary }
-import ./needs { ann_against_two, history, need }
+import ./grants { grants, request }
+import ./helpers { grades, ids_in_force, overrulings, summary }
+import ./needs { ann_against_two, ann_overruled_by_bob, factors, history, need }
+
+test "a removal is all or nothing, and frees its ids" {
+  var book = grants([("a", 5, 5, "half"), ("b", 6, 6, "loan")])
+  expect book.remove(["a", "z"]) fails :not_in_force("z")
+  expect ids_in_force(book) == ["a", "b"]
+  book.remove(["a"])
+  book.record_past("a", request(5, 4), "half")
+  expect ids_in_force(book) == ["b", "a"] and book.overruled().is_empty()
+}
+
+test "ids that differ only in case or spacing are different ids" {
+  var book = ann_against_two()
+  book.record_past("ann", need(1), "full")
+  book.record_past("Ann ", need(1), "full")
+  expect book.redundant() == ["Bob", "ann", "Ann "]
+
+  expect book.remove(["ANN"]) fails :not_in_force("ANN")
+  book.remove(["ann"])
+  expect ids_in_force(book) == ["Ann", "Bob", "Cat", "Ann "]
+}
+
+test "removing a decision doesn't revive what it overruled, or free that one's id" {
+  var book = grants([("first", 5, 5, "half")])
+  book.decide("second", request(5, 5), "full", overruling: ["first"])
+  book.remove(["second"])
+  expect book.precedents().is_empty()
+  expect book.remove(["first"]) fails :not_in_force("first")
+  expect book.record_past("first", request(5, 5), "half") fails :taken("first")
+}
+
+test "a decision that overruled another keeps its id after it's removed" {
+  var book = ann_overruled_by_bob()
+  book.decide("Cat", need(6), "deny")
+  expect book.redundant() == ["Bob"]
+  book.remove(["Bob"])
+
+  before = book.precedents()
+  expect book.decide("Bob", need(9), "full") fails :taken("Bob")
+  expect book.record_past("Bob", need(9), "full") fails :taken("Bob")
+  expect book.precedents() == before and overrulings(book) == ["Ann by Bob"]
+
+  // Cat overruled nothing.
+  book.remove(["Cat"])
+  book.record_past("Cat", need(7), "deny")
+}
+
+test "a precedent that was removed stays out when what implied it is overruled" {
+  var book = Casebook.new(factors(), grades)
+  book.record_past("Ann", need(1), "full")
+  book.record_past("Bob", need(9), "full")
+  expect book.redundant() == ["Bob"]
+  book.remove(["Bob"])
+  book.decide("Cat", need(5), "deny", overruling: ["Ann"])
+
+  bounds = book.bounds(need(9))
+  expect bounds.allowed == ["deny", "half", "full"]
+  expect bounds.lowest.binding.is_empty() and bounds.highest.binding.is_empty()
+  book.record_past("Bob", need(9), "full")
+}
 
 // Ann implies both of the others.
 fn three_grants() -> Casebook {
@@ -65,15 +127,4 @@ test "tidying keeps each case's grades, but may change its citations and the pro
   expect summary(book.propose()) == ["Cat too_low: at least full (by Ann), at most full"]
   expect summary(book.propose(leaning: :strict))
     == ["Ann too_high: at least deny, at most deny (by Cat)"]
-}
-
-test "ids that differ only in case or spacing are different ids" {
-  var book = ann_against_two()
-  book.record_past("ann", need(1), "full")
-  book.record_past("Ann ", need(1), "full")
-  expect book.redundant() == ["Bob", "ann", "Ann "]
-
-  expect book.remove(["ANN"]) fails :not_in_force("ANN")
-  book.remove(["ann"])
-  expect ids_in_force(book) == ["Ann", "Bob", "Cat", "Ann "]
 }
