@@ -1,12 +1,12 @@
-// Compares a new case's value with a precedent's.
-fn Factor.is_at_least(self, value: Value, past: Value) -> Bool {
-  var terms = Terms {}, merit = @merit_of(past, terms)
+// Compares a new case's value with a precedent's. `terms` has what earlier precedents enrolled.
+fn Factor.is_at_least(self, value: Value, past: Value, take terms: Terms = Terms {}) -> Bool {
+  var merit = @merit_of(past, terms)
   @enroll(past, edit merit, edit terms)
   @merit_of(value, terms).is_at_least(merit)
 }
 
-fn Factor.prefers(self, better: Value, worse: Value) -> Bool {
-  @is_at_least(better, worse) and not @is_at_least(worse, better)
+fn Factor.prefers(self, better: Value, worse: Value, terms: Terms = Terms {}) -> Bool {
+  @is_at_least(better, worse, terms) and not @is_at_least(worse, better, terms)
 }
 
 test "numbers are ordered in the favorable direction, up to the ends of Int" {
@@ -45,8 +45,8 @@ test "a value has to fit its factor" {
   )
 }
 
-fn Factor.cannot_compare(self, a: Value, b: Value) -> Bool {
-  not @is_at_least(a, b) and not @is_at_least(b, a)
+fn Factor.cannot_compare(self, a: Value, b: Value, terms: Terms = Terms {}) -> Bool {
+  not @is_at_least(a, b, terms) and not @is_at_least(b, a, terms)
 }
 
 test "chains join at shared levels, and leave other pairs unordered" {
@@ -140,16 +140,24 @@ test "the order and repeats of tags don't matter, but their spelling does" {
   expect skills.merit_of(:level("law"), Terms {}) fails :wrong_kind("skills", "tags")
 }
 
-// There are enough of these to fill more than two words of a BitSet.
+// There are enough of these to fill more than two blocks of a TagSet, or two words of a BitSet.
 fn many_names() -> List<Text> { List.filled_by(130, at => "name {at}") }
 
 test "each of many tags is accepted, and counts" {
   tags = many_names()
   skills = Factor.more_tags_are_better("skills", tags)
   faults = Factor.fewer_tags_are_better("faults", tags)
-  for tag in tags {
-    expect skills.prefers(:tags([tag]), :tags([]))
-    expect faults.prefers(:tags([]), :tags([tag]))
+  for at, tag in tags {
+    // The tags before it are already in use, so it gets the number `at`.
+    terms = Terms { tags: Set.of(tags[..at]) }
+    expect skills.merit_of(:tags([tag]), terms) is :advantages(numbers) and numbers.has(at)
+
+    expect skills.prefers(:tags([tag]), :tags([]), terms)
+    expect faults.prefers(:tags([]), :tags([tag]), terms)
+    for earlier in tags[..at] {
+      expect skills.cannot_compare(:tags([tag]), :tags([earlier]), terms)
+      expect faults.cannot_compare(:tags([tag]), :tags([earlier]), terms)
+    }
   }
 }
 
