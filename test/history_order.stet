@@ -2,7 +2,7 @@
 // An argument sets the size of each of its three groups.
 
 import precedent { Case, Casebook, Factor, Precedent, SetAside }
-import ./support/usage { are_close, peak_megabytes, take_as_long }
+import ./support/costs { check_peak_memory, check_time, peak_megabytes, size_argument }
 
 const grades: List<Text> = ["deny", "half", "full"]
 const finer_grades: List<Text> = ["deny", "half", "most", "full", "extra"]
@@ -50,17 +50,19 @@ fn low_cases_can_come_first(size: Int, others: [Factor], facts: Case) -> Bool {
   check_report(settled(last, ids), size)
   peak_if_last = peak_megabytes()
   verdicts = [
-    take_as_long(
+    check_time(
       "proposing",
+      :about_the_same,
       () => check_report(first.propose(), size),
       () => check_report(last.propose(), size),
     ),
-    take_as_long(
+    check_time(
       "settling",
+      :about_the_same,
       () => check_report(settled(first, ids), size),
       () => check_report(settled(last, ids), size),
     ),
-    are_close("peak memory", peak_megabytes(), peak_if_last, "MB"),
+    check_peak_memory("peak memory", peak_if_last),
   ]
 
   not verdicts.has(false)
@@ -81,8 +83,9 @@ fn crowd_can_come_first(need: Int, merit: Int, grade: Str) -> Bool {
   last = Casebook.restore(factors, finer_grades, band(300, facts) + crowd, [])
   verdicts = ["F", "H"].map(side => {
     ids = List.filled_by(300, at => "{side}{at}")
-    take_as_long(
+    check_time(
       "setting aside {side}, with a crowd at ({need}, {merit}) that got {grade}",
+      :about_the_same,
       () => { _ = settled(first, ids) },
       () => { _ = settled(last, ids) },
     )
@@ -92,7 +95,7 @@ fn crowd_can_come_first(need: Int, merit: Int, grade: Str) -> Bool {
 }
 
 fn main() -> u8 {
-  size = if Env.args() is [arg] { arg.to_int() else panic("the size isn't a number") } else { 1500 }
+  size = size_argument(default: 1500)
   papers = Factor.more_tags_are_better("papers", List.filled_by(20_000, at => "t{at}"))
   shared = Case.new().tags("papers", List.filled_by(60, at => "t{100 * (at + 1)}"))
   var verdicts: List<Bool> = [

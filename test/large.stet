@@ -3,6 +3,7 @@
 
 import precedent { Case, Casebook, Factor, Precedent, SittingRefusal }
 import random { Rng }
+import ./support/costs { micros_for, size_argument }
 
 const grades: List<Text> = ["E", "D", "C", "B", "A"]
 const tags: List<Text> = ["red", "green", "blue"]
@@ -38,9 +39,11 @@ fn graded_case(edit rng: Rng) -> (Case, Text) {
 }
 
 fn timed<E>(job: Str, is_right: fn() -> Bool fails E) fails E {
-  start = Clock.monotonic()
-  if not is_right() { panic("{job} gave a wrong answer") }
-  Console.print("{job}: {(Clock.monotonic() - start).ms()} ms")
+  micros = micros_for(() => {
+    if not is_right() { panic("{job} gave a wrong answer") }
+  })
+
+  Console.print("{job}: {micros / 1000} ms")
 }
 
 fn time_sitting(before: Casebook, size: Int) {
@@ -67,7 +70,7 @@ fn time_sitting(before: Casebook, size: Int) {
 }
 
 fn main() {
-  size = if Env.args() is [arg] { arg.to_int() else panic("the size isn't a number") } else { 5000 }
+  size = size_argument(default: 5000)
   var rng = random.new(1)
   var book = Casebook.new(factors(), grades)
   fresh = List.filled_by(100, _ => graded_case(edit rng))

@@ -3,7 +3,7 @@
 
 import json
 import precedent { Case, Casebook, Factor, Overruled, Precedent }
-import ./support/timing { keeps_up, time_of }
+import ./support/costs { check_time, size_argument }
 
 const grades: List<Text> = ["deny", "half", "full"]
 
@@ -48,39 +48,38 @@ fn restarted(book: Casebook) -> Casebook {
 
 fn restores_quickly(job: Str, book: Casebook) -> Bool {
   (precedents, overruled) = (book.precedents(), book.overruled())
-  keeps_up(
+  check_time(
     "restore, {job}",
-    time_of(() => {
+    :a_few_times,
+    () => {
       _ = Casebook.restore(factors(), grades, precedents, overruled)
-    }),
-    time_of(() => { _ = recorded(precedents.size + overruled.size) }),
+    },
+    () => { _ = recorded(precedents.size + overruled.size) },
   )
 }
 
 // Each round records a case and overrules it, so only a few precedents are ever in force.
-fn time_of_rounds(take book: Casebook) -> Duration {
-  var round = 0
-  time_of(() => {
-    for _ in 0..10_000 {
-      round += 1
-      book.record_past("old {round}", need(-1), "full")
-      book.decide("new {round}", need(-1), "deny", overruling: ["old {round}"])
-      book.remove(["new {round}"])
-    }
-  })
+fn play_rounds(edit book: Casebook, edit round: Int) {
+  for _ in 0..10_000 {
+    round += 1
+    book.record_past("old {round}", need(-1), "full")
+    book.decide("new {round}", need(-1), "deny", overruling: ["old {round}"])
+    book.remove(["new {round}"])
+  }
 }
 
 fn stays_quick(job: Str, take book: Casebook) -> Bool {
-  keeps_up("record and decide, {job}", time_of_rounds(book), time_of_rounds(recorded(0)))
+  var round = 0, fresh = recorded(0), fresh_round = 0
+  check_time(
+    "record and decide, {job}",
+    :a_few_times,
+    () => play_rounds(edit book, edit round),
+    () => play_rounds(edit fresh, edit fresh_round),
+  )
 }
 
 fn main() -> u8 {
-  size = if Env.args() is [arg] {
-    arg.to_int() else panic("the size isn't a number")
-  } else {
-    200_000
-  }
-
+  size = size_argument(default: 200_000)
   verdicts = [
     restores_quickly("all in force", recorded(size)),
     restores_quickly("all overruled", reversed_often(size)),

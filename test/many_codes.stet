@@ -5,8 +5,7 @@
 
 import precedent { Case, Casebook, Factor, Precedent, Value }
 import random { Rng }
-import ./support/timing { keeps_up, time_of }
-import ./support/usage { are_close, peak_megabytes }
+import ./support/costs { check_peak_memory, check_time, peak_megabytes }
 
 const code_count = 70_000
 const grades: List<Text> = ["E", "D", "C", "B", "A"]
@@ -57,22 +56,23 @@ fn book_of(shape: Shape, declared: [Int], used: [Int]) -> Casebook {
   book
 }
 
-fn audit_time(book: Casebook, redundant: [Text]) -> Duration {
-  time_of(() => {
-    if not book.is_consistent() or book.redundant() != redundant { panic("the audit is wrong") }
-  })
+fn audit(book: Casebook, redundant: [Text]) {
+  if not book.is_consistent() or book.redundant() != redundant { panic("the audit is wrong") }
 }
 
-fn setup_time(chains: [List<Text>]) -> Duration {
-  time_of(() => { _ = Factor.partly_ranked("diagnosis", chains) })
-}
+fn set_up(chains: [List<Text>]) { _ = Factor.partly_ranked("diagnosis", chains) }
 
 fn unused_codes_are_cheap(shape: Shape, codes: [Int]) -> Bool {
   used = codes.filter(code => code % 700 == 0)
   short = book_of(shape, used, used)
   long = book_of(shape, codes, used)
   redundant = short.redundant()
-  keeps_up("audit, {shape.name}", audit_time(long, redundant), audit_time(short, redundant))
+  check_time(
+    "audit, {shape.name}",
+    :a_few_times,
+    () => audit(long, redundant),
+    () => audit(short, redundant),
+  )
 }
 
 // Chains that each start from the bottom repeat their first steps many times.
@@ -81,7 +81,7 @@ fn repeated_steps_are_cheap(codes: [Int]) -> Bool {
   in_full = codes.map(code => stem + [name_of(code)])
   var once = codes.map(code => stem.last_items(1) + [name_of(code)])
   once.insert(0, stem)
-  keeps_up("setup, repeated steps", setup_time(in_full), setup_time(once))
+  check_time("setup, repeated steps", :a_few_times, () => set_up(in_full), () => set_up(once))
 }
 
 // A sitting's decisions are all held at once, before their level is known to the casebook.
@@ -91,7 +91,7 @@ fn sitting_is_small(codes: [Int]) -> Bool {
   decisions = List.filled_by(20_000, at => Precedent { id: "new {at}", case, grade: "C" })
   before = peak_megabytes()
   book.enter_sitting(decisions)
-  are_close("peak memory, after a sitting", peak_megabytes(), before, "MB")
+  check_peak_memory("peak memory, after a sitting", before)
 }
 
 fn main() -> u8 {

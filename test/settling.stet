@@ -4,7 +4,7 @@
 
 import precedent { Case, Casebook, Factor, Leaning }
 import random
-import ./support/timing { keeps_up, time_of }
+import ./support/costs { check_time, size_argument }
 
 // A case's need and merit, and the rank of its grade.
 type History = List<(Int, Int, Int)>
@@ -62,28 +62,31 @@ fn outranked(size: Int) -> History {
   history + [(-size, -size, 2)]
 }
 
+fn keeps_up_with_listing<E>(title: Str, book: Casebook, job: fn() fails E) -> Bool fails E {
+  check_time(title, :a_few_times, job, () => { _ = book.contradictions() })
+}
+
 fn is_quick(shape: Str, history: History) -> Bool {
   book = recorded(history)
-  var pair_count = 0
-  listing = time_of(() => { pair_count = book.contradictions().size })
-  Console.print("{shape}: {history.size} precedents, {pair_count} pairs")
+  Console.print("{shape}: {history.size} precedents, {book.contradictions().size} pairs")
 
   var verdicts = List<Bool>(), ids = List<Text>()
   for leaning in Leaning.all {
-    proposing = time_of(() => { ids = book.propose(leaning: leaning).map(entry => entry.id) })
-    verdicts.push(keeps_up("  proposing {ids.size}, {leaning.name}", proposing, listing))
+    verdicts.push(keeps_up_with_listing("  proposing, {leaning.name}", book, () => {
+      ids = book.propose(leaning: leaning).map(entry => entry.id)
+    }))
   }
 
-  settling = time_of(() => {
+  verdicts.push(keeps_up_with_listing("  settling {ids.size}", book, () => {
     var settled = copy book
     _ = settled.settle("Audit", ids)
-  })
+  }))
 
-  keeps_up("  settling", settling, listing) and not verdicts.has(false)
+  not verdicts.has(false)
 }
 
 fn main() -> u8 {
-  size = if Env.args() is [arg] { arg.to_int() else panic("the size isn't a number") } else { 6000 }
+  size = size_argument(default: 6000)
   verdicts = [
     is_quick("careless", careless(size)),
     is_quick("banded", banded(size)),

@@ -2,7 +2,7 @@
 
 import precedent { Case, Casebook, Factor, Precedent }
 import random { Rng }
-import ./support/usage { take_as_long }
+import ./support/costs { check_time }
 
 const grades: List<Text> = ["deny", "half", "full"]
 
@@ -40,8 +40,9 @@ fn shared_tags_are_quick() -> Bool {
   history = List.filled_by(10_000, at => past(at, used_tags()))
   long = book_of(Factor.more_tags_are_better("papers", all_tags()), history)
   short = book_of(Factor.more_tags_are_better("papers", used_tags()), history)
-  is_audit_quick = take_as_long("audit", () => audit(long), () => audit(short))
-  take_as_long("bounds", () => check_bounds(long), () => check_bounds(short)) and is_audit_quick
+  is_audit_quick = check_time("audit", :about_the_same, () => audit(long), () => audit(short))
+  check_time("bounds", :about_the_same, () => check_bounds(long), () => check_bounds(short))
+    and is_audit_quick
 }
 
 // Which of the used tags each case has.
@@ -89,8 +90,9 @@ fn calls_are_quick(pattern: Pattern, is_more_better: Bool, edit rng: Rng) -> Boo
   long = book_of(papers_of(declared, is_more_better), history)
   short = book_of(papers_of(used_tags(), is_more_better), history)
   verdicts = Call.all.map(
-    call => take_as_long(
+    call => check_time(
       "{call.name}, {pattern.name}, {if is_more_better { "more" } else { "fewer" }}",
+      :about_the_same,
       () => make(call, long, fresh),
       () => make(call, short, fresh),
     )
@@ -111,7 +113,7 @@ fn removed_tags_are_quick() -> Bool {
   var long = book_of(papers_of(all_tags(), true), mistakes + history)
   for each in mistakes { long.remove([each.id]) }
   short = book_of(papers_of(used_tags(), true), history)
-  take_as_long("audit, after removals", () => audit(long), () => audit(short))
+  check_time("audit, after removals", :about_the_same, () => audit(long), () => audit(short))
 }
 
 fn main() -> u8 {
