@@ -1,36 +1,20 @@
 // Checks that the order of a history makes little difference to what proposing and settling cost.
 // An argument sets the size of each of its three groups.
 
-import precedent { Case, Casebook, Factor, Precedent, SetAside }
+import precedent { Case, Casebook, Factor, SetAside }
 import ./support/costs { check_peak_memory, check_time, peak_megabytes, size_argument }
+import ./support/histories { band, book_of, crowd, need_and_merit }
 
-const grades: List<Text> = ["deny", "half", "full"]
-const finer_grades: List<Text> = ["deny", "half", "most", "full", "extra"]
+// How many Fs each H contradicts.
+const width = 25
 
-fn past(id: Str, facts: Case, need: Int, merit: Int, grade: Str) -> Precedent {
-  Precedent { id, case: facts.number("need", need).number("merit", merit), grade }
-}
-
-// These would set the lowest bound of each H, if no F set a higher one.
-fn low_cases(size: Int, facts: Case) -> List<Precedent> {
-  List.filled_by(size, at => past("L{at}", facts, -30_000, -30_000, "half"))
-}
-
-// Each H contradicts the 25 nearest Fs.
-fn band(size: Int, facts: Case) -> List<Precedent> {
-  var history = List<Precedent>()
-  for at in 0..size {
-    history.push(past("F{at}", facts, at, -at, "full"))
-    history.push(past("H{at}", facts, at + 24, -at, "half"))
-  }
-
-  history
-}
+// The tests with a crowd have grades below, between and above the band's two.
+const finer_grade_count = 5
 
 fn check_report(report: [SetAside], size: Int) {
   if report.size != size { panic("the report has the wrong size") }
   for at, entry in report {
-    cited = List.filled_by(min(25, size - at), step => "F{at + step}")
+    cited = List.filled_by(min(width, size - at), step => "F{at + step}")
     if entry.id != "H{at}" or entry.misgrade != :too_low or entry.bounds.lowest.binding != cited {
       panic("the report has a wrong entry")
     }
@@ -41,9 +25,11 @@ fn settled(take book: Casebook, ids: [Text]) -> List<SetAside> { book.settle("Au
 
 // Every case has the same `facts` for the other factors.
 fn low_cases_can_come_first(size: Int, others: [Factor], facts: Case) -> Bool {
-  factors = [Factor.higher_is_better("need"), Factor.higher_is_better("merit")] + others
-  first = Casebook.restore(factors, grades, low_cases(size, facts) + band(size, facts), [])
-  last = Casebook.restore(factors, grades, band(size, facts) + low_cases(size, facts), [])
+  // The low cases would set the lowest bound of each H, if no F set a higher one.
+  low_cases = crowd("L", size, need: -30_000, merit: -30_000, rank: 1)
+  pairs = band(size, width, high: 2, low: 1)
+  first = book_of(low_cases + pairs, need_and_merit() + others, grade_count: 3, facts: facts)
+  last = book_of(pairs + low_cases, need_and_merit() + others, grade_count: 3, facts: facts)
 
   ids = List.filled_by(size, at => "H{at}")
   check_report(last.propose(), size)
@@ -70,7 +56,7 @@ fn low_cases_can_come_first(size: Int, others: [Factor], facts: Case) -> Bool {
 
 // Puts a crowd of bystanders before the band, and then after it. The factors between `need` and
 // `merit` are always tied, so a comparison can cost far more one way around than the other.
-fn crowd_can_come_first(need: Int, merit: Int, grade: Str) -> Bool {
+fn crowd_can_come_first(need: Int, merit: Int, rank: Int) -> Bool {
   var factors: List<Factor> = [Factor.higher_is_better("need")], facts = Case.new()
   for at in 0..20 {
     factors.push(Factor.yes_is_better("check {at}"))
@@ -78,13 +64,14 @@ fn crowd_can_come_first(need: Int, merit: Int, grade: Str) -> Bool {
   }
 
   factors.push(Factor.higher_is_better("merit"))
-  crowd = List.filled_by(2000, at => past("bystander {at}", facts, need, merit, grade))
-  first = Casebook.restore(factors, finer_grades, crowd + band(300, facts), [])
-  last = Casebook.restore(factors, finer_grades, band(300, facts) + crowd, [])
+  bystanders = crowd("bystander ", 2000, need, merit, rank)
+  pairs = band(300, width, high: 3, low: 1)
+  first = book_of(bystanders + pairs, factors, finer_grade_count, facts)
+  last = book_of(pairs + bystanders, factors, finer_grade_count, facts)
   verdicts = ["F", "H"].map(side => {
     ids = List.filled_by(300, at => "{side}{at}")
     check_time(
-      "setting aside {side}, with a crowd at ({need}, {merit}) that got {grade}",
+      "setting aside {side}, with a crowd at ({need}, {merit}) that got grade {rank}",
       :about_the_same,
       () => { _ = settled(first, ids) },
       () => { _ = settled(last, ids) },
@@ -101,14 +88,14 @@ fn main() -> u8 {
   var verdicts: List<Bool> = [
     low_cases_can_come_first(size, [], Case.new()),
     low_cases_can_come_first(size, [papers], shared),
-    crowd_can_come_first(-999, -999, "half"),
-    crowd_can_come_first(999, 999, "full"),
+    crowd_can_come_first(-999, -999, rank: 1),
+    crowd_can_come_first(999, 999, rank: 3),
   ]
 
   // A crowd that can't be compared with the band may have any grade.
-  for grade in finer_grades {
-    verdicts.push(crowd_can_come_first(-999, 999, grade))
-    verdicts.push(crowd_can_come_first(999, -999, grade))
+  for rank in 0..finer_grade_count {
+    verdicts.push(crowd_can_come_first(-999, 999, rank))
+    verdicts.push(crowd_can_come_first(999, -999, rank))
   }
 
   if verdicts.has(false) { 1 } else { 0 }

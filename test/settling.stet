@@ -2,27 +2,10 @@
 // contradictions, on histories of several shapes. An argument sets the number of precedents, and
 // each history has about eight contradictory pairs for each.
 
-import precedent { Case, Casebook, Factor, Leaning }
+import precedent { Case, Casebook, Leaning }
 import random
 import ./support/costs { check_time, size_argument }
-
-// A case's need and merit, and the rank of its grade.
-type History = List<(Int, Int, Int)>
-
-fn recorded(history: History) -> Casebook {
-  factors = [Factor.higher_is_better("need"), Factor.higher_is_better("merit")]
-  best = history.map(past => past.2).max() else 0
-  var book = Casebook.new(factors, List.filled_by(best + 1, rank => "grade {rank}"))
-  for at, (need, merit, rank) in history {
-    book.record_past(
-      "past {at}",
-      Case.new().number("need", need).number("merit", merit),
-      "grade {rank}",
-    )
-  }
-
-  book
-}
+import ./support/histories { History, Past, band, book_of, crowd, need_and_merit }
 
 // Reviewers follow a formula, but not closely.
 fn careless(size: Int) -> History {
@@ -30,17 +13,16 @@ fn careless(size: Int) -> History {
 
   // The number of pairs grows with the cube of the noise.
   noise = (8.0e6 / F64(size).pow(1.0 / 3.0)).to_int_clamped(1, 1_000_000)
-  List.filled_by(size, _ => {
+  List.filled_by(size, at => {
     (need, merit) = (rng.below(1_000_000), rng.below(1_000_000))
-    (need, merit, (need + merit + rng.below(noise)) / 450_000)
+    Past { id: "past {at}", need, merit, rank: (need + merit + rng.below(noise)) / 450_000 }
   })
 }
 
 // Each denial contradicts the 17 nearest grants. A change at one end of this band can reach the
 // other, which is the hard case for a matching. Half of the precedents have to go.
 fn banded(size: Int) -> History {
-  var history = History()
-  for at in 0..size / 2 { history.extend([(at, -at, 1), (at + 16, -at, 0)]) }
+  var history = band(size / 2, width: 17, high: 1, low: 0)
   var rng = random.new(2)
   rng.shuffle(edit history)
   history
@@ -50,16 +32,18 @@ fn banded(size: Int) -> History {
 // which makes listing the contradictions as fast as it can be.
 fn backward(size: Int) -> History {
   run = (16 * size).isqrt()
-  List.filled_by(size, at => if at < run { (at, 0, run - at) } else { (-at, at, 0) })
+  List.filled_by(size, at => {
+    (need, merit, rank) = if at < run { (at, 0, run - at) } else { (-at, at, 0) }
+    Past { id: "past {at}", need, merit, rank }
+  })
 }
 
 // A third of the precedents go, and each of their bounds could cite another third, until the newest
 // precedent sets a tighter one.
 fn outranked(size: Int) -> History {
-  var history = History()
-  for _ in 0..size / 3 { history.push((-size, -size, 1)) }
-  for at in 0..size / 3 { history.extend([(at, -at, 4), (at + 24, -at, 3)]) }
-  history + [(-size, -size, 2)]
+  crowd("L", size / 3, need: -size, merit: -size, rank: 1)
+    + band(size / 3, width: 25, high: 4, low: 3)
+    + [Past { id: "newest", need: -size, merit: -size, rank: 2 }]
 }
 
 fn keeps_up_with_listing<E>(title: Str, book: Casebook, job: fn() fails E) -> Bool fails E {
@@ -67,7 +51,8 @@ fn keeps_up_with_listing<E>(title: Str, book: Casebook, job: fn() fails E) -> Bo
 }
 
 fn is_quick(shape: Str, history: History) -> Bool {
-  book = recorded(history)
+  best = history.map(past => past.rank).max() else 0
+  book = book_of(history, need_and_merit(), best + 1, Case.new())
   Console.print("{shape}: {history.size} precedents, {book.contradictions().size} pairs")
 
   var verdicts = List<Bool>(), ids = List<Text>()
