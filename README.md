@@ -105,42 +105,8 @@ factor.
 
 ## Entering a whole sitting
 `enter_sitting` takes a `List<Precedent>`, which can be read from JSON, and enters it whole or not at
-all. Each decision is checked against the bounds as they stand when the sitting opens:
-
-```stet
-import local/precedent { Case, Casebook, Factor, Precedent, SittingRefusal }
-
-fn need(amount: Int) -> Case { Case.new().number("need", amount) }
-
-fn decision(id: Str, amount: Int, grade: Str) -> Precedent {
-  Precedent { id, case: need(amount), grade }
-}
-
-fn main() {
-  var book = Casebook.new([Factor.higher_is_better("need")], ["deny", "half", "full"])
-  book.record_past("Ann", need(2), "deny")
-  book.record_past("Bob", need(5), "half")
-  book.record_past("Cat", need(8), "full")
-
-  first = [decision("Fay", 9, "half"), decision("Eve", 6, "half"), decision("Dee", 1, "half")]
-  book.enter_sitting(first) catch SittingRefusal(refusal) { Console.print("{refusal}") }
-
-  // Either of these would be allowed by itself.
-  second = [decision("Dee", 3, "half"), decision("Eve", 4, "deny")]
-  book.enter_sitting(second) catch SittingRefusal(refusal) { Console.print("{refusal}") }
-
-  book.enter_sitting([decision("Dee", 6, "half"), decision("Fay", 9, "full")])
-  Console.print("{book.bounds(need(7))}")
-}
-```
-
-It prints:
-
-```text
-the sitting goes outside the bounds: 'Fay' contradicts 'Cat'; 'Dee' contradicts 'Ann'
-the sitting contradicts itself: Eve is at least as strong as Dee, but got a lower grade
-at least half (by Bob, Dee), at most full
-```
+all. Each decision is checked against the bounds as they stand when the sitting opens.
+[demo/sitting.stet](demo/sitting.stet) has an example.
 
 An accepted sitting's decisions become the newest precedents, in the list's order, and nothing
 records that they came together. The order never changes whether it's accepted. A sitting overrules
@@ -159,56 +125,8 @@ refusal needs about 60 bytes for each citation, and 80 for each pair.
 
 ## Settling a contradictory history
 If past cases contradict each other, some new cases are allowed no grade at all. `propose` says which
-precedents to set aside, and changes nothing. `settle` adopts that list, or one of your own:
-
-```stet
-import local/precedent { Case, Casebook, Factor, SettlementRefusal }
-
-fn need(amount: Int) -> Case { Case.new().number("need", amount) }
-
-fn main() {
-  var book = Casebook.new([Factor.higher_is_better("need")], ["deny", "half", "full"])
-  book.record_past("Ann", need(1), "full")
-  book.record_past("Bob", need(3), "deny")
-  book.record_past("Cat", need(4), "deny")
-  book.record_past("Dee", need(5), "half")
-  book.record_past("Eve", need(9), "full")
-  Console.print("Before: {book.bounds(need(2))}")
-
-  proposal = book.propose()
-  for entry in proposal { Console.print("Proposed: {entry}") }
-
-  // What would it take to keep Ann?
-  for entry in book.propose(protecting: ["Ann"]) { Console.print("To keep Ann: {entry}") }
-
-  // The panel's own list isn't enough.
-  _ = book.settle("Audit", ["Bob", "Cat"]) catch SettlementRefusal(refusal) {
-    Console.print("Refused: {refusal}")
-  }
-
-  report = book.settle("Audit", proposal.map(entry => entry.id))
-  for entry in report { Console.print("Set aside: {entry.id}") }
-  for entry in book.overruled() {
-    Console.print("On record: {entry.precedent.id} was overruled by {entry.overruled_by}")
-  }
-
-  Console.print("After: {book.bounds(need(2))}")
-}
-```
-
-It prints:
-
-```text
-Before: at least full (by Ann), at most deny (by Bob, Cat), so no grade is allowed
-Proposed: Ann got full, which is too high: the precedents that stay allow at least deny, at most deny (by Bob, Cat)
-To keep Ann: Bob got deny, which is too low: the precedents that stay allow at least full (by Ann), at most full
-To keep Ann: Cat got deny, which is too low: the precedents that stay allow at least full (by Ann), at most full
-To keep Ann: Dee got half, which is too low: the precedents that stay allow at least full (by Ann), at most full
-Refused: the settlement leaves a contradiction: Dee is at least as strong as Ann, but got a lower grade
-Set aside: Ann
-On record: Ann was overruled by Audit
-After: at least deny, at most deny (by Bob, Cat)
-```
+precedents to set aside, and changes nothing. `settle` adopts that list, or one of your own.
+[demo/settling.stet](demo/settling.stet) has an example.
 
 Both return a report, which is a `List<SetAside>`, oldest first, and can be stored as JSON. An entry
 has the precedent's `id` and `grade`, a `misgrade` that's `:too_low` or `:too_high`, and the `bounds`
@@ -240,46 +158,8 @@ order the history was recorded.
 ## Storing and restoring
 The package saves nothing. To keep a casebook, store what `precedents()` and `overruled()` return,
 and pass both to `Casebook.restore` next time. Store them together, so that they're from the same
-moment:
-
-```stet
-import json { Json }
-import local/precedent { Case, Casebook, Factor, InvalidId, Overruled, Precedent }
-
-data Stored is Json { precedents: List<Precedent>, overruled: List<Overruled> }
-
-fn need(amount: Int) -> Case { Case.new().number("need", amount) }
-
-fn main() {
-  factors = [Factor.higher_is_better("need")]
-  grades: List<Text> = ["deny", "half", "full"]
-
-  var book = Casebook.new(factors, grades)
-  book.record_past("Ann", need(1), "full")
-  book.decide("Bob", need(5), "deny", overruling: ["Ann"])
-
-  // Keep this text in a file or a database.
-  text = json.encode(Stored { precedents: book.precedents(), overruled: book.overruled() })
-
-  // After a restart:
-  stored = json.decode<Stored>(text)
-  var restored = Casebook.restore(factors, grades, stored.precedents, stored.overruled)
-  for entry in restored.overruled() {
-    Console.print("{entry.precedent.id} was overruled by {entry.overruled_by}")
-  }
-
-  Console.print("{restored.bounds(need(3))}")
-  restored.record_past("Ann", need(1), "full") catch InvalidId(error) { Console.print("{error}") }
-}
-```
-
-It prints:
-
-```text
-Ann was overruled by Bob
-at least deny, at most deny (by Bob)
-there is already a case 'Ann'
-```
+moment.
+[demo/storing.stet](demo/storing.stet) has an example.
 
 With the same factors and grades, `restore` always succeeds, even if the precedents contradict each
 other, and the casebook answers every call as the original would have. It takes about as long as
