@@ -135,9 +135,9 @@ in each answer or refusal, and not the sentences that those print.
 Factors and bounds:
 - A setup is refused exactly if it has no grades, repeats a grade, a factor's name or a `ranked`
   level, or has a ranking that's empty or goes in a circle.
-- Each factor accepts just the values that were declared, and compares them as the table of factors
-  says. A case keeps the values that it was given, and fits exactly if it has an accepted value for
-  each factor, and no others.
+- Each factor accepts just the values of its kind, with the levels or tags that it was given, and
+  compares them as the table of factors says. A case keeps the values that it was given, and fits
+  exactly if it has an accepted value for each factor, and no others.
 - A case's lowest grade is the best that went to a precedent that's equal or weaker on every factor,
   and its highest is the worst that went to one that's equal or stronger. A bound that rules out any
   grade cites exactly the precedents that set it, oldest first.
