@@ -167,8 +167,6 @@ proof fn lenience_raises_bounds(
       if not ids.has(kept_id) and is_preferred(kept, holding, :lenient) {
         kept.rank <= high.lowest.rank
       }
-    } by {
-      prove book.rubric.is_as_strong(holding.precedent.case, kept.precedent.case)
     }
   }
 
@@ -182,8 +180,6 @@ proof fn lenience_raises_bounds(
       if not other.has(kept_id) and is_preferred(holding, kept, :lenient) {
         kept.rank >= low.highest.rank
       }
-    } by {
-      prove book.rubric.is_as_strong(kept.precedent.case, holding.precedent.case)
     }
   }
 }

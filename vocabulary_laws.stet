@@ -99,7 +99,11 @@ pub proof fn redundant_are_same(book: Casebook, other: Casebook) {
   (ours, theirs) = (book.redundant(), other.redundant())
 
   // Each list has all of the other's ids, and both are oldest first.
-  prove every id in ours { theirs.has(id) } by { mark_carries_over(book, other, id) }
+  prove every id in ours { theirs.has(id) } by {
+    // The argument is the same both ways.
+    mark_carries_over(book, other, id)
+  }
+
   prove every id in theirs { ours.has(id) } by { mark_carries_over(other, book, id) }
   ids_are_same(book, other, ours, theirs)
 }
@@ -398,9 +402,6 @@ proof fn reports_are_same(
   // The same precedents stay, so each entry has the same bounds.
   prove rest.has_same_precedents(other_rest) and rest.holdings.keys() == other_rest.holdings.keys()
   prove every at in 0..ours.size { identical(ours[at], theirs[at]) } by {
-    prove ours[at].id == theirs[at].id
-      and book.is_entry(ours[at], rest)
-      and other.is_entry(theirs[at], other_rest)
     case = book.holdings[ours[at].id].precedent.case
     same_precedents_give_same_bounds(rest, other_rest, case, ours[at].bounds, theirs[at].bounds)
   }
@@ -422,6 +423,4 @@ proof fn pair_comes_first(book: Casebook, other: Casebook, a: Contradiction, b: 
     other.fared_worse(b.stronger, b.weaker)
 
   claim a == b or is_listed_before(b, a, book.holdings) or is_listed_before(a, b, other.holdings)
-
-  ages_and_contradictions_are_same(book, other)
 }

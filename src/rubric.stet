@@ -69,6 +69,7 @@ pub fn Rubric.enroll(self, case: Case, edit strength: Strength, edit vocabulary:
   claim @has_strength(case, strength, vocabulary) and @is_known(case, vocabulary)
 
   for at in 0..@factors.size {
+    // There's still one merit and one set of terms for each factor.
     invariant strength.merits.size == @factors.size and vocabulary.size == @factors.size
 
     // Each merit stays right under its factor's terms, and the values so far are known to them.

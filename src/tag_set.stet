@@ -62,6 +62,7 @@ pub fn TagSet.has_all(self, other: TagSet) -> Bool {
   common = min(@blocks.size, other.blocks.size)
   var start: Size = 0
   while start < common and @blocks[start].index == other.blocks[start].index {
+    // This has all of the other's blocks so far.
     invariant every i in 0..start { @covers(other.blocks[i]) }
 
     if not @has_block(start, other.blocks[start]) { return false }
